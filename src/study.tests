@@ -1,0 +1,49 @@
+const header = "participant,trial,condition,event,time_ms\n"
+
+fn problem_in(text: Str) -> Text {
+  _ = Study.read(text) catch e { return "{e.line}: {e.problem}" }
+  "none"
+}
+
+test "rows may come in any order, and other columns are ignored" {
+  study = Study.read("""
+    time_ms,event,key,condition,trial,participant
+    500,beat,,fast,1,ann
+    0,beat,,slow,1,ann
+     480 , tap ,j,fast,1,ann
+    0,beat,,fast,1,ann
+    -20.5,tap,j,fast,1,ann
+    900,beat,,slow,1,ann
+    """)
+  expect study.labels.map(label => label.condition) == ["fast", "slow"]
+  expect study.recordings[0].beats.map(beat => beat.micros) == [0, 500_000]
+  expect study.recordings[0].taps.map(tap => tap.micros) == [-20_500, 480_000]
+  expect study.recordings[1].taps.is_empty()
+}
+
+test "a time keeps its digits, and is rounded to a microsecond only for calculations" {
+  time = Time.read("523.1006000238419") else panic("that's a time")
+  expect time.written == "523.1006000238419" and time.micros == 523_101
+  expect Time.read("3999999999999.999")?.micros == 3_999_999_999_999_999
+  expect Time.read(each("", "NA", "NaN", "inf", "5e12", "-1e300")) is none
+}
+
+test "a mistake is reported by its line, without quoting it" {
+  expect problem_in("") == "1: there are no rows below the header"
+  expect problem_in(header) == "1: there are no rows below the header"
+  expect problem_in("participant,trial,event,time_ms\na,1,tap,0")
+    == "1: there's no column named condition"
+  expect problem_in(header + "a,1,tap,drug,0") == "2: event must be beat or tap"
+  expect problem_in(header + "a,1,0,tap,drug") == "2: time_ms must be a number from -4e12 to 4e12"
+  expect problem_in(header + "a,1,x,beat,0\na,1,x,beat,9\na,2,x,tap,5")
+    == "4: the trial that starts here has fewer than two beats"
+  expect problem_in(header + "a,1,x,beat,0\na,1,x,beat,0.0")
+    == "2: the trial that starts here has two beats at the same time"
+  expect problem_in(header + "a,1,x,beat,0\na,1,x").starts_with("3: ")
+}
+
+test "a damaged file doesn't cause a panic" (position: u8, byte: u8) {
+  var file = (header + "a,1,x,beat,0\na,1,x,tap,1.5\n\"a\",1,x,beat,500\n").into_bytes()
+  file[Int(position) % file.size] = byte
+  _ = problem_in(file.utf8_lossy())
+}
