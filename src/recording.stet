@@ -1,5 +1,6 @@
 // The times that were recorded in one trial. A Recording doesn't say whose trial it was or in which
 // condition, so code that is given only Recordings can't reveal either.
+import ./pairing { Pair, Span, Stretch }
 
 pub type Milliseconds = Decimal(3)
 
@@ -38,4 +39,25 @@ pub fn Recording.new(take beats: List<Time>, take taps: List<Time>) -> Recording
   }
 
   Recording { beats, taps }
+}
+
+pub fn Recording.whole(self) -> Stretch {
+  Stretch { taps: Span { start: 0, end: @taps.size }, beats: Span { start: 0, end: @beats.size } }
+}
+
+// The timing error, which is negative if the tap came before its beat.
+pub fn Recording.error(self, pair: Pair) -> Milliseconds {
+  Milliseconds.units(@taps[pair.tap].since(@beats[pair.beat]))
+}
+
+// The first beat that's later than this tap, or the number of beats if none is.
+pub fn Recording.beat_after(self, tap: Size) -> Size {
+  @beats.partition_point(beat => beat.micros <= @taps[tap].micros)
+}
+
+// The microseconds between the beats on either side of this tap. Before the first beat and after
+// the last, the nearest interval stands in.
+pub fn Recording.interval_at(self, tap: Size) -> Int {
+  end = @beat_after(tap).clamp(1, @beats.size - 1)
+  @beats[end].since(@beats[end - 1])
 }

@@ -1,0 +1,23 @@
+// Pairs of taps and beats, and the stretches of a trial that hold them.
+
+pub data Pair { tap: Size, beat: Size }
+
+pub fn Pair.precedes(self, later: Pair) -> Bool { @tap < later.tap and @beat < later.beat }
+
+// Each tap matches at most one beat and each beat at most one tap, always in order.
+pub spec fn in_order(pairs: [Pair]) -> Bool {
+  every j in 0..pairs.size {
+    every i in 0..j {
+      pairs[i].tap < pairs[j].tap and pairs[i].beat < pairs[j].beat
+    }
+  }
+}
+
+// The positions from `start` up to, but not including, `end`.
+pub data Span { start: Size, end: Size } where start <= end
+
+pub fn Span.has(self, position: Int) -> Bool { @start <= position < @end }
+
+pub data Stretch { taps: Span, beats: Span }
+
+pub fn Stretch.has(self, pair: Pair) -> Bool { @taps.has(pair.tap) and @beats.has(pair.beat) }
