@@ -26,3 +26,29 @@ pub fn tiny(seed: u64) -> Recording {
 
 // Writes each pair as (tap, beat).
 pub fn tuples(pairs: [Pair]) -> List<(Int, Int)> { pairs.map(pair => (pair.tap, pair.beat)) }
+
+// `meant` holds the pairs that the volunteer intended. Taps between beats aren't in it.
+pub data Performance { recording: Recording, meant: List<Pair> }
+
+// Simulates a volunteer who taps a little early to 60 beats of a swaying tempo, and who sometimes
+// skips or bounces. One who `drifts` slides off the beat at beat 20, and is back on it by beat 36.
+pub fn volunteer(seed: u64, drifts: Bool) -> Performance {
+  var rng = random.new(seed), beats = List<Int>(), taps = List<Int>(), meant = List<Pair>()
+  var now = 1000.0
+  for beat in 0..60 {
+    interval = 550.0 + 150.0 * (F64(beat) / 6.0).sin()
+    now += interval
+    beats.push(whole_number(now))
+    if rng.chance(0.06) { continue }
+
+    drift = if drifts { min(beat - 19, 36 - beat).clamp(0, 4) } else { 0 }
+    if drift < 4 { meant.push(Pair { tap: taps.size, beat }) }
+    tap = whole_number(now + interval * (F64(drift) / 8.0 - 0.06 + 0.04 * rng.normal()))
+    taps.push(tap)
+    if rng.chance(0.06) { taps.push(tap + rng.between(8, 60)) }
+  }
+
+  Performance { recording: recorded(beats, taps), meant }
+}
+
+fn whole_number(value: F64) -> Int { value.round().to_int() else panic("a trial is short") }

@@ -28,6 +28,10 @@ pub const steady_taps = 8
 const bounce_micros = 150_000
 const worst_bounce_penalty = 2000
 
+// Another pairing competes with the best if it loses less than this for each pair that they don't
+// share.
+pub const doubt_margin = 200
+
 // `lead` is the phase at which this volunteer tends to tap. Most people are a little early.
 pub type Scorer { pub readonly recording: read Recording, lead: Int }
 
@@ -68,6 +72,8 @@ fn bounce_penalty(recording: Recording, tap: Size) -> Int {
 }
 
 fn Scorer.distance(self, pair: Pair) -> Int { (phase(@recording, pair) - @lead).abs() }
+
+pub fn Scorer.is_offbeat(self, pair: Pair) -> Bool { @distance(pair) > offbeat_phase }
 
 pub fn Scorer.fit(self, pair: Pair) -> Int {
   distance = @distance(pair)

@@ -1,0 +1,44 @@
+// Finds the stretches that have competing explanations.
+//
+// The search is run a second time, with a reward for each way in which it disagrees with the best
+// pairing. Wherever that's enough to change its mind, the researcher is asked.
+import ./pairing { Pair, Span, Stretch }
+import ./score { Scorer }
+import ./search { Gap }
+
+// Two ways to pair a stretch, which have no pair in common.
+pub data Doubt { stretch: Stretch, best: List<Pair>, rival: List<Pair> }
+
+// `best` is the best pairing of the gap. The doubts are returned in order of time.
+pub fn find(scorer: Scorer, gap: Gap, best: [Pair]) -> List<Doubt> {
+  in_best = Set.of(best)
+  rival = search.best_pairs(scorer, gap, pair => rival_fit(scorer, pair, in_best.has(pair)))
+  agreed = in_best.intersection(Set.of(rival))
+
+  // Both are cut at the same pairs, so their runs correspond. Most runs are empty.
+  best_runs = best.split_where(pair => agreed.has(pair))
+  rival_runs = rival.split_where(pair => agreed.has(pair))
+
+  var found = List<Doubt>()
+  for at, run in best_runs {
+    stretch = stretch_around(run + rival_runs[at]) else continue
+    found.push(Doubt { stretch, best: run, rival: rival_runs[at] })
+  }
+
+  found
+}
+
+// The rival may not agree on a tap that's between beats, so only the researcher can pair one.
+fn rival_fit(scorer: Scorer, pair: Pair, is_in_best: Bool) -> Int? {
+  if not is_in_best { return scorer.fit(pair) + score.doubt_margin }
+  if scorer.is_offbeat(pair) { none } else { scorer.fit(pair) - score.doubt_margin }
+}
+
+fn stretch_around(pairs: [Pair]) -> Stretch? {
+  taps = try span_around(pairs.map(pair => pair.tap))
+  Stretch { taps, beats: try span_around(pairs.map(pair => pair.beat)) }
+}
+
+fn span_around(positions: [Size]) -> Span? {
+  Span { start: try positions.min(), end: (try positions.max()) + 1 }
+}

@@ -1,0 +1,71 @@
+import ./exhaustive
+import ./recording { Recording }
+import ./samples { to_metronome, tuples }
+
+fn best_and_doubts(recording: Recording) -> (List<Pair>, List<Doubt>) {
+  scorer = Scorer.new(recording)
+  gap = Gap { stretch: recording.whole() }
+  best = search.best_pairs(scorer, gap, pair => scorer.fit(pair))
+  (best, find(scorer, gap, best))
+}
+
+fn questions(recording: Recording) -> List<Text> {
+  best_and_doubts(recording).1.map(doubt => "{tuples(doubt.best)} or {tuples(doubt.rival)}")
+}
+
+fn is_asked_about(found: [Doubt], pair: Pair) -> Bool {
+  found.any(doubt => doubt.stretch.has(pair))
+}
+
+test "a skip, a bounce and a stray tap raise no question" {
+  expect questions(to_metronome(7, [-20, 480, 510, 990, 1240, 1470, 2490, 2980])) == []
+}
+
+test "two taps on either side of a beat compete for it" {
+  expect questions(to_metronome(5, [0, 500, 925, 1085, 1500, 2000])) == ["[(2, 2)] or [(3, 2)]"]
+}
+
+test "a very late tap may be a stray" {
+  expect questions(to_metronome(5, [0, 500, 1155, 1500, 2000])) == ["[(2, 2)] or []"]
+}
+
+test "a run of taps between beats is one question: all late, or all early" {
+  expect questions(to_metronome(9, [0, 500, 1245, 1745, 2245, 2745, 3500, 4000]))
+    == ["[(2, 2), (3, 3), (4, 4), (5, 5)] or [(2, 3), (3, 4), (4, 5), (5, 6)]"]
+}
+
+test "a trial that's between beats throughout is in doubt, however long and steady" {
+  delay = each(170, 250, 330)
+  (best, found) = best_and_doubts(to_metronome(200, List.filled_by(199, at => at * 500 + delay)))
+  expect found.size == 1 and found[0].best == best
+}
+
+test "there's a question if another pairing is close, and otherwise only for an offbeat tap" (
+  seed: u64,
+) {
+  recording = samples.tiny(seed)
+  (best, found) = best_and_doubts(recording)
+  scorer = Scorer.new(recording)
+  gap = Gap { stretch: recording.whole() }
+  slacks = exhaustive.pairings(scorer, gap).filter(other => other != best).map(other => {
+    differences = other.count(pair => not best.has(pair)) + best.count(pair => not other.has(pair))
+    loss = exhaustive.total(scorer, gap, best) - exhaustive.total(scorer, gap, other)
+    differences * score.doubt_margin - loss
+  })
+
+  offbeat = best.filter(pair => scorer.is_offbeat(pair))
+  expect offbeat.all(pair => is_asked_about(found, pair))
+  if slacks.any(slack => slack > 0) { expect not found.is_empty() }
+  if slacks.all(slack => slack < 0) and offbeat.is_empty() { expect found.is_empty() }
+}
+
+test "simulated volunteers are paired as they meant, and only a drift raises a question" {
+  drifts = each(false, true)
+  for seed in 0..100 {
+    performance = samples.volunteer(u64(seed), drifts)
+    (best, found) = best_and_doubts(performance.recording)
+    expect best.filter(pair => not is_asked_about(found, pair))
+      == performance.meant.filter(pair => not is_asked_about(found, pair))
+    expect found.size == if drifts { 1 } else { 0 }
+  }
+}
