@@ -13,6 +13,18 @@ pub spec fn in_order(pairs: [Pair]) -> Bool {
   }
 }
 
+pub fn is_in_order(pairs: [Pair]) -> Bool {
+  claim result == in_order(pairs)
+
+  for at, pair in pairs {
+    invariant in_order(pairs[..at])
+
+    if at > 0 and not pairs[at - 1].precedes(pair) { return false }
+  }
+
+  true
+}
+
 // The positions from `start` up to, but not including, `end`.
 pub data Span { start: Size, end: Size } where start <= end
 
@@ -21,3 +33,7 @@ pub fn Span.has(self, position: Int) -> Bool { @start <= position < @end }
 pub data Stretch { taps: Span, beats: Span }
 
 pub fn Stretch.has(self, pair: Pair) -> Bool { @taps.has(pair.tap) and @beats.has(pair.beat) }
+
+pub fn Stretch.precedes(self, later: Stretch) -> Bool {
+  @taps.end <= later.taps.start and @beats.end <= later.beats.start
+}

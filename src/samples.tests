@@ -24,6 +24,12 @@ pub fn tiny(seed: u64) -> Recording {
   recorded([0, 500, 900, 1200, 1800, 2300, 2700], taps)
 }
 
+// Taps that have nothing to do with the beat, and so raise many questions.
+pub fn erratic(seed: u64) -> Recording {
+  var rng = random.new(seed)
+  to_metronome(30, List.filled_by(35, _ => rng.between(-600, 15_000)))
+}
+
 // Writes each pair as (tap, beat).
 pub fn tuples(pairs: [Pair]) -> List<(Int, Int)> { pairs.map(pair => (pair.tap, pair.beat)) }
 

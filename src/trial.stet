@@ -1,0 +1,112 @@
+// One trial under review: its decisions, and the alignment and doubts that follow from them.
+import ./decision { Decision, honors, is_sound }
+import ./doubts { Doubt }
+import ./pairing { Pair, Span, Stretch, in_order }
+import ./recording { Recording }
+import ./score { Scorer }
+import ./search { Gap }
+
+// The decisions, the pairs and the doubts are each in order of time.
+pub type Trial {
+  pub readonly recording: Recording,
+  pub readonly decisions: List<Decision>,
+  pub readonly pairs: List<Pair>,
+  pub readonly doubts: List<Doubt>,
+}
+  claim in_order(@pairs)
+  claim every decision in @decisions { honors(@pairs, decision) }
+
+// The decisions overlap or cross, go beyond the trial, or hold pairs that are out of order.
+pub data Contradiction {}
+
+// Aligns a recording around these decisions, which may be in any order.
+pub fn Trial.new(take recording: Recording, decisions: [Decision]) -> Trial {
+  claim if succeeds { identical(result.recording, recording) }
+  claim if succeeds {
+    every decision in decisions { result.decisions.has(decision) }
+  }
+
+  by_time = decisions.sorted_by(decision => decision.stretch.taps.start)
+  if not can_hold(recording, by_time) { fail Contradiction {} }
+  (pairs, found) = align(recording, by_time)
+  Trial { recording, decisions: by_time, pairs, doubts: found }
+}
+
+// Returns this trial realigned around one more decision.
+pub fn Trial.with_decision(self, decision: Decision) -> Trial {
+  claim if succeeds { identical(result.recording, @recording) }
+  claim if succeeds { honors(result.pairs, decision) }
+  claim if succeeds {
+    every earlier in @decisions { honors(result.pairs, earlier) }
+  }
+
+  Trial.new(@recording, @decisions + [decision])
+}
+
+spec fn are_consistent(decisions: [Decision]) -> Bool {
+  every j, later in decisions {
+    is_sound(later) and every i in 0..j { decisions[i].stretch.precedes(later.stretch) }
+  }
+}
+
+fn can_hold(recording: Recording, decisions: [Decision]) -> Bool {
+  claim if result { are_consistent(decisions) }
+
+  for at, decision in decisions {
+    invariant are_consistent(decisions[..at])
+
+    stretch = decision.stretch
+    if stretch.taps.end > recording.taps.size { return false }
+    if stretch.beats.end > recording.beats.size { return false }
+    if at > 0 and not decisions[at - 1].stretch.precedes(stretch) { return false }
+    if not decision.pairs().all(pair => stretch.has(pair)) { return false }
+    if not pairing.is_in_order(decision.pairs()) { return false }
+  }
+
+  true
+}
+
+// Searches only the gaps between the decisions, so no score can ever outweigh one.
+fn align(recording: Recording, decisions: [Decision]) -> (List<Pair>, List<Doubt>) {
+  proved require are_consistent(decisions)
+  claim in_order(result.0)
+  claim every decision in decisions { honors(result.0, decision) }
+
+  scorer = Scorer.new(recording)
+  var pairs = List<Pair>(), found = List<Doubt>()
+  for at in 0..decisions.size + 1 {
+    invariant in_order(pairs)
+    invariant every i in 0..min(at, decisions.size) { honors(pairs, decisions[i]) }
+    invariant at > decisions.size or every pair in pairs {
+      at > 0
+        and pair.tap < decisions[at - 1].stretch.taps.end
+        and pair.beat < decisions[at - 1].stretch.beats.end
+    }
+
+    gap = gap_before(recording, decisions, at)
+    best = search.best_pairs(scorer, gap, pair => scorer.fit(pair))
+    found.append(doubts.find(scorer, gap, best))
+    pairs.extend(best)
+    if at < decisions.size { pairs.extend(decisions[at].pairs()) }
+  }
+
+  (pairs, found)
+}
+
+// The gap before the decision at this position, or after the last one.
+fn gap_before(recording: Recording, decisions: [Decision], at: Size) -> Gap {
+  var gap = Gap { stretch: recording.whole() }
+  if decisions.get(at - 1) is some(earlier) {
+    gap.stretch.taps.start = earlier.stretch.taps.end
+    gap.stretch.beats.start = earlier.stretch.beats.end
+    gap.before = earlier.pairs().last()
+  }
+
+  if decisions.get(at) is some(later) {
+    gap.stretch.taps.end = later.stretch.taps.start
+    gap.stretch.beats.end = later.stretch.beats.start
+    gap.after = later.pairs().first()
+  }
+
+  gap
+}

@@ -1,0 +1,68 @@
+import random
+import ./decision { Verdict }
+import ./samples { to_metronome, tuples }
+
+fn decided(taps: (Size, Size), beats: (Size, Size), take verdict: Verdict) -> Decision {
+  stretch = Stretch {
+    taps: Span { start: taps.0, end: taps.1 },
+    beats: Span { start: beats.0, end: beats.1 },
+  }
+
+  Decision { stretch, verdict }
+}
+
+fn chosen(pairs: [(Size, Size)]) -> Verdict {
+  :chosen(pairs.map(((tap, beat)) => Pair { tap, beat }))
+}
+
+fn steady() -> Recording { to_metronome(5, [0, 500, 1000, 1500, 2000]) }
+
+test "a decision stands however badly it scores, and the rest is realigned around it" {
+  trial = Trial.new(steady(), [decided((2, 3), (3, 4), chosen([(2, 3)]))])
+  expect tuples(trial.pairs) == [(0, 0), (1, 1), (2, 3), (4, 4)]
+}
+
+test "nothing in an excluded stretch is paired" {
+  trial = Trial.new(steady(), [decided((1, 3), (1, 3), :excluded)])
+  expect tuples(trial.pairs) == [(0, 0), (3, 3), (4, 4)]
+}
+
+test "a decision changes what's doubtful beside it" {
+  lagging = to_metronome(6, [0, 500, 1000, 1500, 2190, 2645])
+  expect Trial.new(lagging, [decided((4, 5), (4, 5), chosen([(4, 4)]))]).doubts == []
+  alone = Trial.new(lagging, [decided((4, 5), (4, 5), :excluded)])
+  expect alone.doubts.map(doubt => tuples(doubt.best + doubt.rival)) == [[(5, 5)]]
+}
+
+test "decisions that can't all hold are refused" {
+  first = decided((1, 3), (1, 3), :excluded)
+  second = each(
+    first,
+    decided((2, 4), (3, 4), :excluded),
+    decided((3, 4), (0, 1), :excluded),
+    decided((3, 6), (3, 5), :excluded),
+    decided((3, 5), (3, 6), :excluded),
+    decided((3, 4), (3, 4), chosen([(4, 4)])),
+    decided((3, 5), (3, 5), chosen([(3, 3), (4, 3)])),
+    decided((3, 5), (3, 5), chosen([(3, 4), (4, 3)])),
+  )
+
+  expect Trial.new(steady(), [first, second]) fails Contradiction {}
+}
+
+test "any answers, in any order, are accepted and kept, and empty the queue" (seed: u64) {
+  var rng = random.new(seed), trial = Trial.new(samples.erratic(seed), [])
+  var answers = List<Decision>()
+  while rng.choice(trial.doubts) is some(doubt) {
+    verdicts: List<Verdict> = [:chosen(doubt.best), :chosen(doubt.rival), :excluded]
+    answer = Decision { stretch: doubt.stretch, verdict: verdicts[rng.below(3)] }
+    trial = trial.with_decision(answer)
+    answers.push(answer)
+    expect answers.size <= trial.recording.taps.size
+  }
+
+  for answer in answers {
+    Stretch { taps, beats } = answer.stretch
+    expect trial.pairs.filter(pair => taps.has(pair.tap) or beats.has(pair.beat)) == answer.pairs()
+  }
+}
