@@ -35,9 +35,9 @@ pub fn Trial.new(take recording: Recording, decisions: [Decision]) -> Trial {
 // Returns this trial realigned around one more decision.
 pub fn Trial.with_decision(self, decision: Decision) -> Trial {
   claim if succeeds { identical(result.recording, @recording) }
-  claim if succeeds { honors(result.pairs, decision) }
+  claim if succeeds { result.decisions.has(decision) }
   claim if succeeds {
-    every earlier in @decisions { honors(result.pairs, earlier) }
+    every earlier in @decisions { result.decisions.has(earlier) }
   }
 
   Trial.new(@recording, @decisions + [decision])

@@ -1,0 +1,101 @@
+// The queue of questions across all trials, and the answers so far. It's built from Recordings
+// alone, so nothing here can depend on a participant or a condition.
+import codec
+import sha256
+import ./decision { Decision, honors }
+import ./doubts { Doubt }
+import ./recording { Recording }
+import ./trial { Trial }
+
+pub data Answer { trial: Size, decision: Decision }
+
+// `trials` is in the order of the study, and `answers` in the order in which they were given. The
+// queue goes by `blind_order`, since a lab's file is often sorted by condition.
+pub type Review {
+  pub readonly trials: List<Frozen<Trial>>,
+  pub readonly answers: List<Answer>,
+  blind_order: List<Size>,
+}
+
+// `alias` is the number by which the researcher knows the trial.
+pub data Question { trial: Size, alias: Int, doubt: Doubt }
+
+// Identifies a recording by its times alone.
+pub fn fingerprint(recording: Recording) -> Text {
+  times = "{recording.beats.map(beat => "{beat.micros}").join(",")};"
+    + recording.taps.map(tap => "{tap.micros}").join(",")
+  codec.hex(sha256.sha256(times))
+}
+
+pub fn Review.new(recordings: [Recording], answers: [Answer]) -> Review {
+  var decisions = List.filled(recordings.size, List<Decision>())
+  for answer in answers { decisions[answer.trial].push(answer.decision) }
+
+  var trials = List<Frozen<Trial>>()
+  for at, recording in recordings { trials.push(Frozen.of(Trial.new(recording, decisions[at]))) }
+
+  fingerprints = recordings.map(recording => fingerprint(recording))
+  blind_order = List.filled_by(trials.size, at => Size(at)).sorted_by(at => fingerprints[at][..])
+  Review { trials, answers: copy answers, blind_order }
+}
+
+pub fn Review.open_count(self) -> Int { @trials.sum(trial => trial.doubts.size) }
+
+// Returns the question at this position in the queue, or none if the queue isn't that long.
+pub fn Review.question(self, position: Size) -> Question? {
+  var passed = 0
+  for rank, trial in @blind_order {
+    open = @trials[trial].doubts
+    if open.get(position - passed) is some(doubt) {
+      return Question { trial, alias: rank + 1, doubt }
+    }
+
+    passed += open.size
+  }
+
+  none
+}
+
+// How many questions in the queue come before the stretch that this answer is about.
+pub fn Review.position_of(self, answer: Answer) -> Size {
+  rank = @blind_order.find(answer.trial) else panic("every trial is in the blind order")
+  first_tap = answer.decision.stretch.taps.start
+  @blind_order[..rank].sum(trial => @trials[trial].doubts.size)
+    + @trials[answer.trial].doubts.count(doubt => doubt.stretch.taps.end <= first_tap)
+}
+
+pub fn Review.decide(edit self, answer: Answer) {
+  require answer.trial < @trials.size
+  claim keeps_times(old self, self)
+  claim if fails { identical(self, old self) }
+  claim if succeeds { stands_in(@trials[answer.trial].value, answer.decision) }
+  claim every at, before in old @trials {
+    every earlier in before.decisions { stands_in(@trials[at].value, earlier) }
+  }
+
+  @trials[answer.trial] = Frozen.of(@trials[answer.trial].value.with_decision(answer.decision))
+  @answers.push(answer)
+}
+
+// Takes back the latest answer, and returns it.
+pub fn Review.undo(edit self) -> Answer? {
+  claim keeps_times(old self, self)
+
+  latest = try @answers.pop()
+  remaining = @answers.filter(answer => answer.trial == latest.trial).map(answer => answer.decision)
+  realigned = Trial.new(@trials[latest.trial].recording, remaining) catch _ {
+    panic("these decisions held together before")
+  }
+
+  @trials[latest.trial] = Frozen.of(realigned)
+  latest
+}
+
+spec fn keeps_times(before: Review, after: Review) -> Bool {
+  before.trials.size == after.trials.size
+    and every at, trial in before.trials { identical(trial.recording, after.trials[at].recording) }
+}
+
+spec fn stands_in(trial: Trial, decision: Decision) -> Bool {
+  trial.decisions.has(decision) and honors(trial.pairs, decision)
+}
