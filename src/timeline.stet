@@ -1,0 +1,197 @@
+// Draws one explanation of a doubtful stretch: beats above, taps below, and a line for each pair.
+import extra/tui { Frame, Style }
+import ./pairing { Pair, Span, Stretch }
+import ./recording { Recording, Time }
+import ./trial { Trial }
+
+const number_row = 0
+const beat_row = 1
+const link_row = 2
+const tap_row = 3
+const error_row = 4  // An error that doesn't fit here goes on the row below.
+pub const rows = 6
+
+const margin = 6
+const columns_per_beat = 7
+const context_beats = 2
+const close_up_beats = 3
+
+const muted = Style { dim: true }
+
+// The beats that can be scrolled through, and how many of them are shown at once.
+pub type Scroller { beats: Span, shown: Size }
+
+pub fn Scroller.new(
+  recording: Recording,
+  stretch: Stretch,
+  columns: Int,
+  is_zoomed: Bool,
+) -> Scroller {
+  start = max(stretch.beats.start - context_beats, 0)
+  end = min(stretch.beats.end + context_beats, recording.beats.size)
+  room = if is_zoomed {
+    close_up_beats
+  } else {
+    max((columns - margin) / columns_per_beat, close_up_beats)
+  }
+
+  Scroller { beats: Span { start, end }, shown: min(room, end - start) }
+}
+
+pub fn Scroller.last_offset(self) -> Size { @beats.end - @beats.start - @shown }
+
+pub fn Scroller.visible(self, offset: Size) -> Span {
+  start = @beats.start + min(offset, @last_offset())
+  Span { start, end: start + @shown }
+}
+
+// Time runs evenly across the columns, from `lead_in` microseconds before the `first` beat.
+type Axis { first: read Time, lead_in: Int, length: Int, columns: Int }
+
+fn Axis.new(beats: [Time], visible: Span, columns: Int) -> Axis {
+  (first, last) = (visible.start, visible.end - 1)
+
+  // A tap that's paired with the trial's first or last beat can be a whole interval beyond it.
+  lead_in = beats[first + 1].since(beats[first]) / if first == 0 { 1 } else { 2 }
+  lead_out = beats[last].since(beats[last - 1]) / if visible.end == beats.size { 1 } else { 2 }
+  length = lead_in + beats[last].since(beats[first]) + lead_out
+  Axis { first: beats[first], lead_in, length, columns }
+}
+
+// A time that's out of sight is put just beyond the edge, so that its line runs off that side.
+fn Axis.column(self, time: Time) -> Int {
+  share = F64(time.since(@first) + @lead_in) / F64(@length)
+  margin + (share * F64(@columns)).floor().to_int_clamped(-1, @columns)
+}
+
+fn Axis.shows(self, time: Time) -> Bool { margin <= @column(time) < margin + @columns }
+
+// How the stretch would be paired.
+pub data Explanation { stretch: Stretch, pairs: [Pair], style: Style }
+
+pub fn draw(edit frame: Frame, trial: Trial, explanation: Explanation, visible: Span) {
+  if frame.columns <= margin { return }
+  recording = trial.recording
+  axis = Axis.new(recording.beats, visible, frame.columns - margin)
+  pairs = pairs_near(trial, explanation, visible)
+  for pair in pairs {
+    ends = (axis.column(recording.beats[pair.beat]), axis.column(recording.taps[pair.tap]))
+    is_disputed = explanation.stretch.has(pair)
+    frame.put(
+      min(ends.0, ends.1),
+      link_row,
+      link(ends.1 - ends.0, is_disputed),
+      explanation.style_of(pair),
+    )
+  }
+
+  draw_events(edit frame, axis, beat_row, recording.beats, beat => {
+    is_paired = pairs.any(pair => pair.beat == beat)
+    mark(trial, explanation, is_paired, stretch => stretch.beats.has(beat))
+  })
+
+  draw_events(edit frame, axis, tap_row, recording.taps, tap => {
+    is_paired = pairs.any(pair => pair.tap == tap)
+    mark(trial, explanation, is_paired, stretch => stretch.taps.has(tap))
+  })
+
+  for beat in visible.start..visible.end {
+    number = "{beat + 1}"
+    frame.put(axis.column(recording.beats[beat]) - number.size / 2, number_row, number, muted)
+  }
+
+  draw_errors(edit frame, axis, recording, explanation, pairs)
+  frame.put(0, beat_row, "beat", muted)
+  frame.put(0, tap_row, "tap", muted)
+  frame.put(0, error_row, "ms", muted)
+}
+
+fn Explanation.style_of(self, pair: Pair) -> Style {
+  if @stretch.has(pair) { @style } else { muted }
+}
+
+// The explanation's pairs and the settled ones around it, as far as they might be in sight.
+fn pairs_near(trial: Trial, explanation: Explanation, visible: Span) -> List<Pair> {
+  near = Span { start: max(visible.start - 1, 0), end: visible.end + 1 }
+  settled = trial.pairs.filter(pair => {
+    near.has(pair.beat) and not trial.doubts.any(doubt => doubt.stretch.has(pair))
+  })
+
+  (settled + explanation.pairs.filter(pair => near.has(pair.beat))).sorted_by(pair => pair.tap)
+}
+
+// The line from a beat down to a tap that's `shift` columns to its right.
+fn link(shift: Int, is_heavy: Bool) -> Text {
+  if shift == 0 {
+    return if is_heavy { "┃" } else { "│" }
+  }
+
+  line = (if is_heavy { "━" } else { "─" }).repeat(shift.abs() - 1)
+  match (shift > 0, is_heavy) {
+    (true, true) => "┗{line}┓"
+    (true, false) => "╰{line}╮"
+    (false, true) => "┏{line}┛"
+    (false, false) => "╭{line}╯"
+  }
+}
+
+pub const legend = "● paired  ○ left out  × excluded  ? another question  2 two close together"
+
+fn mark(
+  trial: Trial,
+  explanation: Explanation,
+  is_paired: Bool,
+  is_in: fn(Stretch) -> Bool,
+) -> tui.Run {
+  dot = if is_paired { "●" } else { "○" }
+  if is_in(explanation.stretch) { return tui.Run { text: dot, style: explanation.style } }
+  if trial.doubts.any(doubt => is_in(doubt.stretch)) { return tui.Run { text: "?" } }
+  is_excluded = trial.decisions.any(made => made.verdict is :excluded and is_in(made.stretch))
+  tui.Run { text: if is_excluded { "×" } else { dot } }
+}
+
+// Events that share a column are drawn as their count, so that none hides another.
+fn draw_events(
+  edit frame: Frame,
+  axis: Axis,
+  row: Int,
+  times: [Time],
+  mark_of: fn(Size) -> tui.Run,
+) {
+  frame.put(margin, row, "┈".repeat(axis.columns), muted)
+  var counts = List.filled(frame.columns, 0)
+  for at, time in times {
+    if not axis.shows(time) { continue }
+    column = axis.column(time)
+    counts[column] += 1
+    single = mark_of(at)
+    text = match counts[column] {
+      1 => single.text
+      2..=9 => "{counts[column]}"
+      else => "+"
+    }
+
+    frame.put(column, row, text, single.style)
+  }
+}
+
+// A number is drawn whole or not at all, since part of one would read as another.
+fn draw_errors(
+  edit frame: Frame,
+  axis: Axis,
+  recording: Recording,
+  explanation: Explanation,
+  pairs: [Pair],
+) {
+  var free_from = [margin, margin]
+  for pair in pairs {
+    tap = recording.taps[pair.tap]
+    if not axis.shows(tap) { continue }
+    error = recording.error(pair).to_int(:half_even)
+    text = if error > 0 { "+{error}" } else { "{error}" }
+    column = min(max(axis.column(tap) - text.size / 2, margin), frame.columns - text.size)
+    line = free_from.find_where(free => free <= column) else continue
+    frame.put(column, error_row + line, text, explanation.style_of(pair))
+    free_from[line] = column + text.size + 1
+  }
+}

@@ -1,0 +1,53 @@
+import ./decision { Decision }
+import ./doubts { Doubt }
+import ./samples { to_metronome }
+
+fn picture(trial: Trial, doubt: Doubt, pairs: [Pair], columns: Int = 60, offset: Size = 0) -> Text {
+  var frame = Frame.new((columns, rows))
+  visible = Scroller.new(trial.recording, doubt.stretch, columns, is_zoomed: false).visible(offset)
+  draw(edit frame, trial, Explanation { stretch: doubt.stretch, pairs, style: Style {} }, visible)
+  frame.text().trim_end()
+}
+
+test "each explanation has its own lines and errors, among the settled pairs" {
+  trial = Trial.new(to_metronome(7, [0, 450, 1245, 1745, 2500, 2510, 3000]), [])
+  doubt = trial.doubts[0]
+  expect picture(trial, doubt, doubt.best) == """
+                1      2      3      4     5      6      7
+    beat  ┈┈┈┈┈┈●┈┈┈┈┈┈●┈┈┈┈┈┈○┈┈┈┈┈┈●┈┈┈┈┈●┈┈┈┈┈┈●┈┈┈┈┈┈●┈┈┈┈┈┈
+                │     ╭╯         ┏━━━┛  ┏━━┛      │      │
+    tap   ┈┈┈┈┈┈●┈┈┈┈┈●┈┈┈┈┈┈┈┈┈┈●┈┈┈┈┈┈●┈┈┈┈┈┈┈┈┈2┈┈┈┈┈┈●┈┈┈┈┈┈
+    ms          0    -50       -255   -255        0      0
+    """
+  expect picture(trial, doubt, doubt.rival) == """
+                1      2      3      4     5      6      7
+    beat  ┈┈┈┈┈┈●┈┈┈┈┈┈●┈┈┈┈┈┈●┈┈┈┈┈┈●┈┈┈┈┈○┈┈┈┈┈┈●┈┈┈┈┈┈●┈┈┈┈┈┈
+                │     ╭╯      ┗━━┓   ┗━━┓         │      │
+    tap   ┈┈┈┈┈┈●┈┈┈┈┈●┈┈┈┈┈┈┈┈┈┈●┈┈┈┈┈┈●┈┈┈┈┈┈┈┈┈2┈┈┈┈┈┈●┈┈┈┈┈┈
+    ms          0    -50       +245   +245        0      0
+    """
+}
+
+test "a neighboring stretch is marked as open, and then as excluded" {
+  open = Trial.new(to_metronome(7, [0, 500, 925, 1085, 1500, 1925, 2085, 2500, 3000]), [])
+  [first, second] = open.doubts else panic("there are two double taps")
+  expect picture(open, second, second.best).count("?") == 3
+  decided = open.with_decision(Decision { stretch: first.stretch, verdict: :excluded })
+  expect picture(decided, second, second.best).count("×") == 3
+}
+
+test "scrolling brings every disputed error into view" (seed: u64) {
+  trial = Trial.new(samples.erratic(seed), [])
+  for doubt in trial.doubts {
+    last = Scroller.new(trial.recording, doubt.stretch, 60, is_zoomed: false).last_offset()
+    seen = List.filled_by(last + 1, offset => picture(trial, doubt, doubt.rival, offset: offset))
+    for pair in doubt.rival {
+      expect seen.any(text => text.contains("{trial.recording.error(pair).units / 1000}"))
+    }
+  }
+}
+
+test "it can be drawn at any width and offset" (seed: u64, columns: u8, offset: u8) {
+  trial = Trial.new(samples.tiny(seed), [])
+  for doubt in trial.doubts { _ = picture(trial, doubt, doubt.best, columns, offset) }
+}
