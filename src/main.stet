@@ -5,6 +5,8 @@ import screen_io { ScreenIo }
 import system
 import terminal
 import extra/term_ui as ui
+import ./app { App }
+import ./review { Review }
 import ./study { Study }
 import ./view
 
@@ -29,10 +31,15 @@ fn read_study(path: Path) -> Study {
 }
 
 fn run(options: Options) -> ui.Ending {
-  var recordings = read_study(options.recordings.path()).recordings
+  recordings = read_study(options.recordings.path()).recordings
+  var state = App.new(Review.new(recordings, []) catch _ { panic("nothing is decided yet") })
   (ending, received) = terminal.full_screen(time_to_stop, screen => with ScreenIo = screen.io() {
-    ui.run(edit recordings, (edit draft, edit provider) => with ui.View = edit provider {
-      view.show(draft)
+    ui.run(edit state, (edit draft, edit provider) => with ui.View = edit provider {
+      request = view.show(edit draft) else return
+      match request {
+        :answer(choice) => draft.answer(choice)
+        :undo => draft.undo()
+      }
     })
   }) catch e {
     fail Failure { message: "can't use the terminal: {e}" }

@@ -31,7 +31,7 @@ test "q is a success, and Ctrl-C isn't" with scenarios {
   (key, code) = each(("q", 0), ("\x03", 130))
   in_lab(() => {
     process = start_command("taps.csv", has_terminal: true)
-    press(process, "", "1 trial")
+    press(process, "", "0 open")
     process.type_text(key)
     expect process.wait_for_exit(1s) == code
   })

@@ -28,6 +28,8 @@ pub fn is_in_order(pairs: [Pair]) -> Bool {
 // The positions from `start` up to, but not including, `end`.
 pub data Span { start: Size, end: Size } where start <= end
 
+pub fn Span.size(self) -> Size { @end - @start }
+
 pub fn Span.has(self, position: Int) -> Bool { @start <= position < @end }
 
 pub data Stretch { taps: Span, beats: Span }

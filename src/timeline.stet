@@ -38,7 +38,7 @@ pub fn Scroller.new(
   Scroller { beats: Span { start, end }, shown: min(room, end - start) }
 }
 
-pub fn Scroller.last_offset(self) -> Size { @beats.end - @beats.start - @shown }
+pub fn Scroller.last_offset(self) -> Size { @beats.size() - @shown }
 
 pub fn Scroller.visible(self, offset: Size) -> Span {
   start = @beats.start + min(offset, @last_offset())
@@ -73,7 +73,10 @@ pub fn draw(edit frame: Frame, trial: Trial, explanation: Explanation, visible: 
   if frame.columns <= margin { return }
   recording = trial.recording
   axis = Axis.new(recording.beats, visible, frame.columns - margin)
-  pairs = pairs_near(trial, explanation, visible)
+  pairs = pairs_near(trial, explanation, visible).filter(pair => {
+    axis.shows(recording.beats[pair.beat]) or axis.shows(recording.taps[pair.tap])
+  })
+
   for pair in pairs {
     ends = (axis.column(recording.beats[pair.beat]), axis.column(recording.taps[pair.tap]))
     is_disputed = explanation.stretch.has(pair)
@@ -135,7 +138,7 @@ fn link(shift: Int, is_heavy: Bool) -> Text {
   }
 }
 
-pub const legend = "● paired  ○ left out  × excluded  ? another question  2 two close together"
+pub const legend = "● paired  ○ left out  × excluded  ? also in doubt  2 two at once"
 
 fn mark(
   trial: Trial,

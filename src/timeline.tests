@@ -36,6 +36,11 @@ test "a neighboring stretch is marked as open, and then as excluded" {
   expect picture(decided, second, second.best).count("×") == 3
 }
 
+test "a pair that's out of sight leaves no line in the margin" {
+  trial = Trial.new(to_metronome(6, [0, 500, 1000, 1655, 2000, 2500]), [])
+  expect picture(trial, trial.doubts[0], []).count("│") == 4
+}
+
 test "scrolling brings every disputed error into view" (seed: u64) {
   trial = Trial.new(samples.erratic(seed), [])
   for doubt in trial.doubts {

@@ -1,12 +1,125 @@
 // What the screen shows, and what each key does.
 import extra/term_ui as ui
-import ./recording { Recording }
+import extra/tui { Frame, Style }
+import ./app { App, Choice, place }
+import ./pairing { Span }
+import ./review { Question }
+import ./timeline { Explanation, Scroller }
+import ./trial { Trial }
 
-pub fn show(recordings: [Recording]) {
-  ui.panel("Which Beat Was That", height: :fill, () => {
-    ui.label(recordings.size.with_noun("trial", "trials"))
+// Below this size the two timelines can't both be seen, so no answer is taken.
+const least_columns = 80
+const least_rows = 22
+
+const muted = Style { dim: true }
+const best_style = Style { color: :cyan, bold: true }
+const rival_style = Style { color: :magenta, bold: true }
+
+// What a key asks of the caller.
+pub type Request = answer(Choice) | undo
+
+pub fn show(edit state: App) -> Request? {
+  var request: Request? = none
+  ui.with_size((columns, rows) => {
+    if columns < least_columns or rows < least_rows {
+      ui.text("Make the window at least {least_columns} columns by {least_rows} rows.")
+    } else {
+      request = whole_screen(edit state, columns)
+    }
+
+    if ui.is_pressed(:char('q'), help: "quit") { ui.quit() }
+    ui.key_help()
   })
 
-  if ui.is_pressed(:char('q'), help: "quit") { ui.quit() }
-  ui.key_help()
+  request
+}
+
+fn whole_screen(edit state: App, columns: Int) -> Request? {
+  var request: Request? = none
+  ui.row(() => {
+    ui.label("Which Beat Was That", style: Style { bold: true })
+    ui.spacer()
+    ui.label("{state.review.value.open_count()} open, {state.review.answers.size} decided")
+  })
+
+  if state.question() is some(question) {
+    compare(edit state, question, columns)
+    if answer_keys(edit state) is some(choice) { request = :answer(choice) }
+  } else {
+    ui.panel("Done", padding: (2, 1), () => ui.label("No stretch is left to review."))
+  }
+
+  ui.spacer()
+  ui.text(state.notice.text, style: Style {
+    color: if state.notice.is_problem { :red } else { :green },
+  })
+
+  if ui.is_pressed(:char('u'), help: "undo") { request = :undo }
+  request
+}
+
+fn answer_keys(edit state: App) -> Choice? {
+  var choice: Choice? = none
+  if ui.is_pressed(:char('a'), help: "choose A") { choice = :best }
+  if ui.is_pressed(:char('b'), help: "choose B") { choice = :rival }
+  if ui.is_pressed(:char('x'), help: "exclude") { choice = :exclude }
+  if ui.is_pressed(:char('n'), help: "next") { state.go_to(state.position + 1) }
+  if ui.is_pressed(:char('p'), help: "back") { state.go_to(state.position - 1) }
+  if ui.is_pressed(:char('z'), help: "zoom") { state.toggle_zoom() }
+  choice
+}
+
+fn compare(edit state: App, question: Question, columns: Int) {
+  trial = state.review.trials[question.trial]
+  doubt = question.doubt
+  scroller = Scroller.new(trial.recording, doubt.stretch, columns - 2, state.is_zoomed)
+  offset = min(state.scroll, scroller.last_offset())
+  if ui.is_pressed(:left) { state.scroll = max(offset - 1, 0) }
+  if ui.is_pressed(:right) { state.scroll = min(offset + 1, scroller.last_offset()) }
+
+  visible = scroller.visible(offset)
+  ui.row(gap: 2, () => {
+    ui.label("Question {state.position + 1}: {place(question)}")
+    ui.canvas(height: :fixed(1), (edit frame) => draw_overview(edit frame, trial.value, visible))
+  })
+
+  option(
+    "A",
+    trial.value,
+    Explanation { stretch: doubt.stretch, pairs: doubt.best, style: best_style },
+    visible,
+  )
+  option(
+    "B",
+    trial.value,
+    Explanation { stretch: doubt.stretch, pairs: doubt.rival, style: rival_style },
+    visible,
+  )
+  ui.row(() => {
+    ui.label(if offset > 0 { "← more" } else { "" }, width: :fixed(6))
+    ui.label(timeline.legend, style: muted, align: :center, width: :fill)
+    ui.label(if offset < scroller.last_offset() { "more →" } else { "" }, width: :fixed(6))
+  })
+}
+
+fn option(letter: Str, trial: Trial, explanation: Explanation, visible: Span) {
+  paired = explanation.pairs.size
+  taps = (explanation.stretch.taps.size() - paired).with_noun("tap", "taps")
+  beats = (explanation.stretch.beats.size() - paired).with_noun("beat", "beats")
+  title = "{letter}: {paired.with_noun("pair", "pairs")}, leaving out {taps} and {beats}"
+  ui.panel(title, border_style: Style { color: explanation.style.color }, () => {
+    ui.canvas(
+      height: :fixed(timeline.rows),
+      (edit frame) => timeline.draw(edit frame, trial, explanation, visible),
+    )
+  })
+}
+
+// Shows which part of the whole trial is on the screen.
+fn draw_overview(edit frame: Frame, trial: Trial, visible: Span) {
+  count = trial.recording.beats.size
+  start = visible.start * frame.columns / count
+  end = (visible.end * frame.columns).ceil_div(count)
+  frame.put(0, 0, "─".repeat(frame.columns), muted)
+  frame.put(start, 0, "━".repeat(end - start), Style { bold: true })
 }

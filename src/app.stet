@@ -1,0 +1,74 @@
+// The state of the interface, and what the researcher can do to it.
+import ./decision { Decision, Verdict }
+import ./review { Answer, Question, Review }
+
+pub table Choice | done: Str {
+  best           | "Chose A for"
+  rival          | "Chose B for"
+  exclude        | "Excluded"
+}
+
+pub data Notice { text: Text = "", is_problem: Bool = false }
+
+// The review is frozen because the state is copied for every key.
+pub data App {
+  review: Frozen<Review>,
+  position: Size = 0,
+  scroll: Size = 0,
+  is_zoomed: Bool = false,
+  notice: Notice = Notice {},
+}
+
+pub fn App.new(take review: Review) -> App { App { review: Frozen.of(review) } }
+
+pub fn App.question(self) -> Question? { @review.value.question(@position) }
+
+// The queue is a circle, so that a question that was passed over comes back.
+pub fn App.go_to(edit self, position: Int) {
+  count = @review.value.open_count()
+  self = App { review: @review, position: if count == 0 { 0 } else { position.floor_mod(count) } }
+}
+
+// A close-up at the very start would show mostly context, so it moves one beat in.
+pub fn App.toggle_zoom(edit self) {
+  @is_zoomed = not @is_zoomed
+  if @is_zoomed { @scroll = max(@scroll, 1) }
+}
+
+pub fn App.answer(edit self, choice: Choice) {
+  question = @question() else return
+  doubt = question.doubt
+  verdict: Verdict = match choice {
+    :best => :chosen(doubt.best)
+    :rival => :chosen(doubt.rival)
+    :exclude => :excluded
+  }
+
+  answer = Answer { trial: question.trial, decision: Decision { stretch: doubt.stretch, verdict } }
+  var next = @review.value
+  next.decide(answer) catch _ { panic("a doubt lies between the decisions") }
+  @move_on(next, answer)
+  @notice.text = "{choice.done} {place(question)}."
+}
+
+pub fn App.undo(edit self) {
+  var next = @review.value
+  undone = next.undo() else return @report_problem("There's nothing to undo.")
+  @move_on(next, undone)
+  @notice.text = "Took back the last decision."
+}
+
+fn App.move_on(edit self, take next: Review, changed: Answer) {
+  @review = Frozen.of(next)
+  @go_to(@review.value.position_of(changed))
+}
+
+pub fn App.report_problem(edit self, text: Str) { @notice = Notice { text, is_problem: true } }
+
+// Such as "beats 4 to 9 of trial 2".
+pub fn place(question: Question) -> Text {
+  beats = question.doubt.stretch.beats
+  first = beats.start + 1
+  range = if first == beats.end { "beat {first}" } else { "beats {first} to {beats.end}" }
+  "{range} of trial {question.alias}"
+}

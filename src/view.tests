@@ -1,0 +1,69 @@
+import ./review { Review }
+import ./samples { to_metronome, tuples }
+
+const right = "\x1b[C"
+const left = "\x1b[D"
+
+fn double_taps() -> App {
+  App.new(Review.new([to_metronome(7, [0, 500, 925, 1085, 1500, 1925, 2085, 2500, 3000])], []))
+}
+
+// Types the keys, and returns the text on the screen.
+fn press(edit state: App, keys: Str, size: (Int, Int) = (least_columns, least_rows)) -> Text {
+  var session = ui.Session.new(size)
+  session.send_keys(keys)
+  frame = session.render((edit provider) => with ui.View = edit provider {
+    request = show(edit state)
+    if request is some(:answer(choice)) { state.answer(choice) }
+    if request is some(:undo) { state.undo() }
+  })
+
+  frame.text()
+}
+
+test "both timelines, the legend and every key fit in the smallest window" {
+  var state = double_taps()
+  screen = press(edit state, "")
+  expect screen.contains("Question 1: beat 3 of trial 1")
+  expect screen.contains("B: 1 pair, leaving out 1 tap and 0 beats")
+  expect screen.contains("-75") and screen.contains("+85") and screen.contains(timeline.legend)
+  expect screen.contains("quit") and not screen.contains("…")
+}
+
+test "a, b and x each settle the stretch, and go on to the next" {
+  (key, tap) = each(("a", 2), ("b", 3), ("x", 4))
+  var state = double_taps()
+  screen = press(edit state, key)
+  expect screen.contains("1 open, 1 decided") and screen.contains("Question 1: beat 5")
+  expect state.review.trials[0].pairs[2].tap == tap
+}
+
+test "a question that's passed over comes back, and undo returns to its stretch" {
+  var state = double_taps()
+  expect press(edit state, each("n", "p")).contains("Question 2: beat 5")
+  expect press(edit state, "a").contains("Question 1: beat 3")
+  expect press(edit state, "x").contains("No stretch is left")
+  expect press(edit state, "uu").contains("Question 2: beat 5")
+  expect press(edit state, "u").contains("There's nothing to undo.")
+}
+
+test "a long stretch scrolls, and stops at its ends" {
+  var state = App.new(Review.new([to_metronome(20, List.filled_by(19, at => at * 500 + 240))], []))
+  start = press(edit state, "")
+  expect start.contains("more →") and not start.contains("← more")
+  end = press(edit state, right.repeat(30))
+  expect end.contains("← more") and not end.contains("more →")
+  expect press(edit state, left.repeat(10)) == start
+}
+
+test "zooming separates a bounce from its tap" {
+  var state = App.new(Review.new([to_metronome(6, [0, 500, 1000, 1670, 1690, 2000, 2500])], []))
+  expect press(edit state, "").contains("┈2┈")
+  expect press(edit state, "z").contains("┈●○┈")
+}
+
+test "no answer is taken unless both timelines can be seen" (columns: u8, rows: u8) {
+  var state = double_taps()
+  _ = press(edit state, "a", (columns, rows % 40))
+  expect state.review.answers.is_empty() == (columns < 80 or rows % 40 < 22)
+}
