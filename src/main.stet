@@ -1,4 +1,6 @@
-// whichbeat RECORDINGS
+// whichbeat RECORDINGS FOLDER
+//
+// This is the only module that uses files.
 import cli
 import io
 import screen_io { ScreenIo }
@@ -6,7 +8,9 @@ import system
 import terminal
 import extra/term_ui as ui
 import ./app { App }
+import ./recording { Recording }
 import ./review { Review }
+import ./saved
 import ./study { Study }
 import ./view
 
@@ -14,9 +18,11 @@ import ./view
 data Options {
   // a CSV file with the columns participant, trial, condition, event, time_ms
   recordings: cli.File,
+  // where the decisions and the export are kept
+  folder: cli.File,
 }
 
-Options is cli.Cli { recordings as "RECORDINGS" }
+Options is cli.Cli { recordings as "RECORDINGS", folder as "FOLDER" }
 
 // How long the program has to finish after a signal such as SIGTERM.
 const time_to_stop = 5s
@@ -30,16 +36,63 @@ fn read_study(path: Path) -> Study {
   }
 }
 
+// Two sessions in one folder would overwrite each other's decisions.
+fn take_folder(folder: Path, recordings: Path) -> io.Lock {
+  {
+    if io.is_within(recordings, folder) {
+      fail Failure {
+        message: "choose a folder that doesn't hold the recordings, so that they can't be overwritten",
+      }
+    }
+
+    io.make_folders(folder)
+    io.lock("{folder}/", 0s)
+  } catch io.Error(e) {
+    if e.reason is :busy {
+      fail Failure { message: "another review is open in that folder" }
+    }
+
+    fail Failure { message: "{e}" }
+  }
+}
+
+fn decisions_file(folder: Path) -> Path { "{folder}/decisions.json" }
+
+fn load_review(folder: Path, recordings: [Recording]) -> Review {
+  contents = io.read(decisions_file(folder)) catch e {
+    if e.reason is not :missing { fail Failure { message: "{e}" } }
+    return Review.new(recordings, []) catch _ { panic("nothing is decided yet") }
+  }
+
+  saved.resume(recordings, contents) catch problem { fail Failure { message: problem.message } }
+}
+
+// The screen moves on only once the change is on the disk.
+fn change_and_save(edit state: App, folder: Path, change: fn(edit App)) {
+  var next = state
+  change(edit next)
+  io.save(decisions_file(folder), saved.encode(next.review.value)) catch e {
+    return state.report_problem("That couldn't be saved, so try it again: {e}")
+  }
+
+  state = next
+}
+
+fn carry_out(edit state: App, request: view.Request, folder: Path) {
+  match request {
+    :answer(choice) => change_and_save(edit state, folder, (edit next) => next.answer(choice))
+    :undo => change_and_save(edit state, folder, (edit next) => next.undo())
+  }
+}
+
 fn run(options: Options) -> ui.Ending {
-  recordings = read_study(options.recordings.path()).recordings
-  var state = App.new(Review.new(recordings, []) catch _ { panic("nothing is decided yet") })
+  folder = options.folder.path()
+  experiment = read_study(options.recordings.path())
+  _lock = take_folder(folder, options.recordings.path())
+  var state = App.new(load_review(folder, experiment.recordings))
   (ending, received) = terminal.full_screen(time_to_stop, screen => with ScreenIo = screen.io() {
     ui.run(edit state, (edit draft, edit provider) => with ui.View = edit provider {
-      request = view.show(edit draft) else return
-      match request {
-        :answer(choice) => draft.answer(choice)
-        :undo => draft.undo()
-      }
+      if view.show(edit draft) is some(request) { carry_out(edit draft, request, folder) }
     })
   }) catch e {
     fail Failure { message: "can't use the terminal: {e}" }

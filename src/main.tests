@@ -1,15 +1,26 @@
 // These tests run the real main on a simulated machine.
 import extra/tui
 import server/scenarios {
-  CommandResult, HostProcess, becomes_true, run_command, start_command, write_file,
+  CommandResult, HostProcess, becomes_true, power_loss, read_file, run_command, set_disk_fault,
+  start_command, write_file,
 }
 
-const recordings =
-  "participant,trial,condition,event,time_ms\nann,1,drug,beat,0\nann,1,drug,beat,500\n"
+// A trial with two questions, at beats 3 and 5. It also has a bounce, a stray tap and a skip.
+fn recordings(label: Str = "ann,1,drug") -> Text {
+  var text = "participant,trial,condition,event,time_ms\n"
+  for beat in 0..9 { text.add("{label},beat,{beat * 500}\n") }
+  for tap in "-10.2500 20 500 925 1085 1500 1925 2085 2500 2750 3000 4000".words() {
+    text.add("{label},tap,{tap}\n")
+  }
+
+  text
+}
 
 fn in_lab(scene: fn()) {
-  scenarios.run(main, autostart: false, files: [("taps.csv", recordings)], scene)
+  scenarios.run(main, autostart: false, files: [("taps.csv", recordings())], scene)
 }
+
+fn start_review() -> HostProcess { start_command("taps.csv out", has_terminal: true) }
 
 fn screen(process: HostProcess) -> Text {
   var pane = tui.Pane.new(80, 24, 0)
@@ -27,21 +38,95 @@ fn refusal(message: Str) -> CommandResult {
   CommandResult { exit_code: 1, stderr: "whichbeat: {message}\n" }
 }
 
-test "q is a success, and Ctrl-C isn't" with scenarios {
-  (key, code) = each(("q", 0), ("\x03", 130))
+fn quit(process: HostProcess) {
+  process.type_text("q")
+  expect process.wait_for_exit(1s) == 0
+}
+
+test "decisions outlast Ctrl-C, and can be undone in the next session" with scenarios {
   in_lab(() => {
-    process = start_command("taps.csv", has_terminal: true)
-    press(process, "", "0 open")
-    process.type_text(key)
-    expect process.wait_for_exit(1s) == code
+    first = start_review()
+    press(first, "bx", "0 open, 2 decided")
+    first.type_text("\x03")
+    expect first.wait_for_exit(1s) == 130
+
+    second = start_review()
+    press(second, "u", "Question 1: beat 5")
+    quit(second)
+    press(start_review(), "", "1 open, 1 decided")
+    expect read_file("taps.csv") == recordings()
+  })
+}
+
+test "an accepted decision outlasts a power cut" with scenarios {
+  in_lab(() => {
+    press(start_review(), "b", "1 decided")
+    power_loss()
+    press(start_review(), "", "1 open, 1 decided")
+  })
+}
+
+test "whatever fails, no decision that the screen accepted is lost" with scenarios {
+  in_lab(() => {
+    process = start_review()
+    press(process, "a", "1 decided")
+    simulate(() => {
+      process.type_text("x")
+      _ = becomes_true(1s, () => screen(process).contains("2 decided"))
+    })
+
+    was_accepted = screen(process).contains("2 decided")
+    power_loss()
+    next = start_review()
+    press(next, "", "decided")
+    expect screen(next).contains("2 decided")
+      or (not was_accepted and screen(next).contains("1 decided"))
+  })
+}
+
+test "a decision that can't be saved isn't accepted" with scenarios {
+  in_lab(() => {
+    process = start_review()
+    press(process, "", "2 open")
+    set_disk_fault(:full)
+    press(process, "a", "couldn't be saved")
+    press(process, "", "2 open, 0 decided")
+    set_disk_fault(:ok)
+    press(process, "a", "1 open, 1 decided")
+  })
+}
+
+test "a second session in the same folder is refused until the first ends" with scenarios {
+  in_lab(() => {
+    first = start_review()
+    press(first, "a", "1 decided")
+    expect run_command("taps.csv out") == refusal("another review is open in that folder")
+    quit(first)
+    press(start_review(), "a", "2 decided")
+  })
+}
+
+test "decisions that don't suit the recordings are left alone" with scenarios {
+  in_lab(() => {
+    process = start_review()
+    press(process, "a", "1 decided")
+    quit(process)
+    write_file("taps.csv", recordings().replace("925", "926"))
+    expect run_command("taps.csv out")
+      == refusal("a trial that has decisions is missing from the recordings, or its times differ")
+    write_file("out/decisions.json", "notes")
+    expect run_command("taps.csv out") == refusal("decisions.json is damaged")
+    expect read_file("out/decisions.json") == "notes"
   })
 }
 
 test "it says why it can't start" with scenarios {
   in_lab(() => {
-    expect run_command("none.csv") == refusal(`"none.csv": no such file or folder`)
-    expect run_command("taps.csv").stderr.contains("can't use the terminal")
+    expect run_command("none.csv out") == refusal(`"none.csv": no such file or folder`)
+    expect run_command("taps.csv out").stderr.contains("can't use the terminal")
+    expect run_command("taps.csv .").stderr.contains("doesn't hold the recordings")
     write_file("taps.csv", "participant,trial,condition,event,time_ms\nann,1,drug,clap,0")
-    expect run_command("taps.csv") == refusal("line 2 of the recordings: event must be beat or tap")
+    expect run_command("taps.csv out")
+      == refusal("line 2 of the recordings: event must be beat or tap")
   })
 }

@@ -14,14 +14,24 @@ pub data Answer { trial: Size, decision: Decision }
 pub type Review {
   pub readonly trials: List<Frozen<Trial>>,
   pub readonly answers: List<Answer>,
+  pub readonly fingerprints: List<Text>,
   blind_order: List<Size>,
 }
 
 // `alias` is the number by which the researcher knows the trial.
 pub data Question { trial: Size, alias: Int, doubt: Doubt }
 
-// Identifies a recording by its times alone.
-pub fn fingerprint(recording: Recording) -> Text {
+// Identifies each recording by its times alone. Any that have the same times are numbered.
+pub fn fingerprints_of(recordings: [Recording]) -> List<Text> {
+  var seen = Map<Text, Int>()
+  recordings.map(recording => {
+    hash = hash_of(recording)
+    seen.increment(hash)
+    "{hash}-{seen[hash]}"
+  })
+}
+
+fn hash_of(recording: Recording) -> Text {
   times = "{recording.beats.map(beat => "{beat.micros}").join(",")};"
     + recording.taps.map(tap => "{tap.micros}").join(",")
   codec.hex(sha256.sha256(times))
@@ -34,9 +44,9 @@ pub fn Review.new(recordings: [Recording], answers: [Answer]) -> Review {
   var trials = List<Frozen<Trial>>()
   for at, recording in recordings { trials.push(Frozen.of(Trial.new(recording, decisions[at]))) }
 
-  fingerprints = recordings.map(recording => fingerprint(recording))
+  fingerprints = fingerprints_of(recordings)
   blind_order = List.filled_by(trials.size, at => Size(at)).sorted_by(at => fingerprints[at][..])
-  Review { trials, answers: copy answers, blind_order }
+  Review { trials, answers: copy answers, fingerprints, blind_order }
 }
 
 pub fn Review.open_count(self) -> Int { @trials.sum(trial => trial.doubts.size) }
