@@ -7,7 +7,8 @@ import screen_io { ScreenIo }
 import system
 import terminal
 import extra/term_ui as ui
-import ./app { App }
+import ./app { App, Notice }
+import ./export
 import ./recording { Recording }
 import ./review { Review }
 import ./saved
@@ -78,10 +79,30 @@ fn change_and_save(edit state: App, folder: Path, change: fn(edit App)) {
   state = next
 }
 
-fn carry_out(edit state: App, request: view.Request, folder: Path) {
+fn write_export(edit state: App, folder: Path, experiment: Study) {
+  tables = export.tables(experiment, state.review.value) catch _ {
+    return state.report_problem("The export names the conditions, so decide every stretch first.")
+  }
+
+  {
+    // The counts go first and come back last, so that old ones never sit beside new errors.
+    io.remove("{folder}/left-out.csv")
+    io.save("{folder}/errors.csv", tables.errors)
+    io.save("{folder}/left-out.csv", tables.left_out)
+  } catch e {
+    return state.report_problem("The export is incomplete, so try it again: {e}")
+  }
+
+  state.notice = Notice {
+    text: "Wrote errors.csv and left-out.csv.\n{export.summary(state.review.value)}",
+  }
+}
+
+fn carry_out(edit state: App, request: view.Request, folder: Path, experiment: Study) {
   match request {
     :answer(choice) => change_and_save(edit state, folder, (edit next) => next.answer(choice))
     :undo => change_and_save(edit state, folder, (edit next) => next.undo())
+    :export => write_export(edit state, folder, experiment)
   }
 }
 
@@ -92,7 +113,9 @@ fn run(options: Options) -> ui.Ending {
   var state = App.new(load_review(folder, experiment.recordings))
   (ending, received) = terminal.full_screen(time_to_stop, screen => with ScreenIo = screen.io() {
     ui.run(edit state, (edit draft, edit provider) => with ui.View = edit provider {
-      if view.show(edit draft) is some(request) { carry_out(edit draft, request, folder) }
+      if view.show(edit draft) is some(request) {
+        carry_out(edit draft, request, folder, experiment)
+      }
     })
   }) catch e {
     fail Failure { message: "can't use the terminal: {e}" }

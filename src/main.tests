@@ -43,6 +43,73 @@ fn quit(process: HostProcess) {
   expect process.wait_for_exit(1s) == 0
 }
 
+test "the export has each error, with its times as written, and counts the rest" with scenarios {
+  in_lab(() => {
+    process = start_review()
+    press(
+      process,
+      "bxe",
+      "Kept 7 timing errors. Left out 1 skipped beat, 1 excluded beat, 1 bounce",
+    )
+    expect read_file("out/errors.csv") == """
+      participant,trial,condition,beat,tap,beat_ms,tap_ms,error_ms,paired_by
+      ann,1,drug,1,1,0,-10.2500,-10.250,program
+      ann,1,drug,2,3,500,500,0.000,program
+      ann,1,drug,3,5,1000,1085,85.000,researcher
+      ann,1,drug,4,6,1500,1500,0.000,program
+      ann,1,drug,6,9,2500,2500,0.000,program
+      ann,1,drug,7,11,3000,3000,0.000,program
+      ann,1,drug,9,12,4000,4000,0.000,program
+
+      """
+    counts = read_file("out/left-out.csv") else panic("it was exported")
+    expect counts.lines() == [
+      "participant,trial,condition,beats,taps,pairs,skipped_beats,excluded_beats,bounces,stray_taps,excluded_taps,excluded_stretches",
+      "ann,1,drug,9,12,7,1,1,1,2,2,1",
+    ]
+    expect read_file("taps.csv") == recordings()
+  })
+}
+
+test "nothing is exported while a stretch is open" with scenarios {
+  in_lab(() => {
+    press(start_review(), "ae", "decide every stretch first")
+    expect read_file("out/errors.csv") is none and read_file("out/left-out.csv") is none
+  })
+}
+
+test "an export that fails says so, and leaves no old counts" with scenarios {
+  in_lab(() => {
+    process = start_review()
+    press(process, "aae", "Wrote")
+    press(process, "ux", "Excluded")
+    set_disk_fault(:full)
+    press(process, "e", "The export is incomplete")
+    expect read_file("out/left-out.csv") is none
+  })
+}
+
+test "the screens and the saved decisions are the same whatever the labels" with scenarios {
+  in_lab(() => {
+    write_file("other.csv", recordings("bo,7,placebo"))
+    first = start_review()
+    second = start_command("other.csv other", has_terminal: true)
+    for (keys, expected) in [
+      ("z", "← more"),
+      ("b", "1 open"),
+      ("e", "first"),
+      ("x", "Done"),
+      ("e", "Wrote"),
+    ] {
+      press(first, keys, expected)
+      press(second, keys, expected)
+      expect screen(first) == screen(second)
+    }
+
+    expect read_file("out/decisions.json") == read_file("other/decisions.json")
+  })
+}
+
 test "decisions outlast Ctrl-C, and can be undone in the next session" with scenarios {
   in_lab(() => {
     first = start_review()

@@ -71,6 +71,8 @@ fn bounce_penalty(recording: Recording, tap: Size) -> Int {
   if gap < limit { worst_bounce_penalty * (limit - gap) / limit } else { 0 }
 }
 
+pub fn may_be_bounce(recording: Recording, tap: Size) -> Bool { bounce_penalty(recording, tap) > 0 }
+
 fn Scorer.distance(self, pair: Pair) -> Int { (phase(@recording, pair) - @lead).abs() }
 
 pub fn Scorer.is_offbeat(self, pair: Pair) -> Bool { @distance(pair) > offbeat_phase }

@@ -15,8 +15,15 @@ const muted = Style { dim: true }
 const best_style = Style { color: :cyan, bold: true }
 const rival_style = Style { color: :magenta, bold: true }
 
+const done_text = """
+  No stretch is left to review.
+
+  Press e to export the timing errors, with a count of everything left out.
+  The export names the conditions, so undo anything that you regret first.
+  """
+
 // What a key asks of the caller.
-pub type Request = answer(Choice) | undo
+pub type Request = answer(Choice) | undo | export
 
 pub fn show(edit state: App) -> Request? {
   var request: Request? = none
@@ -46,7 +53,7 @@ fn whole_screen(edit state: App, columns: Int) -> Request? {
     compare(edit state, question, columns)
     if answer_keys(edit state) is some(choice) { request = :answer(choice) }
   } else {
-    ui.panel("Done", padding: (2, 1), () => ui.label("No stretch is left to review."))
+    ui.panel("Done", padding: (2, 1), () => ui.text(done_text))
   }
 
   ui.spacer()
@@ -55,6 +62,8 @@ fn whole_screen(edit state: App, columns: Int) -> Request? {
   })
 
   if ui.is_pressed(:char('u'), help: "undo") { request = :undo }
+  export_help = if state.review.value.open_count() == 0 { "export" } else { "" }
+  if ui.is_pressed(:char('e'), help: export_help) { request = :export }
   request
 }
 

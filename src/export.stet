@@ -1,0 +1,87 @@
+// The tables that a finished review produces. This is the only module that may read the labels.
+import csv
+import ./pairing { Pair }
+import ./review { Review }
+import ./study { Label, Study }
+import ./tally { Tally }
+import ./trial { Trial }
+
+const label_columns = "participant trial condition"
+const error_columns = "beat tap beat_ms tap_ms error_ms paired_by"
+const count_columns = """
+  beats taps pairs skipped_beats excluded_beats bounces stray_taps excluded_taps excluded_stretches
+  """
+
+pub data Tables { errors: Text, left_out: Text }
+pub data Unfinished {}
+
+pub fn tables(study: Study, review: Review) -> Tables {
+  // No condition is read while a stretch is waiting for a decision.
+  claim before Study.unblind(_, _) {
+    every trial in review.trials { trial.doubts.is_empty() }
+  }
+
+  claim fails == any trial in review.trials { not trial.doubts.is_empty() }
+
+  if review.open_count() > 0 { fail Unfinished {} }
+  var errors = with_header(error_columns), left_out = with_header(count_columns)
+  for at, trial in review.trials {
+    label = study.unblind(at)
+    for pair in trial.pairs { add_row(edit errors, label, error_cells(trial.value, pair)) }
+    add_row(edit left_out, label, count_cells(trial.value, tally.left_out(trial.value)))
+  }
+
+  Tables { errors: errors.take_text(), left_out: left_out.take_text() }
+}
+
+// A writer for people would alter cells that look like formulas, and these have to stay exact.
+fn with_header(columns: Str) -> csv.Writer {
+  var writer = csv.Writer.for_programs(',', line_ending: :lf)
+  for name in "{label_columns} {columns}".words() { writer.write_cell(name) }
+  writer.end_row()
+  writer
+}
+
+fn add_row(edit writer: csv.Writer, label: Label, take cells: List<Text>) {
+  writer.write_row([label.participant, label.trial, label.condition] + cells)
+}
+
+fn error_cells(trial: Trial, pair: Pair) -> List<Text> {
+  [
+    "{pair.beat + 1}",
+    "{pair.tap + 1}",
+    trial.recording.beats[pair.beat].written,
+    trial.recording.taps[pair.tap].written,
+    "{trial.recording.error(pair)}",
+    if trial.decisions.any(made => made.stretch.has(pair)) { "researcher" } else { "program" },
+  ]
+}
+
+fn count_cells(trial: Trial, left_out: Tally) -> List<Text> {
+  [
+    trial.recording.beats.size,
+    trial.recording.taps.size,
+    trial.pairs.size,
+    left_out.skipped_beats,
+    left_out.excluded_beats,
+    left_out.bounces,
+    left_out.stray_taps,
+    left_out.excluded_taps,
+    left_out.excluded_stretches,
+  ].map(count => "{count}")
+}
+
+// The totals over all trials, for the screen. They say nothing about any one condition.
+pub fn summary(review: Review) -> Text {
+  pairs = review.trials.sum(trial => trial.pairs.size)
+  all = review.trials.map(trial => tally.left_out(trial.value))
+  counts = [
+    all.sum(one => one.skipped_beats).with_noun("skipped beat", "skipped beats"),
+    all.sum(one => one.excluded_beats).with_noun("excluded beat", "excluded beats"),
+    all.sum(one => one.bounces).with_noun("bounce", "bounces"),
+    all.sum(one => one.stray_taps).with_noun("stray tap", "stray taps"),
+    all.sum(one => one.excluded_taps).with_noun("excluded tap", "excluded taps"),
+  ]
+
+  "Kept {pairs.with_noun("timing error", "timing errors")}. Left out {counts.join(", ")}."
+}
