@@ -61,7 +61,19 @@ pub fn candidates(recording: Recording, tap: Size) -> List<Pair> {
 }
 
 fn phase(recording: Recording, pair: Pair) -> Int {
-  recording.error(pair).units * whole_interval / recording.interval_at(pair.tap)
+  recording.error(pair).units * whole_interval / felt_interval(recording, pair)
+}
+
+// An interval counts for at most one and a half times the one on the beat's other side. Otherwise a
+// tap that's well into a long pause would seem close to the beat.
+fn felt_interval(recording: Recording, pair: Pair) -> Int {
+  var interval = recording.interval_at(pair.tap)
+  for side in [-1, 1] {
+    neighbor = recording.beats.get(pair.beat + side) else continue
+    interval = min(interval, neighbor.since(recording.beats[pair.beat]).abs() * 3 / 2)
+  }
+
+  interval
 }
 
 fn bounce_penalty(recording: Recording, tap: Size) -> Int {

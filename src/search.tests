@@ -31,6 +31,11 @@ test "a changing beat is followed" {
   expect aligned(recorded(beats, taps)) == List.filled_by(7, at => (at, at))
 }
 
+test "a pause in the beat doesn't make the taps in it look close" {
+  paused = recorded([0, 500, 1000, 11_000, 11_500], [0, 500, 900, 1400, 1900, 11_500])
+  expect aligned(paused) == [(0, 0), (1, 1), (2, 2), (5, 4)]
+}
+
 test "nothing is paired if there are no taps near the beats" {
   expect aligned(to_metronome(3, [])) == []
   expect aligned(recorded([0, 1], [-4_000_000_000_000, 4_000_000_000_000])) == []
