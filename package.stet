@@ -5,5 +5,5 @@ limits src/main.stet
   may read $1
   may edit $2
   may run nothing
-  only src/main may use files
+  only src/main, test/run may use files
   only src/export may use src/study.Study.unblind
