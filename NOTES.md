@@ -14,3 +14,14 @@
 5. Every tap and every beat is either in the exported errors or counted as left out.
 6. I'm asked about a stretch when it has competing explanations, and only then.
 7. A decision that the screen has accepted is never lost.
+
+## Other rules
+- A trial is the rows that share a participant, a trial and a condition. Spaces around a cell are ignored.
+- A file is refused if a trial has fewer than two beats, or two at the same time, since it then has no tempo. A trial may have no taps.
+- A time may be from -4e12 to 4e12 ms. Errors are worked out to a microsecond, and times are exported as they were written.
+- A tap that's more than 31% of an interval from where it's expected is never paired unless the researcher chooses that. Beside a pause, an interval counts as at most 1.5 times its neighbor.
+- An unpaired tap counts as a bounce if it follows another by less than 150 ms and less than half an interval, and otherwise as a stray. In an excluded stretch, it counts only as excluded.
+- A decision can raise or settle a question beside it, so the number that are open doesn't always fall by one.
+- Trials may be added to the recordings between sessions, which may change the numbers on the screen. If a trial that has decisions is missing or has other times, the program refuses to start.
+- A decision that can't be saved isn't accepted, and only one session can use a folder at a time.
+- An export stays as it is until the next one, so export again after changing a decision.

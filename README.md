@@ -1,3 +1,65 @@
 # Which Beat Was That
 
-A cleanup queue for finger-tapping experiments. SPEC.md describes it.
+A cleanup queue for finger-tapping experiments. It aligns each trial's taps with its beats, deals with skips, key bounces and stray taps by itself, and asks you only about stretches that have competing explanations. You see each as two timelines, and choose one or exclude the stretch.
+
+    stet build
+    tmp/main sample.csv tmp/results
+
+The first argument is your recordings, and the second is a folder for the results. In the sample, press `a`, `b` and `x` to answer its three questions, `e` to export and `q` to quit. The terminal needs 80 columns and 22 rows.
+
+Were these two taps early, or late?
+
+    beat  ┈┈┈●┈┈┈┈┈┈○┈┈┈┈┈┈●┈┈┈┈┈●┈┈┈┈┈┈●┈┈┈      ┈┈┈●┈┈┈┈┈┈●┈┈┈┈┈┈●┈┈┈┈┈○┈┈┈┈┈┈●┈┈┈
+            ╭╯         ┏━━━┛  ┏━━┛      │           ╭╯      ┗━━┓   ┗━━┓         │
+    tap   ┈┈●┈┈┈┈┈┈┈┈┈┈●┈┈┈┈┈┈●┈┈┈┈┈┈┈┈┈●┈┈┈      ┈┈●┈┈┈┈┈┈┈┈┈┈●┈┈┈┈┈┈●┈┈┈┈┈┈┈┈┈●┈┈┈
+    ms     -50       -255   -255        0          -50       +245   +245        0
+
+| Key | What it does |
+|-|-|
+| `a`, `b` | Chooses timeline A, which scored best, or its rival B |
+| `x` | Excludes the stretch's taps and beats |
+| `n`, `p` | Goes to the next or the previous question |
+| `←`, `→`, `z` | Scrolls a long stretch, and zooms in or out |
+| `u` | Undoes the latest decision, even one from an earlier session |
+| `e` | Exports, once every stretch is decided |
+| `q` | Quits. Each decision is already saved, and the same command resumes |
+
+Trials are shuffled and known only by a number, so you see no condition, participant or trial name.
+
+## Files
+
+The recordings are one UTF-8 CSV file, with a row for each beat and each tap. The rows and columns may be in any order, and other columns are ignored.
+
+    participant,trial,condition,event,time_ms
+    p01,1,quiet,tap,1634.1
+    p01,1,quiet,beat,1651.0
+    p01,1,quiet,beat,2312.8
+
+The folder gets:
+
+- **errors.csv**, with a row for each pair: the trial's labels, the beat's and the tap's numbers and times, `error_ms` (negative if the tap was early), and whether the program or the researcher paired them.
+- **left-out.csv**, with a row for each trial, in which `beats` = `pairs` + `skipped_beats` + `excluded_beats`, and `taps` = `pairs` + `bounces` + `stray_taps` + `excluded_taps`.
+- **decisions.json**, with your answers so far.
+
+## How it aligns
+
+A tap may pair with the beat before it or the beat after it. A pairing earns points for taps that are near where this volunteer usually taps, and for errors that change little from one beat to the next. It loses points for using a likely bounce. The program finds the best pairing of the whole trial, and then searches again with a reward for disagreeing. Wherever the two differ, it asks. The weights are in src/score.stet.
+
+## What's proved, and what isn't
+
+Proved, for every recording and every series of decisions:
+
+- In a trial's alignment, each tap matches at most one beat and each beat at most one tap, in order.
+- After a decision, that one and all earlier ones stand: every chosen pair is in the alignment, and nothing else in a decided stretch is paired. Turning a key into the right decision, undoing one and reloading them are only tested.
+- Aligning, deciding and undoing leave the recorded times as they were. Reading them from the CSV and writing them to the export are only tested.
+- A trial's pairs and its left-out counts add up to its numbers of taps and beats. Which reason each is counted under, and writing the counts out, are only tested.
+- The export reads no label while a stretch is open, and its tables are refused only then.
+
+The compiler keeps the labels from every module but the CSV reader and the export. At run time, the program can write only in the results folder, and refuses one that holds the recordings. Decisions are checked against each other on every realignment.
+
+Only tested:
+
+- The alignment has the best score, and a trial raises a question when another pairing comes close. Both are compared with trying every pairing of small trials.
+- The scores make sense. That was tried on simulated volunteers, and not yet on real ones.
+- The screens, including that they're the same whatever the labels are.
+- An accepted decision survives a crash, a power cut and a full disk.
