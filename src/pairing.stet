@@ -17,8 +17,6 @@ pub fn is_in_order(pairs: [Pair]) -> Bool {
   claim result == in_order(pairs)
 
   for at, pair in pairs {
-    invariant in_order(pairs[..at])
-
     if at > 0 and not pairs[at - 1].precedes(pair) { return false }
   }
 

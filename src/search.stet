@@ -80,12 +80,6 @@ fn pairs_up_to(steps: [Step], last: Size) -> List<Pair> {
 
   var at = last, latest_first: List<Pair> = [steps[last].pair]
   while steps[at].previous is some(previous) {
-    invariant at < steps.size
-    invariant every pair in latest_first {
-      any step in steps { step.pair == pair }
-    }
-
-    invariant every pair in latest_first { pair == steps[at].pair or steps[at].pair.precedes(pair) }
     invariant every j in 0..latest_first.size {
       every i in 0..j { latest_first[j].precedes(latest_first[i]) }
     }

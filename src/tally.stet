@@ -64,13 +64,7 @@ fn fates(count: Size, paired: [Size], excluded: [Span]) -> List<Fate> {
 
   var all = List.filled(count, Fate.unpaired)
   for span in excluded {
-    invariant all.size == count and every fate in all { fate is not :paired }
-
-    for position in span.start..span.end {
-      invariant all.size == count and every fate in all { fate is not :paired }
-
-      all[position] = :excluded
-    }
+    for position in span.start..span.end { all[position] = :excluded }
   }
 
   for done, position in paired {

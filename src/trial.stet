@@ -53,8 +53,6 @@ fn can_hold(recording: Recording, decisions: [Decision]) -> Bool {
   claim if result { are_consistent(decisions) }
 
   for at, decision in decisions {
-    invariant are_consistent(decisions[..at])
-
     stretch = decision.stretch
     if stretch.taps.end > recording.taps.size { return false }
     if stretch.beats.end > recording.beats.size { return false }
@@ -75,7 +73,6 @@ fn align(recording: Recording, decisions: [Decision]) -> (List<Pair>, List<Doubt
   scorer = Scorer.new(recording)
   var pairs = List<Pair>(), found = List<Doubt>()
   for at in 0..decisions.size + 1 {
-    invariant in_order(pairs)
     invariant every i in 0..min(at, decisions.size) { honors(pairs, decisions[i]) }
     invariant at > decisions.size or every pair in pairs {
       at > 0
