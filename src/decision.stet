@@ -16,10 +16,16 @@ pub spec fn is_sound(decision: Decision) -> Bool {
 }
 
 // An alignment has every pair that was chosen, and uses the stretch's taps and beats for no other.
+// This calls nothing that the aligner uses, so that a slip there can't change its meaning.
 pub spec fn honors(alignment: [Pair], decision: Decision) -> Bool {
-  (every pair in decision.pairs() { alignment.has(pair) }) and every pair in alignment {
-    if decision.stretch.taps.has(pair.tap) or decision.stretch.beats.has(pair.beat) {
-      decision.verdict is :chosen(chosen) and chosen.has(pair)
-    }
+  match decision.verdict {
+    :excluded => every pair in alignment { not touches(pair, decision.stretch) }
+    :chosen(chosen) => chosen.all(pair => alignment.has(pair))
+      and alignment.all(pair => chosen.has(pair) or not touches(pair, decision.stretch))
   }
+}
+
+spec fn touches(pair: Pair, stretch: Stretch) -> Bool {
+  stretch.taps.start <= pair.tap < stretch.taps.end
+    or stretch.beats.start <= pair.beat < stretch.beats.end
 }

@@ -38,6 +38,11 @@ fn hash_of(recording: Recording) -> Text {
 }
 
 pub fn Review.new(recordings: [Recording], answers: [Answer]) -> Review {
+  claim if succeeds {
+    result.trials.size == recordings.size
+      and every at, recording in recordings { identical(result.trials[at].recording, recording) }
+  }
+
   var decisions = List.filled(recordings.size, List<Decision>())
   for answer in answers { decisions[answer.trial].push(answer.decision) }
 
