@@ -20,7 +20,7 @@
 - A file is refused if a trial has fewer than two beats, or two at the same time, since it then has no tempo. A trial may have no taps.
 - A time may be from -4e12 to 4e12 ms. Errors are worked out to a microsecond, and times are exported as they were written.
 - A tap that's more than 31% of an interval from where it's expected is never paired unless the researcher chooses that. Beside a pause, an interval counts as at most 1.5 times its neighbor.
-- An unpaired tap counts as a bounce if it follows another by less than 150 ms and less than half an interval, and otherwise as a stray. In an excluded stretch, it counts only as excluded.
+- An unpaired tap counts as a bounce if it follows another by less than 150 ms and less than half an interval, and otherwise as a stray. That's the interval that the tap falls in, or the nearest one if it's outside the beats. In an excluded stretch, it counts only as excluded.
 - A decision can raise or settle a question beside it, so the number that are open doesn't always fall by one.
 - Trials may be added to the recordings between sessions, which may change the numbers on the screen. If a trial that has decisions is missing or has other times, the program refuses to start.
 - A decision that can't be saved isn't accepted, and only one session can use a folder at a time.

@@ -1,14 +1,19 @@
 // Recordings for the other tests.
 import random
 import ./pairing { Pair }
-import ./recording { Recording, Time }
+import ./recording { Milliseconds, Recording, Time }
 
-fn times(milliseconds: [Int]) -> List<Time> {
-  milliseconds.map(time => Time.read("{time}") else panic("that's a time"))
+fn times(micros: [Int]) -> List<Time> {
+  micros.map(time => Time.read("{Milliseconds.units(time)}") else panic("that's a time"))
 }
 
-pub fn recorded(beats: [Int], taps: [Int]) -> Recording {
+pub fn in_micros(beats: [Int], taps: [Int]) -> Recording {
   Recording.new(times(beats), times(taps)) catch _ { panic("the beats are valid") }
+}
+
+// The times are in milliseconds.
+pub fn recorded(beats: [Int], taps: [Int]) -> Recording {
+  in_micros(beats.map(beat => beat * 1000), taps.map(tap => tap * 1000))
 }
 
 // The beats are at 0 ms, 500 ms and so on.

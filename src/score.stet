@@ -83,7 +83,12 @@ fn bounce_penalty(recording: Recording, tap: Size) -> Int {
   if gap < limit { worst_bounce_penalty * (limit - gap) / limit } else { 0 }
 }
 
-pub fn may_be_bounce(recording: Recording, tap: Size) -> Bool { bounce_penalty(recording, tap) > 0 }
+// This doesn't go by the penalty, which rounds down to zero just inside the limit.
+pub fn may_be_bounce(recording: Recording, tap: Size) -> Bool {
+  if tap == 0 { return false }
+  gap = recording.taps[tap].since(recording.taps[tap - 1])
+  gap < bounce_micros and 2 * gap < recording.interval_at(tap)
+}
 
 fn Scorer.distance(self, pair: Pair) -> Int { (phase(@recording, pair) - @lead).abs() }
 
