@@ -24,6 +24,13 @@ pub fn Time.since(self, earlier: Time) -> Int { @micros - earlier.micros }
 
 // Both lists are in order of time. Everywhere else, a tap or a beat is its position here.
 pub type Recording { pub readonly beats: List<Time>, pub readonly taps: List<Time> }
+  claim @beats.size >= 2
+  claim every j, later in @beats {
+    every i in 0..j { @beats[i].micros < later.micros }
+  }
+  claim every j, later in @taps {
+    every i in 0..j { @taps[i].micros <= later.micros }
+  }
 
 pub table Flaw  | message: Str {
   too_few_beats | "has fewer than two beats"

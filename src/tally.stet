@@ -1,5 +1,6 @@
 // Counts what became of every tap and beat in a trial.
 import ./pairing { Span }
+import ./recording { Recording }
 import ./score
 import ./trial { Trial }
 
@@ -21,6 +22,16 @@ pub fn left_out(trial: Trial) -> Tally {
   claim trial.pairs.size + result.skipped_beats + result.excluded_beats
     == trial.recording.beats.size
 
+  // Each is counted under its own reason.
+  spec tap_fates = range_list(0, trial.recording.taps.size).map(tap => tap_fate(trial, tap))
+  spec beat_fates = range_list(0, trial.recording.beats.size).map(beat => beat_fate(trial, beat))
+  claim result.bounces == bounces_before(trial, trial.recording.taps.size)
+  claim result.bounces + result.stray_taps == tap_fates.count(fate => fate is :unpaired)
+  claim result.excluded_taps == tap_fates.count(fate => fate is :excluded)
+  claim result.skipped_beats == beat_fates.count(fate => fate is :unpaired)
+  claim result.excluded_beats == beat_fates.count(fate => fate is :excluded)
+  claim result.excluded_stretches == trial.decisions.count(made => made.verdict is :excluded)
+
   recording = trial.recording
   excluded = trial.decisions.filter(made => made.verdict is :excluded).map(made => made.stretch)
   taps = fates(
@@ -34,9 +45,13 @@ pub fn left_out(trial: Trial) -> Tally {
     excluded.map(stretch => stretch.beats),
   )
 
+  prove taps == tap_fates
+  prove beats == beat_fates
+
   var bounces = 0, stray_taps = 0
   for tap, fate in taps {
     invariant bounces + stray_taps == taps[..tap].count(other => other is :unpaired)
+    invariant bounces == bounces_before(trial, tap)
 
     if fate is not :unpaired { continue }
     if score.may_be_bounce(recording, tap) { bounces += 1 } else { stray_taps += 1 }
@@ -61,6 +76,13 @@ fn fates(count: Size, paired: [Size], excluded: [Span]) -> List<Fate> {
       + result.count(fate => fate is :unpaired)
       + result.count(fate => fate is :excluded)
     == count
+  claim result.size == count
+  claim every at, fate in result {
+    fate == fate_of(
+      paired.any(position => position == at),
+      excluded.any(span => span.start <= at < span.end),
+    )
+  }
 
   var all = List.filled(count, Fate.unpaired)
   for span in excluded {
@@ -77,4 +99,47 @@ fn fates(count: Size, paired: [Size], excluded: [Span]) -> List<Fate> {
   }
 
   all
+}
+
+// The reasons, as NOTES.md gives them. These call nothing that the code above uses.
+spec fn tap_fate(trial: Trial, tap: Int) -> Fate {
+  fate_of(
+    trial.pairs.any(pair => pair.tap == tap),
+    trial.decisions.any(
+      made => made.verdict is :excluded and made.stretch.taps.start <= tap < made.stretch.taps.end
+    ),
+  )
+}
+
+spec fn beat_fate(trial: Trial, beat: Int) -> Fate {
+  fate_of(
+    trial.pairs.any(pair => pair.beat == beat),
+    trial.decisions.any(
+      made => made.verdict is :excluded
+        and made.stretch.beats.start <= beat < made.stretch.beats.end
+    ),
+  )
+}
+
+spec fn fate_of(is_paired: Bool, is_excluded: Bool) -> Fate {
+  if is_paired { :paired } else if is_excluded { :excluded } else { :unpaired }
+}
+
+spec fn bounces_before(trial: Trial, end: Int) -> Int {
+  range_list(0, end)
+    .count(tap => tap_fate(trial, tap) is :unpaired and is_bounce(trial.recording, tap))
+}
+
+spec fn is_bounce(recording: Recording, tap: Int) -> Bool {
+  (taps, beats) = (recording.taps, recording.beats)
+  if not (0 < tap < taps.size) { return false }
+  time = taps[tap].micros
+  gap = time - taps[tap - 1].micros
+  gap < 150_000 and every end in 1..beats.size {
+    // The first interval reaches back forever, and the last one forward.
+    if (end == 1 or beats[end - 1].micros <= time)
+        and (end == beats.size - 1 or time < beats[end].micros) {
+      2 * gap < beats[end].micros - beats[end - 1].micros
+    }
+  }
 }
