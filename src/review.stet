@@ -17,6 +17,10 @@ pub type Review {
   pub readonly fingerprints: List<Text>,
   blind_order: List<Size>,
 }
+  claim @fingerprints.size == @trials.size
+  claim every answer in @answers { answer.trial < @trials.size }
+  // The answers, which get saved, are exactly the decisions that the trials hold.
+  claim every at, trial in @trials { is_permutation(trial.decisions, decisions_for(@answers, at)) }
 
 // `alias` is the number by which the researcher knows the trial.
 pub data Question { trial: Size, alias: Int, doubt: Doubt }
@@ -43,8 +47,17 @@ pub fn Review.new(recordings: [Recording], answers: [Answer]) -> Review {
       and every at, recording in recordings { identical(result.trials[at].recording, recording) }
   }
 
+  claim if succeeds {
+    identical(result.answers, answers) and all_stand(result, answers)
+  }
+
   var decisions = List.filled(recordings.size, List<Decision>())
-  for answer in answers { decisions[answer.trial].push(answer.decision) }
+  for done, answer in answers {
+    invariant every i in 0..done { answers[i].trial < recordings.size }
+    invariant every at, made in decisions { identical(made, decisions_for(answers[..done], at)) }
+
+    decisions[answer.trial].push(answer.decision)
+  }
 
   var trials = List<Frozen<Trial>>()
   for at, recording in recordings { trials.push(Frozen.of(Trial.new(recording, decisions[at]))) }
@@ -83,6 +96,7 @@ pub fn Review.decide(edit self, answer: Answer) {
   require answer.trial < @trials.size
   claim keeps_times(old self, self)
   claim if fails { identical(self, old self) }
+  claim if succeeds { @answers == old @answers + [answer] }
   claim if succeeds { stands_in(@trials[answer.trial].value, answer.decision) }
   claim every at, before in old @trials {
     every earlier in before.decisions { stands_in(@trials[at].value, earlier) }
@@ -95,9 +109,27 @@ pub fn Review.decide(edit self, answer: Answer) {
 // Takes back the latest answer, and returns it.
 pub fn Review.undo(edit self) -> Answer? {
   claim keeps_times(old self, self)
+  claim result == (old @answers).last()
+  claim if result is some(undone) {
+    old @answers == @answers + [undone]
+  } else {
+    identical(self, old self)
+  }
+
+  claim all_stand(self, @answers)
 
   latest = try @answers.pop()
   remaining = @answers.filter(answer => answer.trial == latest.trial).map(answer => answer.decision)
+  prove identical(old @answers, @answers + [latest])
+  prove every at in 0..@trials.size {
+    if at != latest.trial {
+      identical(decisions_for(old @answers, at), decisions_for(@answers, at))
+    }
+  } by {
+    filter_join(@answers, [latest], answer => answer.trial == at)
+  }
+
+  prove identical(remaining, decisions_for(@answers, latest.trial))
   realigned = Trial.new(@trials[latest.trial].recording, remaining) catch _ {
     panic("these decisions held together before")
   }
@@ -113,4 +145,15 @@ spec fn keeps_times(before: Review, after: Review) -> Bool {
 
 spec fn stands_in(trial: Trial, decision: Decision) -> Bool {
   trial.decisions.has(decision) and honors(trial.pairs, decision)
+}
+
+pub spec fn all_stand(review: Review, answers: [Answer]) -> Bool {
+  every answer in answers {
+    answer.trial < review.trials.size
+      and stands_in(review.trials[answer.trial].value, answer.decision)
+  }
+}
+
+spec fn decisions_for(answers: [Answer], trial: Int) -> [Decision] {
+  answers.filter(answer => answer.trial == trial).map(answer => answer.decision)
 }

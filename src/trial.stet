@@ -26,6 +26,8 @@ pub fn Trial.new(take recording: Recording, decisions: [Decision]) -> Trial {
     every decision in decisions { result.decisions.has(decision) }
   }
 
+  claim if succeeds { is_permutation(result.decisions, decisions) }
+
   by_time = decisions.sorted_by(decision => decision.stretch.taps.start)
   if not can_hold(recording, by_time) { fail Contradiction {} }
   (pairs, found) = align(recording, by_time)
@@ -39,6 +41,8 @@ pub fn Trial.with_decision(self, decision: Decision) -> Trial {
   claim if succeeds {
     every earlier in @decisions { result.decisions.has(earlier) }
   }
+
+  claim if succeeds { is_permutation(result.decisions, @decisions + [decision]) }
 
   Trial.new(@recording, @decisions + [decision])
 }
