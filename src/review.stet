@@ -27,15 +27,46 @@ pub data Question { trial: Size, alias: Int, doubt: Doubt }
 
 // Identifies each recording by its times alone. Any that have the same times are numbered.
 pub fn fingerprints_of(recordings: [Recording]) -> List<Text> {
-  var seen = Map<Text, Int>()
-  recordings.map(recording => {
+  claim result.size == recordings.size
+  claim every j in 0..result.size {
+    every i in 0..j { result[i] != result[j] }
+  }
+
+  var seen = Map<Text, Int>(), numbered = List<(Text, Int)>()
+  for recording in recordings {
+    invariant every one in numbered { one.0.size == 64 and one.1 <= (seen.get(one.0) else 0) }
+    invariant every j in 0..numbered.size {
+      every i in 0..j { numbered[i] != numbered[j] }
+    }
+
     hash = hash_of(recording)
     seen.increment(hash)
-    "{hash}-{seen[hash]}"
-  })
+    numbered.push((hash, seen[hash]))
+  }
+
+  prove every j, b in numbered {
+    every i in 0..j { "{numbered[i].0}-{numbered[i].1}" != "{b.0}-{b.1}" }
+  } by {
+    numbers_tell_apart(numbered[i], b)
+  }
+
+  numbered.map(((hash, number)) => "{hash}-{number}")
+}
+
+proof fn numbers_tell_apart(a: (Text, Int), b: (Text, Int)) {
+  require a.0.size == b.0.size and a != b
+  claim "{a.0}-{a.1}" != "{b.0}-{b.1}"
+
+  distinct_ints_print_differently(a.1, b.1)
+  prove "{a.0}-{a.1}".bytes[..a.0.size] == a.0.bytes
+  prove "{b.0}-{b.1}".bytes[..a.0.size] == b.0.bytes
+  prove "{a.0}-{a.1}".bytes[a.0.size + 1..] == signed_decimal(a.1)
+  prove "{b.0}-{b.1}".bytes[a.0.size + 1..] == signed_decimal(b.1)
 }
 
 fn hash_of(recording: Recording) -> Text {
+  claim result.size == 64
+
   times = "{recording.beats.map(beat => "{beat.micros}").join(",")};"
     + recording.taps.map(tap => "{tap.micros}").join(",")
   codec.hex(sha256.sha256(times))
@@ -50,6 +81,8 @@ pub fn Review.new(recordings: [Recording], answers: [Answer]) -> Review {
   claim if succeeds {
     identical(result.answers, answers) and all_stand(result, answers)
   }
+
+  claim if succeeds { result.fingerprints == fingerprints_of(recordings) }
 
   var decisions = List.filled(recordings.size, List<Decision>())
   for done, answer in answers {

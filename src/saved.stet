@@ -2,7 +2,7 @@
 import json { Json }
 import ./decision { Decision }
 import ./recording { Recording }
-import ./review { Answer, Review }
+import ./review { Answer, Review, all_stand }
 
 // A trial is named by its fingerprint, so its answers follow it if the lab's file grows or is
 // sorted, and are never applied to other times.
@@ -17,6 +17,8 @@ pub table Problem | message: LogLine {
 }
 
 pub fn encode(current: Review) -> Text {
+  claim any file: Saved { json.spells(result, file) and lists_answers(file, current) }
+
   answers = current.answers.map(answer => {
     Entry { trial: current.fingerprints[answer.trial], decision: answer.decision }
   })
@@ -25,9 +27,25 @@ pub fn encode(current: Review) -> Text {
 }
 
 pub fn resume(recordings: [Recording], contents: [u8]) -> Review {
+  claim every written: Saved {
+    if succeeds and json.spells(contents, written) { lists_answers(written, result) }
+  }
+
+  claim if succeeds { all_stand(result, result.answers) }
+  claim if succeeds { result.fingerprints == review.fingerprints_of(recordings) }
+  claim if succeeds {
+    result.trials.size == recordings.size
+      and every at, recording in recordings { identical(result.trials[at].recording, recording) }
+  }
+
   file = json.decode_saved<Saved>(contents) catch _ { fail Problem.damaged }
+  fingerprints = review.fingerprints_of(recordings)
   var trials = Map<Text, Size>()
-  for trial, fingerprint in review.fingerprints_of(recordings) { trials[fingerprint] = trial }
+  for trial, fingerprint in fingerprints {
+    invariant every name, at in trials { at < fingerprints.size and fingerprints[at] == name }
+
+    trials[fingerprint] = trial
+  }
 
   answers = file.answers.map(entry => {
     trial = trials.get(entry.trial) else fail Problem.other_times
@@ -35,4 +53,24 @@ pub fn resume(recordings: [Recording], contents: [u8]) -> Review {
   })
 
   Review.new(recordings, answers) catch _ { fail Problem.damaged }
+}
+
+// The file has each of the review's answers, in order, under its trial's fingerprint, and no other.
+spec fn lists_answers(file: Saved, current: Review) -> Bool {
+  file.answers.size == current.answers.size and every at, answer in current.answers {
+    file.answers[at].decision == answer.decision
+      and file.answers[at].trial == current.fingerprints[answer.trial]
+  }
+}
+
+// The next session has the same answers, and they all stand, even if the lab's file has grown.
+pub proof fn answers_outlast_a_session(before: Review, recordings: [Recording]) {
+  claim if encode(before) returns contents and resume(recordings, contents) returns after {
+    after.answers.size == before.answers.size
+      and all_stand(after, after.answers)
+      and every at, answer in before.answers {
+        after.answers[at].decision == answer.decision
+          and after.fingerprints[after.answers[at].trial] == before.fingerprints[answer.trial]
+      }
+  }
 }

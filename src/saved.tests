@@ -1,4 +1,5 @@
-import ./samples { erratic }
+import ./app { App, Choice }
+import ./samples { erratic, in_micros, to_metronome, tuples }
 
 fn after_answers(recordings: [Recording], count: Int) -> Review {
   var current = Review.new(recordings, [])
@@ -45,5 +46,45 @@ test "a changed digit doesn't cause a panic" {
       resumed = resume([erratic(1)], changed) catch _ { continue }
       expect resumed.answers.size == 2
     }
+  }
+}
+
+test "a microsecond's change in any one time is noticed" {
+  original: List<Int> = [0, 500_000, 1_000_000, 0, 425_000, 585_000, 1_000_000]
+  file = encode(after_answers([in_micros(original[..3], original[3..])], 1))
+  var changed = copy original
+  changed[each(0..7)] += 1
+  expect resume([in_micros(changed[..3], changed[3..])], file) fails Problem.other_times
+}
+
+// A change to the fingerprints would lock a lab out of the decisions that it has already made.
+const first_version: [u8] = embed "golden/decisions.json"
+
+test "a file that the first version saved is still read" {
+  recording = to_metronome(7, [0, 500, 925, 1085, 1500, 1925, 2085, 2500, 3000])
+  resumed = resume([recording], first_version)
+  expect tuples(resumed.trials[0].pairs) == [(0, 0), (1, 1), (3, 2), (4, 3), (7, 5), (8, 6)]
+  expect resumed.open_count() == 0
+}
+
+type Action = answer(position: u8, Choice) | undo
+type Actions = List<Action> where it.size <= 12
+
+test "after any answers and undos, the file resumes as the same review" (
+  seed: u64,
+  actions: Actions,
+) {
+  recordings = [erratic(seed), samples.tiny(seed), erratic(seed)]
+  var state = App.new(Review.new(recordings, []))
+  for action in actions {
+    match action {
+      :answer(position, choice) => {
+        state.go_to(position)
+        state.answer(choice)
+      }
+      :undo => state.undo()
+    }
+
+    expect resume(recordings, encode(state.review.value)) == state.review.value
   }
 }
