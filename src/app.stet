@@ -36,6 +36,15 @@ pub fn App.toggle_zoom(edit self) {
 }
 
 pub fn App.answer(edit self, choice: Choice) {
+  // It adds one answer, which is this choice about the question on the screen.
+  claim if (old self).question() is some(asked) {
+    @review.answers.last() is some(given)
+      and @review.answers == (old self).review.answers + [given]
+      and is_answer_to(asked, choice, given)
+  } else {
+    identical(self, old self)
+  }
+
   question = @question() else return
   doubt = question.doubt
   verdict: Verdict = match choice {
@@ -51,7 +60,19 @@ pub fn App.answer(edit self, choice: Choice) {
   @notice.text = "{choice.done} {place(question)}."
 }
 
+spec fn is_answer_to(asked: Question, choice: Choice, given: Answer) -> Bool {
+  given.trial == asked.trial
+    and given.decision.stretch == asked.doubt.stretch
+    and match given.decision.verdict {
+      :excluded => choice is :exclude
+      :chosen(pairs) => (choice is :best and pairs == asked.doubt.best)
+        or (choice is :rival and pairs == asked.doubt.rival)
+    }
+}
+
 pub fn App.undo(edit self) {
+  claim @review.answers == (old self).review.answers[..max((old self).review.answers.size - 1, 0)]
+
   var next = @review.value
   undone = next.undo() else return @report_problem("There's nothing to undo.")
   @move_on(next, undone)

@@ -99,6 +99,12 @@ fn write_export(edit state: App, folder: Path, experiment: Study) {
 }
 
 fn carry_out(edit state: App, request: view.Request, folder: Path, experiment: Study) {
+  // No request changes the review unless all of its new answers are safely on the disk.
+  claim identical(state.review, old state.review)
+    or (last io.save(_, contents, is_durable) returned _
+      and is_durable
+      and saved.holds(contents, state.review.value))
+
   match request {
     :answer(choice) => change_and_save(edit state, folder, (edit next) => next.answer(choice))
     :undo => change_and_save(edit state, folder, (edit next) => next.undo())

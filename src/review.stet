@@ -104,6 +104,10 @@ pub fn Review.open_count(self) -> Int { @trials.sum(trial => trial.doubts.size) 
 
 // Returns the question at this position in the queue, or none if the queue isn't that long.
 pub fn Review.question(self, position: Size) -> Question? {
+  claim if result is some(asked) {
+    asked.trial < @trials.size and @trials[asked.trial].doubts.has(asked.doubt)
+  }
+
   var passed = 0
   for rank, trial in @blind_order {
     open = @trials[trial].doubts

@@ -17,7 +17,7 @@ pub table Problem | message: LogLine {
 }
 
 pub fn encode(current: Review) -> Text {
-  claim any file: Saved { json.spells(result, file) and lists_answers(file, current) }
+  claim holds(result, current)
 
   answers = current.answers.map(answer => {
     Entry { trial: current.fingerprints[answer.trial], decision: answer.decision }
@@ -53,6 +53,10 @@ pub fn resume(recordings: [Recording], contents: [u8]) -> Review {
   })
 
   Review.new(recordings, answers) catch _ { fail Problem.damaged }
+}
+
+pub spec fn holds(contents: [u8], current: Review) -> Bool {
+  any file: Saved { json.spells(contents, file) and lists_answers(file, current) }
 }
 
 // The file has each of the review's answers, in order, under its trial's fingerprint, and no other.

@@ -26,6 +26,9 @@ const done_text = """
 pub type Request = answer(Choice) | undo | export
 
 pub fn show(edit state: App) -> Request? {
+  // Only the caller may change the review, since a change has to be saved first.
+  claim identical(state.review, old state.review)
+
   var request: Request? = none
   ui.with_size((columns, rows) => {
     if columns < least_columns or rows < least_rows {

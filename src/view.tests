@@ -67,3 +67,15 @@ test "no answer is taken unless both timelines can be seen" (columns: u8, rows: 
   _ = press(edit state, "a", (columns, rows % 40))
   expect state.review.answers.is_empty() == (columns < 80 or rows % 40 < 22)
 }
+
+test "a key keeps the error that's drawn under its letter" {
+  (key, title) = each(("a", "A: "), ("b", "B: "))
+  var state = double_taps()
+  lines = press(edit state, "").lines()
+  top = lines.find_where(line => line.contains(title)) else panic("both timelines are drawn")
+  errors = lines[top..].first_where(line => line.contains("ms ")) else panic("each has errors")
+  _ = press(edit state, key)
+  trial = state.review.trials[0]
+  expect errors.contains("{trial.recording.error(trial.pairs[2]).to_int(:half_even)}")
+  expect trial.pairs[2].beat == 2
+}
