@@ -29,7 +29,7 @@ const bounce_micros = 150_000
 const worst_bounce_penalty = 2000
 
 // Another pairing competes with the best if it loses less than this for each pair that they don't
-// share.
+// share. One that loses exactly this much may or may not be asked about.
 pub const doubt_margin = 200
 
 // `lead` is the phase at which this volunteer tends to tap. Most people are a little early.

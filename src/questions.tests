@@ -1,0 +1,143 @@
+// Compares a trial's questions with trying every pairing, before and after each answer.
+import random
+import ./decision { Decision, Verdict }
+import ./exhaustive
+import ./pairing { Pair, Stretch }
+import ./samples { tuples }
+import ./score { Scorer }
+import ./search { Gap }
+import ./trial { Trial }
+
+// A small trial, and what it becomes as its questions are answered at random.
+fn stages(seed: u64) -> List<Trial> {
+  var rng = random.new(seed), current = Trial.new(samples.tiny(seed), [])
+  var all: List<Trial> = [current]
+  while rng.choice(current.doubts) is some(doubt) {
+    verdicts: List<Verdict> = [:chosen(doubt.best), :chosen(doubt.rival), :excluded]
+    current =
+      current.with_decision(Decision { stretch: doubt.stretch, verdict: verdicts[rng.below(3)] })
+    all.push(current)
+  }
+
+  all
+}
+
+fn is_before(pair: Pair, stretch: Stretch) -> Bool {
+  pair.tap < stretch.taps.start and pair.beat < stretch.beats.start
+}
+
+fn is_after(pair: Pair, stretch: Stretch) -> Bool {
+  pair.tap >= stretch.taps.end and pair.beat >= stretch.beats.end
+}
+
+// The pairs that use the stretch or cross it.
+fn part_at(pairs: [Pair], stretch: Stretch) -> List<Pair> {
+  pairs.filter(pair => not is_before(pair, stretch) and not is_after(pair, stretch))
+}
+
+// Every pairing of the whole trial that its decisions allow.
+fn allowed(current: Trial) -> List<List<Pair>> {
+  all = exhaustive.pairings(Scorer.new(current.recording), Gap {
+    stretch: current.recording.whole(),
+  })
+
+  all.filter(pairs => current.decisions.all(made => part_at(pairs, made.stretch) == made.pairs()))
+}
+
+// No steadiness is earned across a decision that pairs nothing.
+fn total(current: Trial, scorer: Scorer, pairs: [Pair]) -> Int {
+  var sum = pairs.sum(pair => scorer.fit(pair))
+  for at, pair in pairs {
+    earlier = pairs.get(at - 1) else continue
+    is_cut = current.decisions.any(
+      made => is_before(earlier, made.stretch) and is_after(pair, made.stretch)
+    )
+    if not is_cut { sum += scorer.steadiness(earlier, pair) }
+  }
+
+  sum
+}
+
+fn differences(one: [Pair], other: [Pair]) -> List<Pair> {
+  one.filter(pair => not other.has(pair)) + other.filter(pair => not one.has(pair))
+}
+
+// This is above zero if `other` is close to the trial's own pairing, and zero if it's on the
+// margin.
+fn slack(current: Trial, scorer: Scorer, other: [Pair]) -> Int {
+  loss = total(current, scorer, current.pairs) - total(current, scorer, other)
+  differences(current.pairs, other).size * score.doubt_margin - loss
+}
+
+fn pairs_not_asked_about(current: Trial) -> List<Pair> {
+  current.pairs.filter(pair => not current.doubts.any(doubt => doubt.stretch.has(pair)))
+}
+
+test "no pairing that the decisions allow scores higher than the trial's own" (seed: u64) {
+  for current in stages(seed) {
+    scorer = Scorer.new(current.recording)
+    expect total(current, scorer, current.pairs)
+      == allowed(current).map(other => total(current, scorer, other)).max()
+  }
+}
+
+test "each question has a reason of its own: a close rival, or an offbeat tap" (seed: u64) {
+  for current in stages(seed) {
+    (scorer, pairings) = (Scorer.new(current.recording), allowed(current))
+    for doubt in current.doubts {
+      expect doubt.best == part_at(current.pairs, doubt.stretch)
+      expect not doubt.rival.any(pair => doubt.best.has(pair))
+
+      // An exclusion throws the whole stretch away, so it mustn't be wider than the dispute.
+      disputed = doubt.best + doubt.rival
+      Stretch { taps, beats } = doubt.stretch
+      expect disputed.map(pair => pair.tap).min() == taps.start
+      expect disputed.map(pair => pair.tap).max() == taps.end - 1
+      expect disputed.map(pair => pair.beat).min() == beats.start
+      expect disputed.map(pair => pair.beat).max() == beats.end - 1
+
+      with_rival = differences(current.pairs, disputed).sorted_by(pair => pair.tap)
+      expect pairings.has(with_rival)
+      expect slack(current, scorer, with_rival) >= 0
+        or doubt.best.any(pair => scorer.is_offbeat(pair))
+    }
+  }
+}
+
+test "each stretch with a close rival is asked about, or waits for the question beside it" (
+  seed: u64,
+) {
+  for current in stages(seed) {
+    (scorer, settled) = (Scorer.new(current.recording), pairs_not_asked_about(current))
+    for other in allowed(current).filter(other => slack(current, scorer, other) > 0) {
+      // A question elsewhere doesn't count, so no pair that's beyond dispute may lie between them.
+      undisputed = settled.filter(pair => other.has(pair))
+      expect differences(current.pairs, other).any(changed => current.doubts.any(doubt => {
+        undisputed.all(pair => (pair.tap < changed.tap) == is_before(pair, doubt.stretch))
+      }))
+    }
+  }
+}
+
+test "together, the rivals that are shown are the closest that there are" (seed: u64) {
+  for current in stages(seed) {
+    scorer = Scorer.new(current.recording)
+    unchosen =
+      current.pairs.filter(pair => not current.decisions.any(made => made.pairs().has(pair)))
+    offbeat = unchosen.filter(pair => scorer.is_offbeat(pair))
+    rivals = allowed(current).filter(other => not offbeat.any(pair => other.has(pair)))
+    shown = (
+      pairs_not_asked_about(current) + current.doubts.flat_map(doubt => doubt.rival)
+    ).sorted_by(pair => pair.tap)
+    expect rivals.has(shown)
+    expect slack(current, scorer, shown) == rivals.map(other => slack(current, scorer, other)).max()
+  }
+}
+
+test "a rival that waited is asked about once the question beside it is answered" {
+  beats = [0, 500, 900, 1200, 1800, 2300, 2700]
+  open = Trial.new(samples.recorded(beats, [-400, 1120, 1320, 2150, 2270]), [])
+  [first] = open.doubts else panic("the last two taps wait")
+  next = open.with_decision(Decision { stretch: first.stretch, verdict: :chosen(first.best) })
+  expect next.doubts.map(doubt => tuples(doubt.best + doubt.rival)) == [[(4, 5), (3, 5)]]
+}
