@@ -69,3 +69,15 @@ test "simulated volunteers are paired as they meant, and only a drift raises a q
     expect found.size == if drifts { 1 } else { 0 }
   }
 }
+
+test "a tap that's even a microsecond over 31% from its beat is only paired by the researcher" {
+  (direction, excess) = (each(1, -1), each(0, 1, 499))
+
+  // Its neighbors are 26% off, which holds it in place and leaves the expected phase at zero.
+  delays = [0, 130_000, 130_000, 155_000 + excess, 130_000, 130_000, 0]
+  beats = List.filled_by(7, beat => beat * 500_000)
+  taps = List.filled_by(7, tap => beats[tap] + direction * delays[tap])
+  (best, found) = best_and_doubts(samples.in_micros(beats, taps))
+  expect best.has(Pair { tap: 3, beat: 3 })
+  expect is_asked_about(found, Pair { tap: 3, beat: 3 }) == (excess > 0)
+}

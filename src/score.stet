@@ -92,7 +92,12 @@ pub fn may_be_bounce(recording: Recording, tap: Size) -> Bool {
 
 fn Scorer.distance(self, pair: Pair) -> Int { (phase(@recording, pair) - @lead).abs() }
 
-pub fn Scorer.is_offbeat(self, pair: Pair) -> Bool { @distance(pair) > offbeat_phase }
+// This doesn't go by the phase, which is rounded.
+pub fn Scorer.is_offbeat(self, pair: Pair) -> Bool {
+  interval = i128(felt_interval(@recording, pair))
+  offset = i128(@recording.error(pair).units) * whole_interval - interval * @lead
+  max(offset, -offset) > interval * offbeat_phase
+}
 
 pub fn Scorer.fit(self, pair: Pair) -> Int {
   distance = @distance(pair)
