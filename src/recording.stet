@@ -4,8 +4,7 @@ import ./pairing { Pair, Span, Stretch }
 
 pub type Milliseconds = Decimal(3)
 
-// A time is read as a float, which holds every microsecond up to here. That's over a century, so
-// times may count from 1970.
+// This is over a century, so times may count from 1970.
 type Micros = Int where -4_000_000_000_000_000 <= it <= 4_000_000_000_000_000
 
 // Calculations use `micros`. An export repeats `written`, so that not even a last digit changes.
@@ -15,8 +14,28 @@ pub type Time { pub readonly micros: Micros, pub readonly written: Text }
 pub fn Time.read(written: Str) -> Time? {
   claim if result is some(time) { time.written == written }
 
-  rounded = try Milliseconds.from_float(try written.to_float(), :half_even)
-  Time { micros: try Micros.of(rounded.units), written }
+  Time { micros: try Micros.of(try nearest_micros(written)), written }
+}
+
+// Rounds the digits themselves, with a tie going to the even microsecond. A float would round
+// twice, and so could be a microsecond off for a time that counts from 1970.
+fn nearest_micros(written: Str) -> Int? {
+  if Milliseconds.read(written) is some(exact) { return exact.units }
+
+  // The float checks the spelling, and deals with an exponent that's far out either way.
+  magnitude = (try written.to_float()).abs()
+  if magnitude < 0.0004 { return 0 }
+
+  lowercase = written.lower_ascii()
+  (mantissa, exponent) = lowercase.trim_prefix("+").trim_prefix("-").cut('e')
+  (whole, fraction) = mantissa.cut('.')
+  point = 1 + whole.size + (try (exponent else "0").to_int()) + 3
+  digits = "0{whole}{fraction else ""}".pad_end(point, '0')
+  kept = try Micros.of(try digits[..point].to_int())
+  dropped = digits[point..]
+  half = "5".pad_end(dropped.size, '0')
+  rounded = if dropped > half or (dropped == half and kept % 2 == 1) { kept + 1 } else { kept }
+  if written.starts_with("-") { -rounded } else { rounded }
 }
 
 // The microseconds from `earlier` to this time.

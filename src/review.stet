@@ -4,7 +4,7 @@ import codec
 import sha256
 import ./decision { Decision, honors }
 import ./doubts { Doubt }
-import ./recording { Recording }
+import ./recording { Milliseconds, Recording, Time }
 import ./trial { Trial }
 
 pub data Answer { trial: Size, decision: Decision }
@@ -67,9 +67,16 @@ proof fn numbers_tell_apart(a: (Text, Int), b: (Text, Int)) {
 fn hash_of(recording: Recording) -> Text {
   claim result.size == 64
 
-  times = "{recording.beats.map(beat => "{beat.micros}").join(",")};"
-    + recording.taps.map(tap => "{tap.micros}").join(",")
+  times = "{recording.beats.map(beat => "{hashed_micros(beat)}").join(",")};"
+    + recording.taps.map(tap => "{hashed_micros(tap)}").join(",")
   codec.hex(sha256.sha256(times))
+}
+
+// Saved fingerprints round each time as a float, which may differ from `micros` past 15 digits.
+fn hashed_micros(time: Time) -> Int {
+  if time.written.size <= 15 { return time.micros }
+  float = time.written.to_float() else panic("a time is a number")
+  Milliseconds.from_float(float, :half_even)?.units else panic("a time is in range")
 }
 
 pub fn Review.new(recordings: [Recording], answers: [Answer]) -> Review {

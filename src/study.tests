@@ -1,3 +1,5 @@
+import ./recording { Milliseconds }
+
 const header = "participant,trial,condition,event,time_ms\n"
 
 fn problem_in(text: Str) -> Text {
@@ -26,6 +28,35 @@ test "a time keeps its digits, and is rounded to a microsecond only for calculat
   expect time.written == "523.1006000238419" and time.micros == 523_101
   expect Time.read("3999999999999.999")?.micros == 3_999_999_999_999_999
   expect Time.read(each("", "NA", "NaN", "inf", "5e12", "-1e300")) is none
+}
+
+fn micros_in(written: Str) -> Int? { Time.read(written)?.micros }
+
+test micros_in {
+  "1800000000000.0014"        => 1_800_000_000_000_001
+  "-3999999997044.835423"     => -3_999_999_997_044_835
+  "0.0005"                    => 0
+  "0.00050000000000000000001" => 1
+  "-.0015"                    => -2
+  "6e-4"                      => 1
+  "+25.E-4"                   => 2
+  "1e0003"                    => 1_000_000
+  "1e-99999999999999999999"   => 0
+  "0e99999999999999999999"    => 0
+  "4e12"                      => 4_000_000_000_000_000
+  "-4e12"                     => -4_000_000_000_000_000
+  "4000000000000.001"         => none
+  "-4000000000000.0006"       => none
+  "9223372036854775.8079"     => none
+  "1e99999999999999999999"    => none
+  "1.0005x"                   => none
+}
+
+test "a time of up to 15 digits rounds as a float does" (digits: i32, exponent: i8) {
+  written = "{digits}.5e{exponent % 16}"
+  rounded = Milliseconds.from_float(written.to_float() else panic("that's a number"), :half_even)
+  is_in_range = rounded is some(time) and time.units.abs() <= 4_000_000_000_000_000
+  expect micros_in(written) == if is_in_range { rounded?.units } else { none }
 }
 
 test "a mistake is reported by its line, without quoting it" {

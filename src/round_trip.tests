@@ -1,0 +1,149 @@
+// Follows generated times from the lab's file, through a review, to the exported tables. What's
+// expected is worked out from the numbers that went into the file, and not from what was read.
+import csv
+import random { Rng }
+import ./app { App, Choice }
+import ./export
+import ./review { Review }
+import ./study { Study }
+import ./trial { Trial }
+
+// The file's rows are sorted by `rank`, which is random.
+data Event { nanos: Int, written: Text, rank: u64 }
+
+// The beats and the taps are in order of time.
+data Original { label: List<Text>, beats: List<Event>, taps: List<Event> }
+
+// Rounds to the nearest, and a tie to the even one.
+fn Event.micros(self) -> Int {
+  (below, rest) = (@nanos.floor_div(1000), @nanos.floor_mod(1000))
+  if rest > 500 or (rest == 500 and below % 2 != 0) { below + 1 } else { below }
+}
+
+fn with_places(units: Int, places: Size) -> Text {
+  scale = 10.pow(places)
+  "{if units < 0 { "-" } else { "" }}{units.abs() / scale}.{(units.abs() % scale).zero_pad(places)}"
+}
+
+fn event_at(edit rng: Rng, nanos: Int) -> Event {
+  plain = with_places(nanos, 6)
+  written = match rng.below(5) {
+    0 => plain.trim_suffix("000").trim_suffix(".000")
+    1 => "{nanos}e-6"
+    2 => "{with_places(nanos, 9)}E+03"
+    3 if nanos >= 0 => "+00{plain}0000000000"
+    else => plain
+  }
+
+  Event { nanos, written, rank: rng.next() }
+}
+
+fn original(edit rng: Rng, take label: List<Text>) -> Original {
+  // The clock starts near zero, in 1970, or close to either limit.
+  start =
+    [-2000, 1_800_000_000_000, -3_999_999_999_000, 3_999_999_990_000][rng.below(4)] * 1_000_000
+  tick = [1, 100, 1000, 1_000_000][rng.below(4)]
+  ticks_per_ms = 1_000_000 / tick
+  var now = start, beats = List<Event>(), taps = List<Int>()
+  for _ in 0..rng.between(2, 12) {
+    now += rng.between(200 * ticks_per_ms, 700 * ticks_per_ms) * tick
+    beats.push(event_at(edit rng, now))
+    for _ in 0..rng.below(3) {
+      tap = now + rng.between(-200 * ticks_per_ms, 200 * ticks_per_ms) * tick
+      taps.push_unique(tap)
+      if rng.chance(0.1) { taps.push_unique(tap + tick) }
+    }
+  }
+
+  // Taps in the same microsecond keep the order of their rows.
+  in_order = taps.map(tap => event_at(edit rng, tap)).sorted_by(tap => (tap.micros(), tap.rank))
+  Original { label, beats, taps: in_order }
+}
+
+fn lab_file(originals: [Original]) -> Text {
+  var rows = List<(u64, List<Text>)>()
+  for one in originals {
+    rows.append(one.beats.map(beat => (beat.rank, one.label + ["beat", beat.written])))
+    rows.append(one.taps.map(tap => (tap.rank, one.label + ["tap", " {tap.written} "])))
+  }
+
+  var writer = csv.Writer.for_programs(',')
+  writer.write_row(["participant", "trial", "condition", "event", "time_ms"])
+  for (_, row) in rows.sorted() { writer.write_row(row) }
+  writer.take_text()
+}
+
+fn error_rows(one: Original, reviewed: Trial) -> List<List<Text>> {
+  reviewed.pairs.map(pair => {
+    (beat, tap) = (one.beats[pair.beat], one.taps[pair.tap])
+    was_chosen = reviewed.decisions.any(made => made.pairs().has(pair))
+    one.label + [
+      "{pair.beat + 1}",
+      "{pair.tap + 1}",
+      beat.written,
+      tap.written,
+      with_places(tap.micros() - beat.micros(), 3),
+      if was_chosen { "researcher" } else { "program" },
+    ]
+  })
+}
+
+fn is_bounce(one: Original, tap: Size) -> Bool {
+  earlier = one.taps.get(tap - 1) else return false
+  time = one.taps[tap].micros()
+  end = one.beats.count(beat => beat.micros() <= time).clamp(1, one.beats.size - 1)
+  2 * (time - earlier.micros())
+    < min(300_000, one.beats[end].micros() - one.beats[end - 1].micros())
+}
+
+fn count_row(one: Original, reviewed: Trial) -> List<Text> {
+  excluded = reviewed.decisions.filter(made => made.verdict is :excluded).map(made => made.stretch)
+  excluded_beats = excluded.sum(stretch => stretch.beats.size())
+  unpaired = List.filled_by(one.taps.size, tap => Size(tap)).filter(tap => {
+    not reviewed.pairs.any(pair => pair.tap == tap)
+      and not excluded.any(stretch => stretch.taps.has(tap))
+  })
+
+  one.label
+    + [
+      one.beats.size,
+      one.taps.size,
+      reviewed.pairs.size,
+      one.beats.size - reviewed.pairs.size - excluded_beats,
+      excluded_beats,
+      unpaired.count(tap => is_bounce(one, tap)),
+      unpaired.count(tap => not is_bounce(one, tap)),
+      excluded.sum(stretch => stretch.taps.size()),
+      excluded.size,
+    ].map(count => "{count}")
+}
+
+test "the tables have the times as they were written, with the right errors and counts" (
+  seed: u64,
+) {
+  var rng = random.new(seed)
+  originals = [
+    original(edit rng, ["Lee, \"Zoë\"", "01", "=fast"]),
+    original(edit rng, ["Lee, \"Zoë\"", "01", "two\nlines"]),
+    original(edit rng, ["Lee, \"Zoë\"", "1", "=fast"]),
+    original(edit rng, ["", "01", "=fast"]),
+  ]
+
+  experiment = Study.read(lab_file(originals))
+  var state = App.new(Review.new(experiment.recordings, []))
+  while state.question() is not none {
+    if rng.chance(0.2) { state.undo() } else { state.answer(Choice.all[rng.below(3)]) }
+  }
+
+  var errors = List<List<Text>>(), counts = List<List<Text>>()
+  for at, one in originals.sorted_by(
+    one => (one.beats + one.taps).map(event => event.rank).sorted()
+  ) {
+    errors.append(error_rows(one, state.review.trials[at].value))
+    counts.push(count_row(one, state.review.trials[at].value))
+  }
+
+  tables = export.tables(experiment, state.review.value)
+  expect csv.rows(tables.errors, ',')[1..] == errors
+  expect csv.rows(tables.left_out, ',')[1..] == counts
+}
