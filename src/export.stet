@@ -1,6 +1,7 @@
 // The tables that a finished review produces. This is the only module that may read the labels.
 import csv
 import ./pairing { Pair }
+import ./recording { Milliseconds }
 import ./review { Review }
 import ./study { Label, Study }
 import ./tally { Tally }
@@ -47,6 +48,12 @@ fn add_row(edit writer: csv.Writer, label: Label, take cells: List<Text>) {
 }
 
 fn error_cells(trial: Trial, pair: Pair) -> List<Text> {
+  require pair.beat < trial.recording.beats.size and pair.tap < trial.recording.taps.size
+  spec beat = trial.recording.beats[pair.beat]
+  spec tap = trial.recording.taps[pair.tap]
+  claim result.size == 6 and result[2] == beat.written and result[3] == tap.written
+  claim Milliseconds.read(result[4]) is some(error) and error.units == tap.micros - beat.micros
+
   [
     "{pair.beat + 1}",
     "{pair.tap + 1}",

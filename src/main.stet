@@ -28,6 +28,9 @@ Options is cli.Cli { recordings as "RECORDINGS", folder as "FOLDER" }
 // How long the program has to finish after a signal such as SIGTERM.
 const time_to_stop = 5s
 
+// Only the finished tables can hold a label, so no message or summary can.
+claim never uses Study.unblind except [export.tables]
+
 type Failure { message: LogLine }
 
 fn read_study(path: Path) -> Study {

@@ -57,6 +57,11 @@ pub table Flaw  | message: Str {
 }
 
 pub fn Recording.new(take beats: List<Time>, take taps: List<Time>) -> Recording {
+  // Sorting loses no time, and makes none up.
+  claim if succeeds {
+    is_permutation(result.beats, old beats) and is_permutation(result.taps, old taps)
+  }
+
   if beats.size < 2 { fail Flaw.too_few_beats }
   beats.sort_by_int(beat => beat.micros)
   taps.sort_by_int(tap => tap.micros)
