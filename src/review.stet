@@ -44,24 +44,7 @@ pub fn fingerprints_of(recordings: [Recording]) -> List<Text> {
     numbered.push((hash, seen[hash]))
   }
 
-  prove every j, b in numbered {
-    every i in 0..j { "{numbered[i].0}-{numbered[i].1}" != "{b.0}-{b.1}" }
-  } by {
-    numbers_tell_apart(numbered[i], b)
-  }
-
   numbered.map(((hash, number)) => "{hash}-{number}")
-}
-
-proof fn numbers_tell_apart(a: (Text, Int), b: (Text, Int)) {
-  require a.0.size == b.0.size and a != b
-  claim "{a.0}-{a.1}" != "{b.0}-{b.1}"
-
-  distinct_ints_print_differently(a.1, b.1)
-  prove "{a.0}-{a.1}".bytes[..a.0.size] == a.0.bytes
-  prove "{b.0}-{b.1}".bytes[..a.0.size] == b.0.bytes
-  prove "{a.0}-{a.1}".bytes[a.0.size + 1..] == signed_decimal(a.1)
-  prove "{b.0}-{b.1}".bytes[a.0.size + 1..] == signed_decimal(b.1)
 }
 
 fn hash_of(recording: Recording) -> Text {

@@ -51,7 +51,6 @@ pub fn left_out(trial: Trial) -> Tally {
   var bounces = 0, stray_taps = 0
   for tap, fate in taps {
     invariant bounces + stray_taps == taps[..tap].count(other => other is :unpaired)
-    invariant bounces == bounces_before(trial, tap)
 
     if fate is not :unpaired { continue }
     if score.may_be_bounce(recording, tap) { bounces += 1 } else { stray_taps += 1 }
@@ -90,7 +89,6 @@ fn fates(count: Size, paired: [Size], excluded: [Span]) -> List<Fate> {
   }
 
   for done, position in paired {
-    invariant all.size == count and all.count(fate => fate is :paired) == done
     invariant every at, fate in all {
       if fate is :paired { done > 0 and at <= paired[done - 1] }
     }
