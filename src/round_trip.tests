@@ -146,4 +146,14 @@ test "the tables have the times as they were written, with the right errors and 
   tables = export.tables(experiment, state.review.value)
   expect csv.rows(tables.errors, ',')[1..] == errors
   expect csv.rows(tables.left_out, ',')[1..] == counts
+
+  // The screen shows the totals of these columns.
+  header = csv.rows(tables.left_out, ',')[0]
+  totals = "pairs skipped_beats excluded_beats bounces stray_taps excluded_taps".words()
+    .map(name => {
+      column = header.find(name) else panic("that's a column")
+      counts.sum(row => row[column].to_int() else panic("that's a count"))
+    })
+
+  expect export.summary(state.review.value).words().filter_map(word => word.to_int()) == totals
 }
