@@ -5,6 +5,7 @@
 - **May a half-finished review be exported?** An export names the conditions, so for now it's refused until every stretch is decided.
 - **What do the lab's files look like?** The spec gives no format. README.md describes the CSV that was chosen.
 - **How close must two explanations be to compete?** The weights in src/score.stet were set on simulated volunteers, and should be tried on the lab's own recordings.
+- **Should choosing to pair nothing split a trial, as an exclusion does?** For now it does. So even agreeing with timeline A can raise a question beside it, or settle a close rival that was never shown.
 
 ## Rules that must always hold
 1. Each tap matches at most one beat and each beat at most one tap, always in order.
