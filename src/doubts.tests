@@ -34,6 +34,11 @@ test "a run of taps between beats is one question: all late, or all early" {
     == ["[(2, 2), (3, 3), (4, 4), (5, 5)] or [(2, 3), (3, 4), (4, 5), (5, 6)]"]
 }
 
+test "a late tap before a long rest and an early one after it are two questions" {
+  expect questions(to_metronome(60, [0, 500, 1145, 28_355, 29_000, 29_500]))
+    == ["[(2, 2)] or []", "[(3, 57)] or []"]
+}
+
 test "a trial that's between beats throughout is in doubt, however long and steady" {
   delay = each(170, 250, 330)
   (best, found) = best_and_doubts(to_metronome(200, List.filled_by(199, at => at * 500 + delay)))
