@@ -1,3 +1,4 @@
+import random
 import ./exhaustive
 import ./recording { Recording }
 import ./samples { to_metronome, tuples }
@@ -37,6 +38,16 @@ test "a run of taps between beats is one question: all late, or all early" {
 test "a late tap before a long rest and an early one after it are two questions" {
   expect questions(to_metronome(60, [0, 500, 1145, 28_355, 29_000, 29_500]))
     == ["[(2, 2)] or []", "[(3, 57)] or []"]
+}
+
+test "no question holds three beats in a row that have no tap near them" (seed: u64) {
+  var rng = random.new(seed)
+  taps = List.filled_by(30, _ => rng.between(0, 30_000))
+  for doubt in best_and_doubts(to_metronome(60, taps)).1 {
+    for middle in doubt.stretch.beats.start + 1..doubt.stretch.beats.end - 1 {
+      expect taps.any(tap => (tap - middle * 500).abs() < 1000)
+    }
+  }
 }
 
 test "a trial that's between beats throughout is in doubt, however long and steady" {
