@@ -22,6 +22,7 @@
 - A time may be from -4e12 to 4e12 ms. Times are exported as they were written. For everything else, including errors, each is rounded to the nearest microsecond, and a tie to the even one. Taps in the same microsecond keep the order of their rows.
 - A tap that's more than 31% of an interval from where it's expected is never paired unless the researcher chooses that. Beside a pause, an interval counts as at most 1.5 times its neighbor.
 - An unpaired tap counts as a bounce if it follows another by less than 150 ms and less than half an interval, and otherwise as a stray. That's the interval that the tap falls in, or the nearest one if it's outside the beats. In an excluded stretch, it counts only as excluded.
+- Disputed pairs that are more than three beats apart, with none between them, are separate questions.
 - A decision can raise or settle a question beside it, so the number that are open doesn't always fall by one. Two close rivals with no settled pair between them may be asked about one at a time.
 - A stretch that's excluded, or chosen to have no pairs, splits its trial: the taps on one side no longer count as evidence for those on the other.
 - Trials may be added to the recordings between sessions, which may change the numbers on the screen. If a trial that has decisions is missing or has other times, the program refuses to start.

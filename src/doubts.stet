@@ -21,11 +21,32 @@ pub fn find(scorer: Scorer, gap: Gap, best: [Pair]) -> List<Doubt> {
 
   var found = List<Doubt>()
   for at, run in best_runs {
-    stretch = stretch_around(run + rival_runs[at]) else continue
-    found.push(Doubt { stretch, best: run, rival: rival_runs[at] })
+    for disputed in separate_disputes(run + rival_runs[at]) {
+      found.push(Doubt {
+        stretch: stretch_around(disputed) else panic("a dispute has a pair"),
+        best: disputed.filter(pair => in_best.has(pair)),
+        rival: disputed.filter(pair => not in_best.has(pair)),
+      })
+    }
   }
 
   found
+}
+
+// Cuts the pairs wherever they're too far apart to be evidence for each other.
+fn separate_disputes(pairs: [Pair]) -> List<List<Pair>> {
+  by_beat = pairs.sorted_by(pair => pair.beat)
+  var disputes = List<List<Pair>>(), start = 0
+  for at, pair in by_beat {
+    if by_beat.get(at + 1) is some(next) and next.beat - pair.beat <= score.steady_beats {
+      continue
+    }
+
+    disputes.push(by_beat[start..at + 1])
+    start = at + 1
+  }
+
+  disputes
 }
 
 // The rival may not agree on a tap that's between beats, so only the researcher can pair one.

@@ -20,7 +20,7 @@ const offbeat_phase_per_point = 2
 const best_steadiness = 600
 
 // A volunteer isn't expected to hold a phase across more beats or taps than these.
-const steady_beats = 3
+pub const steady_beats = 3
 pub const steady_taps = 8
 
 // A tap that follows another this closely may be a bounce of the key, and is likelier to be one the
