@@ -34,6 +34,22 @@ test "a decision changes what's doubtful beside it" {
   expect alone.doubts.map(doubt => tuples(doubt.best + doubt.rival)) == [[(5, 5)]]
 }
 
+// The questions that are left after agreeing that the middle one of three taps is a stray.
+fn after_agreeing(taps: [Int]) -> List<List<(Int, Int)>> {
+  open = Trial.new(to_metronome(6, taps), [])
+  [doubt] = open.doubts else panic("only the middle tap is asked about")
+  agreed = open.with_decision(Decision { stretch: doubt.stretch, verdict: :chosen(doubt.best) })
+  agreed.doubts.map(left => tuples(left.best + left.rival))
+}
+
+test "agreeing to leave a tap out doesn't unsettle the pairs beside it" {
+  expect after_agreeing([400, 740, 1550]) == []
+}
+
+test "agreeing to leave a tap out doesn't lose the question that was waiting beside it" {
+  expect after_agreeing([1020, 1320, 2170]) == [[(2, 4)]]
+}
+
 test "decisions that can't all hold are refused" {
   first = decided((1, 3), (1, 3), :excluded)
   second = each(
