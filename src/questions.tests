@@ -44,13 +44,15 @@ fn allowed(current: Trial) -> List<List<Pair>> {
   all.filter(pairs => current.decisions.all(made => part_at(pairs, made.stretch) == made.pairs()))
 }
 
-// No steadiness is earned across a decision that pairs nothing.
+// No steadiness is earned across an excluded stretch.
 fn total(current: Trial, scorer: Scorer, pairs: [Pair]) -> Int {
   var sum = pairs.sum(pair => scorer.fit(pair))
   for at, pair in pairs {
     earlier = pairs.get(at - 1) else continue
     is_cut = current.decisions.any(
-      made => is_before(earlier, made.stretch) and is_after(pair, made.stretch)
+      made => made.verdict is :excluded
+        and is_before(earlier, made.stretch)
+        and is_after(pair, made.stretch)
     )
     if not is_cut { sum += scorer.steadiness(earlier, pair) }
   }
