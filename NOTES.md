@@ -5,7 +5,7 @@
 - **May a half-finished review be exported?** An export names the conditions, so for now it's refused until every stretch is decided.
 - **What do the lab's files look like?** The spec gives no format. README.md describes the CSV that was chosen.
 - **How close must two explanations be to compete?** The weights in src/score.stet were set on simulated volunteers, and should be tried on the lab's own recordings.
-- **Should choosing to pair nothing split a trial, as an exclusion does?** For now it does. So even agreeing with timeline A can raise a question beside it, or settle a close rival that was never shown.
+- **Should an exclusion split a trial?** For now the pairs on one side no longer steady those on the other, since what lies between is unreliable. So excluding one or two beats can raise a question beside them, settle one unseen, or rarely leave out a pair that was drawn as settled. The alternative is to score across it, as across a stretch that's chosen to have no pairs.
 
 ## Rules that must always hold
 1. Each tap matches at most one beat and each beat at most one tap, always in order.
@@ -24,7 +24,7 @@
 - An unpaired tap counts as a bounce if it follows another by less than 150 ms and less than half an interval, and otherwise as a stray. That's the interval that the tap falls in, or the nearest one if it's outside the beats. In an excluded stretch, it counts only as excluded.
 - Disputed pairs that are more than three beats apart, with none between them, are separate questions.
 - A decision can raise or settle a question beside it, so the number that are open doesn't always fall by one. Two close rivals with no settled pair between them may be asked about one at a time.
-- A stretch that's excluded, or chosen to have no pairs, splits its trial: the taps on one side no longer count as evidence for those on the other.
+- A rival that reaches across a stretch that was chosen to have no pairs is asked about separately on each side of it.
 - Trials may be added to the recordings between sessions, which may change the numbers on the screen. If a trial that has decisions is missing or has other times, the program refuses to start.
 - A decision that can't be saved isn't accepted, and only one session can use a folder at a time.
 - An export stays as it is until the next one, so export again after changing a decision.

@@ -62,7 +62,7 @@ The compiler keeps the labels from everything but the CSV reader and the export'
 
 Only tested:
 
-- The alignment has the best score, each question has a close rival or an offbeat tap of its own, and each stretch with a close rival is asked about or waits for the question beside it. These are compared with trying every pairing of small trials, before and after each answer. That comparison uses the program's own scores.
+- The alignment has the best score, each question has a close rival or an offbeat tap of its own (or shares one across a stretch that was chosen to have no pairs), and each stretch with a close rival is asked about or waits for the question beside it. These are compared with trying every pairing of small trials, before and after each answer. That comparison uses the program's own scores.
 - The scores make sense. That was tried on simulated volunteers, and not yet on real ones.
 - Both exported tables are right from end to end. Generated studies, with shuffled rows and times in several spellings, are reviewed and compared with a plain model.
 - The screens, including that they're the same whatever the labels are.

@@ -11,6 +11,10 @@ pub fn Decision.pairs(self) -> [Pair] {
   }
 }
 
+// The researcher chose to pair nothing here. Unlike an exclusion, that casts no doubt on the
+// stretch.
+pub fn Decision.is_blank(self) -> Bool { @verdict is :chosen(pairs) and pairs.is_empty() }
+
 pub spec fn is_sound(decision: Decision) -> Bool {
   in_order(decision.pairs()) and every pair in decision.pairs() { decision.stretch.has(pair) }
 }

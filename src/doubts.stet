@@ -21,7 +21,7 @@ pub fn find(scorer: Scorer, gap: Gap, best: [Pair]) -> List<Doubt> {
 
   var found = List<Doubt>()
   for at, run in best_runs {
-    for disputed in separate_disputes(run + rival_runs[at]) {
+    for disputed in separate_disputes(gap, run + rival_runs[at]) {
       found.push(Doubt {
         stretch: stretch_around(disputed) else panic("a dispute has a pair"),
         best: disputed.filter(pair => in_best.has(pair)),
@@ -33,20 +33,22 @@ pub fn find(scorer: Scorer, gap: Gap, best: [Pair]) -> List<Doubt> {
   found
 }
 
-// Cuts the pairs wherever they're too far apart to be evidence for each other.
-fn separate_disputes(pairs: [Pair]) -> List<List<Pair>> {
+fn separate_disputes(gap: Gap, pairs: [Pair]) -> List<List<Pair>> {
   by_beat = pairs.sorted_by(pair => pair.beat)
   var disputes = List<List<Pair>>(), start = 0
   for at, pair in by_beat {
-    if by_beat.get(at + 1) is some(next) and next.beat - pair.beat <= score.steady_beats {
-      continue
-    }
-
+    if by_beat.get(at + 1) is some(next) and share_a_question(gap, pair, next) { continue }
     disputes.push(by_beat[start..at + 1])
     start = at + 1
   }
 
   disputes
+}
+
+// They're near enough to be evidence for each other, and no decided stretch lies between them.
+fn share_a_question(gap: Gap, earlier: Pair, later: Pair) -> Bool {
+  later.beat - earlier.beat <= score.steady_beats
+    and not gap.blanks.any(blank => earlier.beat < blank.beats.start <= later.beat)
 }
 
 // The rival may not agree on a tap that's between beats, so only the researcher can pair one.

@@ -34,6 +34,12 @@ pub data Stretch { taps: Span, beats: Span }
 
 pub fn Stretch.has(self, pair: Pair) -> Bool { @taps.has(pair.tap) and @beats.has(pair.beat) }
 
+// The pair neither uses the stretch nor crosses it.
+pub fn Stretch.is_clear_of(self, pair: Pair) -> Bool {
+  (pair.tap < @taps.start and pair.beat < @beats.start)
+    or (pair.tap >= @taps.end and pair.beat >= @beats.end)
+}
+
 pub fn Stretch.precedes(self, later: Stretch) -> Bool {
   @taps.end <= later.taps.start and @beats.end <= later.beats.start
 }

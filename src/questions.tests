@@ -1,6 +1,7 @@
 // Compares a trial's questions with trying every pairing, before and after each answer.
 import random
 import ./decision { Decision, Verdict }
+import ./doubts { Doubt }
 import ./exhaustive
 import ./pairing { Pair, Stretch }
 import ./samples { tuples }
@@ -75,6 +76,31 @@ fn pairs_not_asked_about(current: Trial) -> List<Pair> {
   current.pairs.filter(pair => not current.doubts.any(doubt => doubt.stretch.has(pair)))
 }
 
+// One rival may reach across a stretch that was chosen to have no pairs, but a question can't.
+fn are_linked(current: Trial, earlier: Stretch, later: Stretch) -> Bool {
+  later.beats.start - earlier.beats.end < score.steady_beats
+    and not current.pairs.any(pair => is_after(pair, earlier) and is_before(pair, later))
+    and current.decisions.any(made => {
+      made.verdict == :chosen([])
+        and earlier.precedes(made.stretch)
+        and made.stretch.precedes(later)
+    })
+}
+
+// The question at this position, with any that it's linked to.
+fn linked_doubts(current: Trial, at: Size) -> [Doubt] {
+  all = current.doubts
+  var start = at, end = at + 1
+  while start > 0 and are_linked(current, all[start - 1].stretch, all[start].stretch) { start -= 1 }
+  while end < all.size and are_linked(current, all[end - 1].stretch, all[end].stretch) { end += 1 }
+  all[start..end]
+}
+
+fn with_rivals(current: Trial, asked: [Doubt]) -> List<Pair> {
+  differences(current.pairs, asked.flat_map(doubt => doubt.best + doubt.rival))
+    .sorted_by(pair => pair.tap)
+}
+
 test "no pairing that the decisions allow scores higher than the trial's own" (seed: u64) {
   for current in stages(seed) {
     scorer = Scorer.new(current.recording)
@@ -83,10 +109,10 @@ test "no pairing that the decisions allow scores higher than the trial's own" (s
   }
 }
 
-test "each question has a reason of its own: a close rival, or an offbeat tap" (seed: u64) {
+fn check_reasons(seed: u64) {
   for current in stages(seed) {
     (scorer, pairings) = (Scorer.new(current.recording), allowed(current))
-    for doubt in current.doubts {
+    for at, doubt in current.doubts {
       expect doubt.best == part_at(current.pairs, doubt.stretch)
       expect not doubt.rival.any(pair => doubt.best.has(pair))
 
@@ -98,12 +124,20 @@ test "each question has a reason of its own: a close rival, or an offbeat tap" (
       expect disputed.map(pair => pair.beat).min() == beats.start
       expect disputed.map(pair => pair.beat).max() == beats.end - 1
 
-      with_rival = differences(current.pairs, disputed).sorted_by(pair => pair.tap)
-      expect pairings.has(with_rival)
-      expect slack(current, scorer, with_rival) >= 0
-        or doubt.best.any(pair => scorer.is_offbeat(pair))
+      expect pairings.has(with_rivals(current, [doubt]))
+      linked = linked_doubts(current, at)
+      expect slack(current, scorer, with_rivals(current, linked)) >= 0
+        or linked.any(one => one.best.any(pair => scorer.is_offbeat(pair)))
     }
   }
+}
+
+test "each question has a reason of its own: a close rival, or an offbeat tap" (seed: u64) {
+  check_reasons(seed)
+}
+
+test "two questions may share a rival that reaches across a stretch with no pairs" {
+  check_reasons(13_010_588_001_393_672_286)
 }
 
 test "each stretch with a close rival is asked about, or waits for the question beside it" (

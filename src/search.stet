@@ -2,8 +2,18 @@
 import ./pairing { Pair, Stretch, in_order }
 import ./score { Scorer }
 
-// The part of a trial to align, and the settled pairs on either side of it.
-pub data Gap { stretch: Stretch, before: Pair? = none, after: Pair? = none }
+// The part of a trial to align, and the settled pairs on either side of it. Nothing is paired in
+// its `blanks`, but the pairs on either side of one still steady each other.
+pub data Gap {
+  stretch: Stretch,
+  blanks: List<Stretch> = [],
+  before: Pair? = none,
+  after: Pair? = none,
+}
+
+pub fn Gap.allows(self, pair: Pair) -> Bool {
+  @stretch.has(pair) and @blanks.all(blank => blank.is_clear_of(pair))
+}
 
 // The best pairing that ends with `pair`. `previous` is the position of the step before it.
 type Step { pair: Pair, score: Int, previous: Size? }
@@ -11,7 +21,7 @@ type Step { pair: Pair, score: Int, previous: Size? }
 // Returns the best pairing in the gap. `fit` scores each pair, or rules it out by returning none.
 pub fn best_pairs(scorer: Scorer, gap: Gap, fit: fn(Pair) -> Int?) -> List<Pair> {
   claim in_order(result)
-  claim every pair in result { gap.stretch.has(pair) }
+  claim every pair in result { gap.allows(pair) }
 
   steps = all_steps(scorer, gap, fit)
   last = steps.find_max_by(step => final_score(scorer, gap, step)) else return []
@@ -33,12 +43,12 @@ spec fn leads_backward(steps: [Step]) -> Bool {
 
 fn all_steps(scorer: Scorer, gap: Gap, fit: fn(Pair) -> Int?) -> List<Step> {
   claim leads_backward(result)
-  claim every step in result { gap.stretch.has(step.pair) }
+  claim every step in result { gap.allows(step.pair) }
 
   var steps = List<Step>(), leaders = Leaders { first_beat: gap.stretch.beats.start }
   for tap in gap.stretch.taps.start..gap.stretch.taps.end {
     for pair in score.candidates(scorer.recording, tap) {
-      if not gap.stretch.has(pair) { continue }
+      if not gap.allows(pair) { continue }
       own_score = fit(pair) else continue
       step = best_step(scorer, gap, steps, leaders.before(pair.beat), pair)
       steps.push(Step { ..step, score: step.score + own_score })

@@ -75,35 +75,40 @@ fn align(recording: Recording, decisions: [Decision]) -> (List<Pair>, List<Doubt
   claim every decision in decisions { honors(result.0, decision) }
 
   scorer = Scorer.new(recording)
-  var pairs = List<Pair>(), found = List<Doubt>()
+  var pairs = List<Pair>(), found = List<Doubt>(), done = 0
   for at in 0..decisions.size + 1 {
-    invariant every i in 0..min(at, decisions.size) { honors(pairs, decisions[i]) }
+    invariant 0 <= done <= at and (at <= decisions.size or done == at)
+    invariant every i in done..at { decisions[i].is_blank() }
+    invariant every i in 0..min(done, decisions.size) { honors(pairs, decisions[i]) }
     invariant at > decisions.size or every pair in pairs {
-      at > 0
-        and pair.tap < decisions[at - 1].stretch.taps.end
-        and pair.beat < decisions[at - 1].stretch.beats.end
+      done > 0
+        and pair.tap < decisions[done - 1].stretch.taps.end
+        and pair.beat < decisions[done - 1].stretch.beats.end
     }
 
-    gap = gap_before(recording, decisions, at)
+    if at < decisions.size and decisions[at].is_blank() { continue }
+    gap = gap_around(recording, decisions, Span { start: done, end: at })
     best = search.best_pairs(scorer, gap, pair => scorer.fit(pair))
     found.append(doubts.find(scorer, gap, best))
     pairs.extend(best)
     if at < decisions.size { pairs.extend(decisions[at].pairs()) }
+    done = at + 1
   }
 
   (pairs, found)
 }
 
-// The gap before the decision at this position, or after the last one.
-fn gap_before(recording: Recording, decisions: [Decision], at: Size) -> Gap {
-  var gap = Gap { stretch: recording.whole() }
-  if decisions.get(at - 1) is some(earlier) {
+// The gap that holds this run of blank decisions. The run is usually empty.
+fn gap_around(recording: Recording, decisions: [Decision], run: Span) -> Gap {
+  blanks = decisions[run.start..run.end].map(blank => blank.stretch)
+  var gap = Gap { stretch: recording.whole(), blanks }
+  if decisions.get(run.start - 1) is some(earlier) {
     gap.stretch.taps.start = earlier.stretch.taps.end
     gap.stretch.beats.start = earlier.stretch.beats.end
     gap.before = earlier.pairs().last()
   }
 
-  if decisions.get(at) is some(later) {
+  if decisions.get(run.end) is some(later) {
     gap.stretch.taps.end = later.stretch.taps.start
     gap.stretch.beats.end = later.stretch.beats.start
     gap.after = later.pairs().first()

@@ -50,6 +50,12 @@ test "agreeing to leave a tap out doesn't lose the question that was waiting bes
   expect after_agreeing([1020, 1320, 2170]) == [[(2, 4)]]
 }
 
+test "a rival that reaches across a stretch with no pairs is asked about on each side of it" {
+  late = to_metronome(3, [170, 750, 1170])
+  trial = Trial.new(late, [decided((1, 2), (1, 2), chosen([]))])
+  expect trial.doubts.map(doubt => tuples(doubt.best + doubt.rival)) == [[(0, 0)], [(2, 2)]]
+}
+
 test "decisions that can't all hold are refused" {
   first = decided((1, 3), (1, 3), :excluded)
   second = each(
