@@ -1,6 +1,6 @@
 import ./decision { Decision }
 import ./doubts { Doubt }
-import ./samples { to_metronome }
+import ./samples { recorded, to_metronome }
 
 fn picture(trial: Trial, doubt: Doubt, pairs: [Pair], columns: Int = 60, offset: Size = 0) -> Text {
   var frame = Frame.new((columns, rows))
@@ -39,6 +39,12 @@ test "a neighboring stretch is marked as open, and then as excluded" {
 test "a pair that's out of sight leaves no line in the margin" {
   trial = Trial.new(to_metronome(6, [0, 500, 1000, 1655, 2000, 2500]), [])
   expect picture(trial, trial.doubts[0], []).count("│") == 4
+}
+
+test "the pairs before a pause aren't drawn as left out" {
+  before: List<Int> = [0, 500, 1000, 1500, 2000, 2500, 12_000]
+  trial = Trial.new(recorded(before + [12_500, 13_000], before + [12_415, 12_575, 13_000]), [])
+  expect picture(trial, trial.doubts[0], trial.doubts[0].best, 78).lines()[beat_row].count("○") == 0
 }
 
 test "scrolling brings every disputed error into view" (seed: u64) {
