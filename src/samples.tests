@@ -35,6 +35,22 @@ pub fn erratic(seed: u64) -> Recording {
   to_metronome(30, List.filled_by(35, _ => rng.between(-600, 15_000)))
 }
 
+// An uneven beat with pauses of up to a minute. Every beat is tapped, and some on both sides.
+pub fn paused(seed: u64) -> Recording {
+  var rng = random.new(seed), beats = List<Int>(), taps = List<Int>(), now = 0
+  for _ in 0..30 {
+    now += if rng.chance(0.15) { rng.between(1000, 60_000) } else { rng.between(400, 700) }
+    beats.push(now)
+    if rng.chance(0.15) {
+      taps.extend([now - rng.between(70, 90), now + rng.between(70, 90)])
+    } else {
+      taps.push(now + rng.between(-30, 30))
+    }
+  }
+
+  recorded(beats, taps)
+}
+
 // Writes each pair as (tap, beat).
 pub fn tuples(pairs: [Pair]) -> List<(Int, Int)> { pairs.map(pair => (pair.tap, pair.beat)) }
 

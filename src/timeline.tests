@@ -2,11 +2,26 @@ import ./decision { Decision }
 import ./doubts { Doubt }
 import ./samples { recorded, to_metronome }
 
-fn picture(trial: Trial, doubt: Doubt, pairs: [Pair], columns: Int = 60, offset: Size = 0) -> Text {
+fn picture(
+  trial: Trial,
+  doubt: Doubt,
+  pairs: [Pair],
+  columns: Int = 60,
+  offset: Size = 0,
+  is_zoomed: Bool = false,
+) -> Text {
   var frame = Frame.new((columns, rows))
-  visible = Scroller.new(trial.recording, doubt.stretch, columns, is_zoomed: false).visible(offset)
+  visible = Scroller.new(trial.recording, doubt.stretch, columns, is_zoomed).visible(offset)
   draw(edit frame, trial, Explanation { stretch: doubt.stretch, pairs, style: Style {} }, visible)
   frame.text().trim_end()
+}
+
+// All that scrolling and zooming can show of an explanation in the smallest window.
+fn every_picture(trial: Trial, doubt: Doubt, pairs: [Pair]) -> List<Text> {
+  [false, true].flat_map(is_zoomed => {
+    last = Scroller.new(trial.recording, doubt.stretch, 78, is_zoomed).last_offset()
+    List.filled_by(last + 1, offset => picture(trial, doubt, pairs, 78, offset, is_zoomed))
+  })
 }
 
 test "each explanation has its own lines and errors, among the settled pairs" {
@@ -45,6 +60,16 @@ test "the pairs before a pause aren't drawn as left out" {
   before: List<Int> = [0, 500, 1000, 1500, 2000, 2500, 12_000]
   trial = Trial.new(recorded(before + [12_500, 13_000], before + [12_415, 12_575, 13_000]), [])
   expect picture(trial, trial.doubts[0], trial.doubts[0].best, 78).lines()[beat_row].count("○") == 0
+}
+
+test "whatever the beat, no more is drawn as left out than is left out" (seed: u64) {
+  trial = Trial.new(samples.paused(seed), [])
+  for doubt in trial.doubts {
+    for text in every_picture(trial, doubt, doubt.best) {
+      expect text.lines()[beat_row].count("○") <= trial.recording.beats.size - trial.pairs.size
+      expect text.lines()[tap_row].count("○") <= trial.recording.taps.size - trial.pairs.size
+    }
+  }
 }
 
 test "scrolling brings every disputed error into view" (seed: u64) {
