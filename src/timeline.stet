@@ -50,12 +50,18 @@ type Axis { first: read Time, lead_in: Int, length: Int, columns: Int }
 
 fn Axis.new(beats: [Time], visible: Span, columns: Int) -> Axis {
   (first, last) = (visible.start, visible.end - 1)
-
-  // A tap that's paired with the trial's first or last beat can be a whole interval beyond it.
-  lead_in = beats[first + 1].since(beats[first]) / if first == 0 { 1 } else { 2 }
-  lead_out = beats[last].since(beats[last - 1]) / if visible.end == beats.size { 1 } else { 2 }
+  lead_in = room_beyond(beats, first, -1)
+  lead_out = room_beyond(beats, last, 1)
   length = lead_in + beats[last].since(beats[first]) + lead_out
   Axis { first: beats[first], lead_in, length, columns }
+}
+
+// How far the axis runs past its outermost beat on this side. That's as far as the beat's tap can
+// be, but only halfway to the next beat, so that just the visible beats are drawn.
+fn room_beyond(beats: [Time], outermost: Size, side: Int) -> Int {
+  inside = beats[outermost].since(beats[outermost - side]).abs()
+  hidden = beats.get(outermost + side) else return inside
+  min(inside * 3 / 2, hidden.since(beats[outermost]).abs() / 2)
 }
 
 // A time that's out of sight is put just beyond the edge, so that its line runs off that side.
