@@ -72,6 +72,18 @@ test "whatever the beat, no more is drawn as left out than is left out" (seed: u
   }
 }
 
+test "the numbers of beats that a pause crowds together don't run into each other" {
+  trial = Trial.new(recorded([0, 500, 30_000, 30_500], [0, 425, 585, 30_000, 30_500]), [])
+  expect picture(trial, trial.doubts[0], [], 78).lines()[number_row].words().list() == ["2", "3"]
+}
+
+test "the errors around a disputed one don't crowd it out" {
+  beats = [0, 60_000, 60_500, 61_000, 120_000]
+  trial = Trial.new(recorded(beats, [0, 60_000, 60_500, 61_250, 120_000]), [])
+  doubt = trial.doubts[0]
+  expect picture(trial, doubt, doubt.best + doubt.rival, 78).contains("+250")
+}
+
 test "scrolling brings every disputed error into view" (seed: u64) {
   trial = Trial.new(samples.erratic(seed), [])
   for doubt in trial.doubts {
