@@ -84,6 +84,36 @@ test "the errors around a disputed one don't crowd it out" {
   expect picture(trial, doubt, doubt.best + doubt.rival, 78).contains("+250")
 }
 
+fn numbers_in(lines: [Str]) -> List<Int> {
+  lines.flat_map(line => line.words().filter_map(word => word.to_int()))
+}
+
+test "whatever the beat, each beat's number is whole, and the disputed errors can be read" (
+  seed: u64,
+) {
+  trial = Trial.new(samples.paused(seed), [])
+  for doubt in trial.doubts {
+    for pairs in [doubt.best, doubt.rival] {
+      seen = every_picture(trial, doubt, pairs)
+      Span { start, end } = doubt.stretch.beats
+      for text in seen {
+        numbers = numbers_in(text.lines()[number_row..beat_row])
+        expect numbers.is_sorted() and not numbers.is_empty()
+        expect numbers.all(number => start - context_beats < number <= end + context_beats)
+      }
+
+      errors = seen.map(text => numbers_in(text.lines()[error_row..]))
+      for pair in pairs {
+        error = trial.recording.error(pair).units / 1000
+        expect errors.any(drawn => drawn.has(error))
+
+        // The two rows have room for these without a key being pressed.
+        if end - start <= 2 { expect errors[0].has(error) }
+      }
+    }
+  }
+}
+
 test "scrolling brings every disputed error into view" (seed: u64) {
   trial = Trial.new(samples.erratic(seed), [])
   for doubt in trial.doubts {
