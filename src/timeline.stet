@@ -104,12 +104,12 @@ pub fn draw(edit frame: Frame, trial: Trial, explanation: Explanation, visible: 
     mark(trial, explanation, is_paired, stretch => stretch.taps.has(tap))
   })
 
-  for beat in visible.start..visible.end {
-    number = "{beat + 1}"
-    frame.put(axis.column(recording.beats[beat]) - number.size / 2, number_row, number, muted)
-  }
-
-  draw_errors(edit frame, axis, recording, explanation, pairs)
+  draw_numbers(edit frame, [number_row], beat_numbers(axis, recording, explanation, visible))
+  draw_numbers(
+    edit frame,
+    [error_row, error_row + 1],
+    error_numbers(axis, recording, explanation, pairs),
+  )
   frame.put(0, beat_row, "beat", muted)
   frame.put(0, tap_row, "tap", muted)
   frame.put(0, error_row, "ms", muted)
@@ -184,23 +184,57 @@ fn draw_events(
   }
 }
 
-// A number is drawn whole or not at all, since part of one would read as another.
-fn draw_errors(
-  edit frame: Frame,
+data Number { text: Text, center: Int, style: Style, is_disputed: Bool }
+
+fn beat_numbers(
+  axis: Axis,
+  recording: Recording,
+  explanation: Explanation,
+  visible: Span,
+) -> List<Number> {
+  List.filled_by(visible.size(), at => {
+    beat = visible.start + at
+    Number {
+      text: "{beat + 1}",
+      center: axis.column(recording.beats[beat]),
+      style: muted,
+      is_disputed: explanation.stretch.beats.has(beat),
+    }
+  })
+}
+
+fn error_numbers(
   axis: Axis,
   recording: Recording,
   explanation: Explanation,
   pairs: [Pair],
-) {
-  var free_from = [margin, margin]
-  for pair in pairs {
-    tap = recording.taps[pair.tap]
-    if not axis.shows(tap) { continue }
+) -> List<Number> {
+  pairs.filter(pair => axis.shows(recording.taps[pair.tap])).map(pair => {
     error = recording.error(pair).to_int(:half_even)
-    text = if error > 0 { "+{error}" } else { "{error}" }
-    column = min(max(axis.column(tap) - text.size / 2, margin), frame.columns - text.size)
-    line = free_from.find_where(free => free <= column) else continue
-    frame.put(column, error_row + line, text, explanation.style_of(pair))
-    free_from[line] = column + text.size + 1
+    Number {
+      text: if error > 0 { "+{error}" } else { "{error}" },
+      center: axis.column(recording.taps[pair.tap]),
+      style: explanation.style_of(pair),
+      is_disputed: explanation.stretch.has(pair),
+    }
+  })
+}
+
+// A number is drawn whole or not at all, since part of one would read as another. Each goes on the
+// first of the lines that has room for it, and the disputed ones choose first.
+fn draw_numbers(edit frame: Frame, lines: [Int], numbers: [Number]) {
+  var waiting = numbers.sorted_by(number => not number.is_disputed)
+  for line in lines {
+    var taken = List<(Int, Int)>()
+    for number in replace(edit waiting, []) {
+      width = number.text.size
+      start = min(max(number.center - width / 2, margin), frame.columns - width)
+      if taken.any(((from, to)) => start <= to and from <= start + width) {
+        waiting.push(number)
+      } else {
+        frame.put(start, line, number.text, number.style)
+        taken.push((start, start + width))
+      }
+    }
   }
 }
