@@ -114,7 +114,7 @@ test "whatever the beat, each beat's number is whole, and the disputed errors ca
   }
 }
 
-test "scrolling brings every disputed error into view" (seed: u64) {
+fn check_scrolling(seed: u64) {
   trial = Trial.new(samples.erratic(seed), [])
   for doubt in trial.doubts {
     last = Scroller.new(trial.recording, doubt.stretch, 60, is_zoomed: false).last_offset()
@@ -123,6 +123,12 @@ test "scrolling brings every disputed error into view" (seed: u64) {
       expect seen.any(text => text.contains("{trial.recording.error(pair).units / 1000}"))
     }
   }
+}
+
+test "scrolling brings every disputed error into view" (seed: u64) { check_scrolling(seed) }
+
+test "three paired taps in quick succession each have their error drawn" {
+  check_scrolling(each(12_913_694_348_437_981_734, 2_209_412_225_490_200_802))
 }
 
 test "it can be drawn at any width and offset" (seed: u64, columns: u8, offset: u8) {
