@@ -184,7 +184,8 @@ fn draw_events(
   }
 }
 
-data Number { text: Text, center: Int, style: Style, is_disputed: Bool }
+// `leeway` is how many columns it may move to the right, if there's no other room for it.
+data Number { text: Text, center: Int, style: Style, is_disputed: Bool, leeway: Size = 0 }
 
 fn beat_numbers(
   axis: Axis,
@@ -216,6 +217,7 @@ fn error_numbers(
       center: axis.column(recording.taps[pair.tap]),
       style: explanation.style_of(pair),
       is_disputed: explanation.stretch.has(pair),
+      leeway: if explanation.stretch.has(pair) { columns_per_beat } else { 0 },
     }
   })
 }
@@ -228,12 +230,15 @@ fn draw_numbers(edit frame: Frame, lines: [Int], numbers: [Number]) {
     var taken = List<(Int, Int)>()
     for number in replace(edit waiting, []) {
       width = number.text.size
-      start = min(max(number.center - width / 2, margin), frame.columns - width)
-      if taken.any(((from, to)) => start <= to and from <= start + width) {
-        waiting.push(number)
-      } else {
+      leeway = if line == lines.last() { number.leeway } else { 0 }
+      wanted = max(number.center - width / 2, margin)
+      starts = List.filled_by(leeway + 1, shift => min(wanted + shift, frame.columns - width))
+      free = starts.first_where(at => taken.all(((from, to)) => to < at or at + width < from))
+      if free is some(start) {
         frame.put(start, line, number.text, number.style)
         taken.push((start, start + width))
+      } else {
+        waiting.push(number)
       }
     }
   }
