@@ -23,6 +23,18 @@ test "rows may come in any order, and other columns are ignored" {
   expect study.recordings[1].taps.is_empty()
 }
 
+test "a repeated column matters only if it's one that's read" {
+  rows = "\na,1,x,beat,0,1,2\na,1,x,beat,500,3,4"
+  expect problem_in("{header.trim()},note,note{rows}") == "none"
+  expect problem_in("{header.trim()},note,{each("time_ms", " time_ms")}{rows}")
+    == "1: two columns are named time_ms"
+}
+
+test "spaces around a quoted cell are ignored" {
+  expect problem_in(header + "a, 1, \"fast, loud\" , beat, 0\na,1,\"fast, loud\",beat,500")
+    == "none"
+}
+
 test "a time keeps its digits, and is rounded to a microsecond only for calculations" {
   time = Time.read("523.1006000238419") else panic("that's a time")
   expect time.written == "523.1006000238419" and time.micros == 523_101
