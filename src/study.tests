@@ -1,3 +1,4 @@
+import random
 import ./recording { Milliseconds }
 
 const header = "participant,trial,condition,event,time_ms\n"
@@ -33,6 +34,26 @@ test "a repeated column matters only if it's one that's read" {
 test "spaces around a quoted cell are ignored" {
   expect problem_in(header + "a, 1, \"fast, loud\" , beat, 0\na,1,\"fast, loud\",beat,500")
     == "none"
+}
+
+test "a file's layout doesn't change the study" (seed: u64) {
+  var rng = random.new(seed)
+  plain = header + "a,1,x,beat,0\nb,2,y,beat,7\na,1,x,tap,1.5\na,1,x,beat,500\nb,2,y,beat,9"
+
+  // The columns from 5 on are other ones.
+  var columns = List.filled_by(5 + rng.below(4), column => column), file = ""
+  rng.shuffle(edit columns)
+  for line in plain.lines() {
+    cells = columns.map(column => {
+      cell = line.split(',').get(column) else ["", "note", "key"][rng.below(3)]
+      quote = if rng.chance(0.5) { "\"" } else { "" }
+      "{" ".repeat(rng.below(2))}{quote}{cell}{quote}{" ".repeat(rng.below(2))}"
+    })
+
+    file.add(cells.join(",") + ["\n", "\r\n", "\n\n"][rng.below(3)])
+  }
+
+  expect Study.read(file) == Study.read(plain)
 }
 
 test "a time keeps its digits, and is rounded to a microsecond only for calculations" {
