@@ -1,4 +1,5 @@
 // Reads the lab's CSV file, and separates each trial's times from the labels that identify it.
+import arrays
 import csv
 import ./recording { Recording, Time }
 
@@ -12,7 +13,8 @@ pub fn Study.unblind(self, trial: Size) -> Label { @labels[trial] }
 // A problem never quotes a cell, since a misplaced one could hold a condition.
 pub data BadLine { line: Int, problem: Text }
 
-data Row is csv.Csv { participant: Text, trial: Text, condition: Text, event: Text, time_ms: Text }
+const column_names = ["participant", "trial", "condition", "event", "time_ms"]
+const spaces = ascii_set(" \t")
 
 type Events { first_line: Int, beats: List<Time> = [], taps: List<Time> = [] }
 
@@ -37,18 +39,21 @@ pub fn Study.read(text: Str) -> Study {
 }
 
 fn events_by_trial(text: Str) -> Map<Label, Events> {
-  var reader = csv.named_reader(text, ','), trials = Map<Label, Events>()
+  strict = csv.repair(text, ',', csv.Leniency { trim_around_quotes: true })
+  var reader = csv.reader(strict, ','), trials = Map<Label, Events>()
+  if not reader.next() { return trials }
+  width = reader.row.size
+  columns = arrays.map(column_names, name => column_named(reader, name))
   while reader.next() {
     line = reader.line
-    row = reader.decode<Row>(csv.RecordOptions { trim_cells: true }) catch e {
-      fail BadLine { line: 1, problem: "there's no column named {e.column}" }
-    }
-
-    time = Time.read(row.time_ms)
+    if reader.row.size != width { fail csv.ParseError { line, kind: :wrong_cell_count } }
+    [participant, trial, condition, event, time_ms] =
+      arrays.map(columns, column => reader.row[column].trim_chars(spaces))
+    time = Time.read(time_ms)
       else fail BadLine { line, problem: "time_ms must be a number from -4e12 to 4e12" }
-    label = Label { participant: row.participant, trial: row.trial, condition: row.condition }
+    label = Label { participant, trial, condition }
     edit events = trials.get_or_insert(label, Events { first_line: line })
-    match row.event {
+    match event {
       "beat" => events.beats.push(time)
       "tap" => events.taps.push(time)
       else => fail BadLine { line, problem: "event must be beat or tap" }
@@ -56,4 +61,15 @@ fn events_by_trial(text: Str) -> Map<Label, Events> {
   }
 
   trials
+}
+
+// csv.named_reader would also refuse a repeated name among the columns that are ignored.
+fn column_named(header: csv.Reader, name: Str) -> Size {
+  names = header.row.map(cell => cell.trim_chars(spaces))
+  if names.count(other => other == name) > 1 {
+    fail BadLine { line: header.line, problem: "two columns are named {name}" }
+  }
+
+  names.find(name)
+    else fail BadLine { line: header.line, problem: "there's no column named {name}" }
 }
