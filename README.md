@@ -52,18 +52,18 @@ Proved, for every recording and every series of decisions. None of the proofs ru
 - In a trial's alignment, each tap matches at most one beat and each beat at most one tap, in order.
 - After a decision, an undo or a resume, every remaining decision stands: each chosen pair is in the alignment, and nothing else in a decided stretch is paired.
 - Choosing A, B or an exclusion adds just that answer to the current question, and an undo removes just the latest answer. Which key makes which choice, and drawing A and B, are only tested.
-- The answers that get saved are exactly the decisions that the trials hold, and a decision or an undo takes effect only once they've been saved. That the next session opens the same file is only tested.
+- The answers that get saved are exactly the decisions that the trials hold, and a decision or an undo takes effect only once they've been saved. That the event loop changes the review in no other way, and that the next session opens the same file, are only tested.
 - If saved answers are resumed, they all come back in order, each in the one trial that has its fingerprint. That a good file is accepted, and that a fingerprint follows its trial's times, are only tested.
 - Sorting, aligning, deciding, undoing and resuming leave the recorded times as they were. A pair's cells in the export have its two times as they were written, and the error is the tap's microseconds less the beat's. Reading the CSV, rounding to microseconds and putting the rows together are only tested.
 - A trial's pairs and its left-out counts add up to its numbers of taps and beats, and each count is of just the taps or beats that have its reason, with bounces as NOTES.md defines them. Writing the counts out is only tested.
-- The export reads no label while a stretch is open, and its tables are refused only then.
+- The export reads no label while a stretch is open, and its tables are refused only then. Finding the open stretches is only tested.
 
-The compiler keeps the labels from everything but the CSV reader and the export's two tables. At run time, the program can write only in the results folder, and refuses one that holds the recordings. Decisions are checked against each other on every realignment.
+The compiler lets only the export's two tables take a label from the study. The code that reads the CSV's text and writes those tables does handle labels, and that it shows none is only tested. At run time, the program can write only in the results folder, and refuses one that holds the recordings. Decisions are checked against each other on every realignment.
 
 Only tested:
 
 - The alignment has the best score, each question has a close rival or an offbeat tap of its own (or shares one across a stretch that was chosen to have no pairs), and each stretch with a close rival is asked about or waits for the question beside it. These are compared with trying every pairing of small trials, before and after each answer. That comparison uses the program's own scores.
 - The scores make sense. That was tried on simulated volunteers, and not yet on real ones.
 - Both exported tables are right from end to end. Generated studies, with shuffled rows and times in several spellings, are reviewed and compared with a plain model.
-- The screens, including that they're the same whatever the labels are.
+- The screens, including that they're the same whatever the labels are, and the marks and numbers on generated timelines with pauses.
 - An accepted decision survives a crash, a power cut and a full disk.

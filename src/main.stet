@@ -28,7 +28,7 @@ Options is cli.Cli { recordings as "RECORDINGS", folder as "FOLDER" }
 // How long the program has to finish after a signal such as SIGTERM.
 const time_to_stop = 5s
 
-// Only the finished tables can hold a label, so no message or summary can.
+// A label leaves the study only inside the finished tables.
 claim never uses Study.unblind except [export.tables]
 
 type Failure { message: LogLine }
