@@ -1,5 +1,4 @@
 // Reads the lab's CSV file, and separates each trial's times from the labels that identify it.
-import arrays
 import csv
 import ./recording { Recording, Time }
 
@@ -43,12 +42,12 @@ fn events_by_trial(text: Str) -> Map<Label, Events> {
   var reader = csv.reader(strict, ','), trials = Map<Label, Events>()
   if not reader.next() { return trials }
   width = reader.row.size
-  columns = arrays.map(column_names, name => column_named(reader, name))
+  columns = column_names.map(name => column_named(reader, name))
   while reader.next() {
     line = reader.line
     if reader.row.size != width { fail csv.ParseError { line, kind: :wrong_cell_count } }
     [participant, trial, condition, event, time_ms] =
-      arrays.map(columns, column => reader.row[column].trim_chars(spaces))
+      columns.map(column => reader.row[column].trim_chars(spaces)) else panic("there are five")
     time = Time.read(time_ms)
       else fail BadLine { line, problem: "time_ms must be a number from -4e12 to 4e12" }
     label = Label { participant, trial, condition }
