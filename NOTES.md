@@ -2,13 +2,6 @@
 
 ## Open questions about the spec
 - **What should happen when two trials have exactly the same times?** They're told apart only by their order in the file. So reordering them, or adding or removing one ahead of another, moves a decision to the other trial, which bends rule 2. The alternatives are to ask once for both, to refuse such a file as a likely copying mistake, or to save a digest of the labels, after which a label couldn't be corrected.
-- **May a decision be changed after an export?** For now it may, though the export has named the conditions, which bends rule 4. The alternative is to freeze the review at its first export.
-- **Can the beat itself give the condition away?** If the conditions are tempos, a researcher may guess one from a timeline. The screen shows no tempo or clock time, but it has to show how the beats are spaced.
-- **May a half-finished review be exported?** An export names the conditions, so for now it's refused until every stretch is decided.
-- **What do the lab's files look like?** The spec gives no format. README.md describes the CSV that was chosen.
-- **How close must two explanations be to compete?** The weights in src/score.stet were set on simulated volunteers, and should be tried on the lab's own recordings.
-- **Should an exclusion split a trial?** For now the pairs on one side no longer steady those on the other, since what lies between is unreliable. So excluding one or two beats can raise a question beside them, settle one unseen, or rarely leave out a pair that was drawn as settled. The alternative is to score across it, as across a stretch that's chosen to have no pairs.
-- **Should excluded taps count toward where a volunteer usually taps?** For now that's worked out from all of a trial's taps, so excluded ones still sway close calls elsewhere in it. If they didn't, an exclusion could raise a question anywhere in the trial.
 
 ## Rules that must always hold
 1. Each tap matches at most one beat and each beat at most one tap, always in order.
@@ -28,6 +21,8 @@
 - Disputed pairs that are more than three beats apart, with none between them, are separate questions.
 - A decision can raise or settle a question beside it, so the number that are open doesn't always fall by one. Two close rivals with no settled pair between them may be asked about one at a time.
 - A rival that reaches across a stretch that was chosen to have no pairs is asked about separately on each side of it.
+- An exclusion splits a trial's scoring: the pairs on one side no longer steady those on the other. So excluding one or two beats can raise a question beside them, settle one unseen, or rarely leave out a pair that was drawn as settled.
+- Excluded taps count toward where a volunteer usually taps, so that an exclusion has no effect far away.
 - Trials may be added to the recordings between sessions, which may change the numbers on the screen. If a trial that has decisions is missing or has other times, the program refuses to start.
 - A decision or an undo that can't be saved isn't accepted. If the disk failed only at the save's last step, the next session may still find it made.
 - Only one session can use a folder at a time.

@@ -41,6 +41,11 @@ The folder gets:
 - **left-out.csv**, with a row for each trial, in which `beats` = `pairs` + `skipped_beats` + `excluded_beats`, and `taps` = `pairs` + `bounces` + `stray_taps` + `excluded_taps`.
 - **decisions.json**, with your answers so far.
 
+## Limits
+
+- You can change a decision after an export. The screen stays blind, but errors.csv and left-out.csv name the conditions, so **don't open them until your review is final.**
+- If a condition is a tempo, a timeline may hint at it, since it shows how the beats are spaced.
+
 ## How it aligns
 
 A tap may pair with the beat before it or the beat after it. A pairing earns points for taps that are near where this volunteer usually taps, and for errors that change little from one beat to the next. It loses points for using a likely bounce. The program finds the best pairing of the whole trial, and then searches again with a reward for disagreeing. Wherever the two differ, it asks. The weights are in src/score.stet.
@@ -63,7 +68,7 @@ The compiler lets only the export's two tables take a label from the study. The 
 Only tested:
 
 - The alignment has the best score, each question has a close rival or an offbeat tap of its own (or shares one across a stretch that was chosen to have no pairs), and each stretch with a close rival is asked about or waits for the question beside it. These are compared with trying every pairing of small trials, before and after each answer. That comparison uses the program's own scores.
-- The scores make sense. That was tried on simulated volunteers, and not yet on real ones.
+- The scores make sense. The weights were set on simulated volunteers, and haven't been tried on real ones.
 - Both exported tables are right from end to end. Generated studies, with shuffled rows and times in several spellings, are reviewed and compared with a plain model.
 - The screens, including that they're the same whatever the labels are, and the marks and numbers on generated timelines with pauses.
 - An accepted decision survives a crash, a power cut and a full disk.
