@@ -1,8 +1,8 @@
 // These tests run the real main on a simulated machine.
 import extra/tui
 import server/scenarios {
-  CommandResult, HostProcess, becomes_true, power_loss, read_file, run_command, set_disk_fault,
-  start_command, write_file,
+  CommandResult, HostProcess, becomes_true, main_host, power_loss, read_file, run_command,
+  set_disk_fault, start_command, write_file,
 }
 
 // A trial with two questions, at beats 3 and 5. It also has a bounce, a stray tap and a skip.
@@ -195,5 +195,106 @@ test "it says why it can't start" with scenarios {
     write_file("taps.csv", "participant,trial,condition,event,time_ms\nann,1,drug,clap,0")
     expect run_command("taps.csv out")
       == refusal("line 2 of the recordings: event must be beat or tap")
+  })
+}
+
+// The 11 rows of a trial that has one question, at beat 3.
+fn short_trial(label: Str, last_tap: Str = "2000") -> List<Text> {
+  List.filled_by(5, beat => "{label},beat,{beat * 500}")
+    + "0 500 925 1085 1500 {last_tap}".words().map(tap => "{label},tap,{tap}")
+}
+
+fn write_rows(rows: [Text]) {
+  write_file("taps.csv", "participant,trial,condition,event,time_ms\n{rows.join("\n")}\n")
+}
+
+fn copy_refusal(line: Int, original: Int) -> CommandResult {
+  refusal(
+    "line {line} of the recordings: the trial that starts here has the same times as the one that starts on line {original}"
+  )
+}
+
+test "a copied trial is refused before the folder is made" with scenarios {
+  in_lab(() => {
+    write_rows(short_trial("ann,1,drug") + short_trial("bo,2,placebo"))
+    expect run_command("taps.csv out") == copy_refusal(13, 2)
+    expect not main_host().edit_disk((edit disk) => disk.is_folder("out"))
+  })
+}
+
+test "a copy is found among its original's rows, and in another spelling" with scenarios {
+  in_lab(() => {
+    first = short_trial("ann,1,drug")
+    second = short_trial("bo,2,placebo").map(row => row.replace("925", "925.0004"))
+    write_rows(List.filled_by(first.size, at => "{first[at]}\n{second[at]}"))
+    expect run_command("taps.csv out") == copy_refusal(3, 2)
+  })
+}
+
+test "of several copies, the one that starts first is reported" with scenarios {
+  in_lab(() => {
+    write_rows(
+      short_trial("ann,1,drug")
+        + short_trial("bo,2,placebo", "2000.001")
+        + short_trial("cy,3,quiet", "2000.001")
+        + short_trial("di,4,loud")
+    )
+    expect run_command("taps.csv out") == copy_refusal(24, 13)
+  })
+}
+
+test "a copy that's added ahead of a decided trial doesn't take its decision" with scenarios {
+  in_lab(() => {
+    write_rows(short_trial("ann,1,drug"))
+    process = start_review()
+    press(process, "b", "1 decided")
+    quit(process)
+    decisions = read_file("out/decisions.json") else panic("it was saved")
+
+    write_rows(short_trial("bo,2,placebo") + short_trial("ann,1,drug"))
+    expect run_command("taps.csv out") == copy_refusal(13, 2)
+    expect read_file("out/decisions.json") == decisions
+
+    write_rows(short_trial("ann,1,drug"))
+    press(start_review(), "", "0 open, 1 decided")
+  })
+}
+
+// Runs a session that opens as expected, and exports after these keys. Returns both tables' rows.
+fn exported_rows(opening: Str, keys: Str) -> List<Text> {
+  process = start_review()
+  press(process, "", opening)
+  press(process, "{keys}e", "Wrote")
+  quit(process)
+  ["errors", "left-out"].flat_map(name => {
+    table = read_file("out/{name}.csv") else panic("it was exported")
+    table.lines()[1..].map(row => "{row}")
+  })
+}
+
+test "trials a microsecond apart keep their decisions when the rows are reversed" with scenarios {
+  in_lab(() => {
+    rows = short_trial("ann,1,drug") + short_trial("bo,2,placebo", "2000.001")
+    write_rows(rows)
+    before = exported_rows("2 open", "bx")
+    expect [("ann,1,drug", "bo,2,placebo"), ("bo,2,placebo", "ann,1,drug")].any(
+      ((chosen, excluded)) => {
+        before.has("{chosen},3,4,1000,1085,85.000,researcher")
+          and before.has("{chosen},5,6,5,0,0,0,1,0,0")
+          and before.has("{excluded},5,6,4,0,1,0,0,2,1")
+      }
+    )
+
+    write_rows(rows.reversed())
+    expect exported_rows("0 open, 2 decided", "").sorted() == before.sorted()
+  })
+}
+
+test "trials with no taps aren't copies" with scenarios {
+  in_lab(() => {
+    untapped = short_trial("ann,1,drug") + short_trial("bo,2,placebo")
+    write_rows(untapped.filter(row => row.contains("beat")) + short_trial("cy,3,quiet"))
+    rows = exported_rows("1 open", "b")
+    expect rows.has("ann,1,drug,5,0,0,5,0,0,0,0,0") and rows.has("bo,2,placebo,5,0,0,5,0,0,0,0,0")
   })
 }
