@@ -6,6 +6,18 @@ pub data Label { participant: Text, trial: Text, condition: Text }
 
 // The trials, in the order in which the file first mentions them.
 pub type Study { labels: List<Label>, pub readonly recordings: List<Recording> }
+  claim every j, later in @recordings {
+    every i in 0..j { not are_copies(@recordings[i], later) }
+  }
+
+// No two performances agree to the microsecond, but any number of trials may go untapped.
+spec fn are_copies(one: Recording, other: Recording) -> Bool {
+  one.taps.size > 0 and same_times(one.beats, other.beats) and same_times(one.taps, other.taps)
+}
+
+spec fn same_times(these: [Time], those: [Time]) -> Bool {
+  these.size == those.size and every at, time in these { time.micros == those[at].micros }
+}
 
 pub fn Study.unblind(self, trial: Size) -> Label { @labels[trial] }
 

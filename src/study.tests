@@ -111,3 +111,43 @@ test "a damaged file doesn't cause a panic" (position: u8, byte: u8) {
   file[Int(position) % file.size] = byte
   _ = problem_in(file.utf8_lossy())
 }
+
+// With so few times to choose from, trials are often the same, or a microsecond apart.
+data Sketch { last_beat: Int, taps: List<Int> }
+
+test "a file is refused just when it has a copy, and the earliest is reported" (seed: u64) {
+  var rng = random.new(seed), rows = List<(Size, Text)>()
+  sketches = List.filled_by(5, _ => {
+    tap_count = rng.below(3)
+    Sketch {
+      last_beat: 1 + rng.below(2),
+      taps: List.filled_by(tap_count, _ => rng.below(2)).sorted(),
+    }
+  })
+
+  for trial, sketch in sketches {
+    for at, micros in [0, sketch.last_beat] + sketch.taps {
+      written = ["0.00{micros}", "{micros}e-3", "0.00{micros}4999999999999999999"][rng.below(3)]
+      rows.push((trial, "a,{trial},x,{if at < 2 { "beat" } else { "tap" }},{written}"))
+    }
+  }
+
+  rng.shuffle(edit rows)
+  starts = List.filled_by(
+    5,
+    trial => 2 + (rows.find_where(row => row.0 == trial) else panic("it has beats")),
+  )
+  var copies = List<(Int, Int)>()
+  for j, later in sketches {
+    for i, earlier in sketches {
+      if starts[i] < starts[j] and earlier == later and later.taps.size > 0 {
+        copies.push((starts[j], starts[i]))
+      }
+    }
+  }
+
+  expect problem_in(header + rows.map(row => row.1).join("\n")) == match copies.min() {
+    some((line, original)) => "{line}: the trial that starts here has the same times as the one that starts on line {original}"
+    none => "none"
+  }
+}
