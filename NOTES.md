@@ -1,8 +1,5 @@
 # Notes
 
-## Open questions about the spec
-- **What should happen when two trials have exactly the same times?** They're told apart only by their order in the file. So reordering them, or adding or removing one ahead of another, moves a decision to the other trial, which bends rule 2. The alternatives are to ask once for both, to refuse such a file as a likely copying mistake, or to save a digest of the labels, after which a label couldn't be corrected.
-
 ## Rules that must always hold
 1. Each tap matches at most one beat and each beat at most one tap, always in order.
 2. Realignment honors every decision that I made earlier.
@@ -11,6 +8,7 @@
 5. Every tap and every beat is either in the exported errors or counted as left out.
 6. I'm asked about a stretch when it has competing explanations, and only then.
 7. A decision that the screen has accepted is never lost.
+8. However I reorder my file's rows or add trials, a decision stays with the trial that I made it on, or the program refuses to start.
 
 ## Other rules
 - A trial is the rows that share a participant, a trial and a condition. Spaces around a cell are ignored.

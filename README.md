@@ -43,6 +43,7 @@ The folder gets:
 
 ## Limits
 
+- A file with a copied trial is refused. Two trials are copies if they have at least one tap, and all of their beats and taps are the same once rounded to microseconds, whatever their labels. The refusal gives the lines on which the first copy and its original start. A folder that holds decisions on a later copy can't be opened.
 - You can change a decision after an export. The screen stays blind, but errors.csv and left-out.csv name the conditions, so **don't open them until your review is final.**
 - If a condition is a tempo, a timeline may hint at it, since it shows how the beats are spaced.
 
@@ -59,6 +60,7 @@ Proved, for every recording and every series of decisions. None of the proofs ru
 - Choosing A, B or an exclusion adds just that answer to the current question, and an undo removes just the latest answer. Which key makes which choice, and drawing A and B, are only tested.
 - The answers that get saved are exactly the decisions that the trials hold, and a decision or an undo takes effect only once they've been saved. That the event loop changes the review in no other way, and that the next session opens the same file, are only tested.
 - If saved answers are resumed, they all come back in order, each in the one trial that has its fingerprint. That a good file is accepted, and that a fingerprint follows its trial's times, are only tested.
+- No two trials of an accepted file are copies, and the search for a copy finds the earliest one, and only a real one. The lines that the refusal gives are only tested.
 - Sorting, aligning, deciding, undoing and resuming leave the recorded times as they were. A pair's cells in the export have its two times as they were written, and the error is the tap's microseconds less the beat's. Reading the CSV, rounding to microseconds and putting the rows together are only tested.
 - A trial's pairs and its left-out counts add up to its numbers of taps and beats, and each count is of just the taps or beats that have its reason, with bounces as NOTES.md defines them. Writing the counts out is only tested.
 - The export reads no label while a stretch is open, and its tables are refused only then. Finding the open stretches is only tested.

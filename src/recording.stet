@@ -72,6 +72,13 @@ pub fn Recording.new(take beats: List<Time>, take taps: List<Time>) -> Recording
   Recording { beats, taps }
 }
 
+// A recording's times in microseconds, without their spelling.
+pub data Timing { beats: List<Int>, taps: List<Int> }
+
+pub fn Recording.timing(self) -> Timing {
+  Timing { beats: @beats.map(beat => beat.micros), taps: @taps.map(tap => tap.micros) }
+}
+
 pub fn Recording.whole(self) -> Stretch {
   Stretch { taps: Span { start: 0, end: @taps.size }, beats: Span { start: 0, end: @beats.size } }
 }

@@ -5,7 +5,7 @@ import ./recording { Recording }
 import ./review { Answer, Review, all_stand }
 
 // A trial is named by its fingerprint, so its answers follow it if the lab's file grows or is
-// sorted, and are never applied to other times. Trials that have the same times go by their order.
+// sorted, and are never applied to other times.
 data Entry { trial: Text, decision: Decision }
 data Saved { answers: List<Entry> }
 

@@ -1,6 +1,6 @@
 // Reads the lab's CSV file, and separates each trial's times from the labels that identify it.
 import csv
-import ./recording { Recording, Time }
+import ./recording { Recording, Time, Timing }
 
 pub data Label { participant: Text, trial: Text, condition: Text }
 
@@ -38,15 +38,51 @@ pub fn Study.read(text: Str) -> Study {
     fail BadLine { line: 1, problem: "there are no rows below the header" }
   }
 
-  var study = Study { labels: [], recordings: [] }
-  for label, events in trials {
-    study.labels.push(label)
-    study.recordings.push(Recording.new(events.beats, events.taps) catch flaw {
+  var recordings = List<Recording>()
+  for _, events in trials {
+    recordings.push(Recording.new(events.beats, events.taps) catch flaw {
       fail BadLine { line: events.first_line, problem: "the trial that starts here {flaw.message}" }
     })
   }
 
-  study
+  if first_copy(recordings) is some((original, later)) {
+    lines = trials.map((_, events) => events.first_line)
+    fail BadLine {
+      line: lines[later],
+      problem: "the trial that starts here has the same times as the one that starts on line {lines[original]}",
+    }
+  }
+
+  Study { labels: trials.keys(), recordings }
+}
+
+// Finds the first recording that copies an earlier one, and returns (original, copy).
+fn first_copy(recordings: [Recording]) -> (Size, Size)? {
+  claim if result is some((original, later)) {
+    original < later < recordings.size and are_copies(recordings[original], recordings[later])
+  }
+
+  claim every j in 0..(result?.1 else recordings.size) {
+    every i in 0..j { not are_copies(recordings[i], recordings[j]) }
+  }
+
+  var seen = Map<Timing, Size>()
+  for at, recording in recordings {
+    invariant every timing, i in seen {
+      i < at and recordings[i].taps.size > 0 and recordings[i].timing() == timing
+    }
+
+    invariant every i in 0..at {
+      recordings[i].taps.is_empty() or seen.get(recordings[i].timing()) == i
+    }
+
+    if recording.taps.is_empty() { continue }
+    timing = recording.timing()
+    if seen.get(timing) is some(original) { return (original, at) }
+    seen[timing] = at
+  }
+
+  none
 }
 
 fn events_by_trial(text: Str) -> Map<Label, Events> {
