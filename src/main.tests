@@ -298,3 +298,29 @@ test "trials with no taps aren't copies" with scenarios {
     expect rows.has("ann,1,drug,5,0,0,5,0,0,0,0,0") and rows.has("bo,2,placebo,5,0,0,5,0,0,0,0,0")
   })
 }
+
+// This is 2000.001 to the nearest microsecond, but 2000.000 by way of a float.
+const just_over_a_tie = "2000.00050000000000000001"
+
+test "trials that a float can't tell apart keep their decisions when the rows are reversed"
+    with scenarios {
+  in_lab(() => {
+    rows = short_trial("ann,1,drug") + short_trial("bo,2,placebo", just_over_a_tie)
+    write_rows(rows)
+    before = exported_rows("2 open", "bx")
+    write_rows(rows.reversed())
+    expect exported_rows("0 open, 2 decided", "").sorted() == before.sorted()
+  })
+}
+
+test "a saved decision that would fit two trials is given to neither" with scenarios {
+  in_lab(() => {
+    write_rows(short_trial("ann,1,drug"))
+    before = exported_rows("1 open", "b")
+    write_rows(short_trial("bo,2,placebo", just_over_a_tie) + short_trial("ann,1,drug"))
+    expect run_command("taps.csv out")
+      == refusal("a trial that has decisions is missing from the recordings, or its times differ")
+    write_rows(short_trial("ann,1,drug"))
+    expect exported_rows("0 open, 1 decided", "") == before
+  })
+}
