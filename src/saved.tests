@@ -1,5 +1,6 @@
 import ./app { App, Choice }
 import ./samples { erratic, in_micros, to_metronome, tuples }
+import ./study { Study }
 
 fn after_answers(recordings: [Recording], count: Int) -> Review {
   var current = Review.new(recordings, [])
@@ -86,5 +87,41 @@ test "after any answers and undos, the file resumes as the same review" (
     }
 
     expect resume(recordings, encode(state.review.value)) == state.review.value
+  }
+}
+
+// The last rounds to the same microsecond as the second, but to the first by way of a float.
+const close_times = ["2000", "2000.001", "2000.00050000000000000001"]
+
+// The rows of a trial with one question. Its last beat and its last two taps are the closing times.
+fn closing_with(participant: Str, closing: [Str]) -> List<Text> {
+  beats = "0 500 1000 1500 {closing[0]}".words().map(time => "{participant},1,x,beat,{time}")
+  beats + "0 500 925 1085 1500 {closing[1]} {closing[2]}".words()
+    .map(time => "{participant},1,x,tap,{time}")
+}
+
+fn study_of(rows: [Text]) -> Study {
+  Study.read("participant,trial,condition,event,time_ms\n{rows.join("\n")}")
+}
+
+test "however alike two trials are, a decision never moves from one to the other" {
+  closing = List.filled_by(6, _ => close_times[each(0..3)])
+  (ann, bo) = (closing_with("ann", closing[..3]), closing_with("bo", closing[3..]))
+  for earlier in [ann, ann + bo] {
+    for later in [bo + ann, (ann + bo).reversed(), (bo + ann).reversed()] {
+      (before, after) = (study_of(earlier), study_of(later)) catch refusal {
+        expect refusal.problem.contains("the same times")
+        return
+      }
+
+      decided = after_answers(before.recordings, 1)
+      resumed = resume(after.recordings, encode(decided)) catch problem {
+        expect problem == :other_times and closing.has(close_times[2])
+        continue
+      }
+
+      expect resumed.answers.map(answer => after.unblind(answer.trial))
+        == [before.unblind(decided.answers[0].trial)]
+    }
   }
 }
