@@ -1,5 +1,8 @@
 # Notes
 
+## Open questions about the spec
+- **Should an old folder open if one of its decisions could belong to either of two trials?** Saved decisions round a time of over 15 digits by way of a float. So two trials that aren't copies can look alike to them, as when all that differs is 2000 and 2000.00050000000000000001. The ticket says that such a folder opens as before, but it doesn't record which trial was meant, so that could break rule 8. For now it's refused. The alternative is to trust the order of the rows.
+
 ## Rules that must always hold
 1. Each tap matches at most one beat and each beat at most one tap, always in order.
 2. Realignment honors every decision that I made earlier.
@@ -22,6 +25,7 @@
 - An exclusion splits a trial's scoring: the pairs on one side no longer steady those on the other. So excluding one or two beats can raise a question beside them, settle one unseen, or rarely leave out a pair that was drawn as settled.
 - Excluded taps count toward where a volunteer usually taps, so that an exclusion has no effect far away.
 - Trials may be added to the recordings between sessions, which may change the numbers on the screen. If a trial that has decisions is missing or has other times, the program refuses to start.
+- With times of over 15 digits, that refusal can also come from adding or removing a decided trial's look-alike (see the open question), or from reordering its taps that share a microsecond. Putting the file back mends it.
 - A decision or an undo that can't be saved isn't accepted. If the disk failed only at the save's last step, the next session may still find it made.
 - Only one session can use a folder at a time.
 - Where a timeline is crowded, it leaves out some beats' numbers and errors, the settled ones first.

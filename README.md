@@ -72,5 +72,6 @@ Only tested:
 - The alignment has the best score, each question has a close rival or an offbeat tap of its own (or shares one across a stretch that was chosen to have no pairs), and each stretch with a close rival is asked about or waits for the question beside it. These are compared with trying every pairing of small trials, before and after each answer. That comparison uses the program's own scores.
 - The scores make sense. The weights were set on simulated volunteers, and haven't been tried on real ones.
 - Both exported tables are right from end to end. Generated studies, with shuffled rows and times in several spellings, are reviewed and compared with a plain model.
+- When rows are reordered or a trial is added, a decision stays with its trial, or the program refuses to start. That's tried on pairs of trials that are at most a microsecond apart.
 - The screens, including that they're the same whatever the labels are, and the marks and numbers on generated timelines with pauses.
 - An accepted decision survives a crash, a power cut and a full disk.
