@@ -324,3 +324,23 @@ test "a saved decision that would fit two trials is given to neither" with scena
     expect exported_rows("0 open, 1 decided", "") == before
   })
 }
+
+// Each label is one letter that the program never uses, so no wrapping or redrawing can split it.
+const marked_label = "Ж,Ψ,Ω"
+
+// This looks at all that was ever written, and not just at what's on the screen now.
+fn expect_blind(process: HostProcess) {
+  output = process.terminal_output() + process.stdout() + process.stderr()
+  expect marked_label.split(',').filter(mark => output.contains(mark)) == []
+}
+
+test "an export that's blocked by a folder shows no label" with scenarios {
+  in_lab(() => {
+    write_rows(short_trial(marked_label))
+    write_file("out/{each("errors", "left-out")}.csv/inside", "")
+    process = start_review()
+    press(process, "ae", "The export is incomplete")
+    quit(process)
+    expect_blind(process)
+  })
+}
