@@ -344,3 +344,98 @@ test "an export that's blocked by a folder shows no label" with scenarios {
     expect_blind(process)
   })
 }
+
+test "no screen or notice shows a label" with scenarios {
+  in_lab(() => {
+    write_rows(short_trial(marked_label))
+    process = start_review()
+    for (keys, expected) in [
+      ("u", "nothing to undo"),
+      ("npze", "decide every stretch first"),
+      ("a", "Chose A"),
+      ("u", "Took back"),
+      ("b", "Chose B"),
+      ("ux", "Excluded"),
+      ("e", "Wrote"),
+    ] {
+      press(process, keys, expected)
+    }
+
+    set_disk_fault(:full)
+    press(process, "u", "couldn't be saved")
+    process.resize(60, 24)
+    press(process, "", "Make the window")
+    process.type_text("\x03")
+    expect process.wait_for_exit(1s) == 130
+    expect_blind(process)
+  })
+}
+
+fn expect_blind_refusal(arguments: Str, reason: Str) {
+  process = start_command(arguments)
+  expect process.wait_for_exit(1s) == 1 and process.stderr().contains(reason)
+  expect_blind(process)
+}
+
+test "no refusal of the recordings shows a label, even one in the wrong place" with scenarios {
+  in_lab(() => {
+    good = recordings(marked_label)
+    for (file, reason) in [
+      (good.replace("time_ms", marked_label), "no column named"),
+      (good.replace("time_ms", "time_ms,{marked_label},time_ms"), "two columns"),
+      ("{good.lines()[0]},{marked_label}", "no rows"),
+      (good + "a,1,{marked_label}", "time_ms must be"),
+      (good + "a,{marked_label},0", "event must be"),
+      (good + "{marked_label},tap", "line 23"),
+      (good + "\"{marked_label},tap,0", "line 23"),
+      (good + "{marked_label},beat,0", "two beats at the same time"),
+      (good + "{marked_label}2,beat,0", "fewer than two beats"),
+      (good + recordings("{marked_label}2").lines()[1..].join("\n"), "the same times"),
+    ] {
+      write_file("taps.csv", file)
+      expect_blind_refusal("taps.csv out", reason)
+    }
+
+    write_file("taps.csv", good.into_bytes() + [0xff])
+    expect_blind_refusal("taps.csv out", "UTF-8")
+  })
+}
+
+test "no refusal of the folder or the terminal shows a label" with scenarios {
+  in_lab(() => {
+    write_rows(short_trial(marked_label))
+    expect_blind_refusal("taps.csv .", "doesn't hold the recordings")
+    process = start_review()
+    press(process, "ae", "Wrote")
+    expect_blind_refusal("taps.csv out", "another review is open")
+    quit(process)
+    expect_blind_refusal("taps.csv out", "can't use the terminal")
+    write_rows(short_trial(marked_label, "2001"))
+    expect_blind_refusal("taps.csv out", "its times differ")
+    write_file("out/decisions.json", marked_label)
+    expect_blind_refusal("taps.csv out", "damaged")
+  })
+}
+
+test "whichever call to the disk fails, no label is shown" with scenarios {
+  in_lab(() => {
+    write_rows(short_trial(marked_label))
+    var passing_calls = 0
+    loop {
+      main_host().edit_disk((edit disk) => { disk.failing_calls = [passing_calls] })
+      process = start_command("taps.csv out{passing_calls}", has_terminal: true)
+      for key in "aeuq".chars {
+        if process.wait_for_exit(1s) is none { process.type_text("{key}") }
+      }
+
+      expect process.wait_for_exit(1s) is some(0 | 1)
+      expect_blind(process)
+
+      // Once a session ends before its fault, each of its calls has been tried.
+      if main_host().edit_disk((edit disk) => disk.failing_calls.size > 0) { break }
+      passing_calls += 1
+    }
+
+    expect passing_calls > 0 and read_file("out{passing_calls}/left-out.csv") is not none
+  })
+}
