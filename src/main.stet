@@ -12,7 +12,7 @@ import ./export
 import ./recording { Recording }
 import ./review { Review }
 import ./saved
-import ./study { Study }
+import ./study { BadLine, Study }
 import ./view
 
 // Aligns taps with beats, and asks about the stretches that have competing explanations.
@@ -31,12 +31,33 @@ const time_to_stop = 5s
 // A label leaves the study only inside the finished tables.
 claim never uses Study.unblind except [export.tables]
 
+// The text of the recordings and of the tables stays in two functions that word no message.
+claim never uses export.tables except [save_tables]
+
+claim never uses files except [
+  load_study,
+  save_tables,
+  read_decisions,
+  io.save,
+  io.is_within,
+  io.make_folders,
+  io.lock,
+]
+
 type Failure { message: LogLine }
 
+fn load_study(path: Path) -> Study fails io.Error | BadLine uses files.read {
+  Study.read(io.read_text(path))
+}
+
 fn read_study(path: Path) -> Study {
-  text = io.read_text(path) catch e { fail Failure { message: "{e}" } }
-  Study.read(text) catch e {
-    fail Failure { message: "line {e.line} of the recordings: {system.unquoted_line(e.problem)}" }
+  load_study(path) catch problem {
+    match problem {
+      io.Error(e) => fail Failure { message: "{e}" }
+      BadLine(e) => fail Failure {
+        message: "line {e.line} of the recordings: {system.unquoted_line(e.problem)}",
+      }
+    }
   }
 }
 
@@ -62,8 +83,10 @@ fn take_folder(folder: Path, recordings: Path) -> io.Lock {
 
 fn decisions_file(folder: Path) -> Path { "{folder}/decisions.json" }
 
+fn read_decisions(folder: Path) -> List<u8> { io.read(decisions_file(folder)) }
+
 fn load_review(folder: Path, recordings: [Recording]) -> Review {
-  contents = io.read(decisions_file(folder)) catch e {
+  contents = read_decisions(folder) catch e {
     if e.reason is not :missing { fail Failure { message: "{e}" } }
     return Review.new(recordings, []) catch _ { panic("nothing is decided yet") }
   }
@@ -82,18 +105,22 @@ fn change_and_save(edit state: App, folder: Path, change: fn(edit App)) {
   state = next
 }
 
-fn write_export(edit state: App, folder: Path, experiment: Study) {
-  tables = export.tables(experiment, state.review.value) catch _ {
-    return state.report_problem("The export names the conditions, so decide every stretch first.")
-  }
+fn save_tables(folder: Path, experiment: Study, finished: Review) fails export.Unfinished | io.Error
+    uses files {
+  tables = export.tables(experiment, finished)
 
-  {
-    // The counts go first and come back last, so that old ones never sit beside new errors.
-    io.remove("{folder}/left-out.csv")
-    io.save("{folder}/errors.csv", tables.errors)
-    io.save("{folder}/left-out.csv", tables.left_out)
-  } catch e {
-    return state.report_problem("The export is incomplete, so try it again: {e}")
+  // The counts go first and come back last, so that old ones never sit beside new errors.
+  io.remove("{folder}/left-out.csv")
+  io.save("{folder}/errors.csv", tables.errors)
+  io.save("{folder}/left-out.csv", tables.left_out)
+}
+
+fn write_export(edit state: App, folder: Path, experiment: Study) {
+  save_tables(folder, experiment, state.review.value) catch problem {
+    return state.report_problem(match problem {
+      export.Unfinished(_) => "The export names the conditions, so decide every stretch first."
+      io.Error(e) => "The export is incomplete, so try it again: {e}"
+    })
   }
 
   state.notice = Notice {
