@@ -12,6 +12,7 @@
 6. I'm asked about a stretch when it has competing explanations, and only then.
 7. A decision that the screen has accepted is never lost.
 8. However I reorder my file's rows or add trials, a decision stays with the trial that I made it on, or the program refuses to start.
+9. No screen, notice or refusal shows a participant, a trial's name or a condition, whatever fails.
 
 ## Other rules
 - A trial is the rows that share a participant, a trial and a condition. Spaces around a cell are ignored.

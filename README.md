@@ -46,6 +46,7 @@ The folder gets:
 - A file with a copied trial is refused. Two trials are copies if they have at least one tap, and all of their beats and taps are the same once rounded to microseconds, whatever their labels. The refusal gives the lines on which the first copy and its original start. A folder that holds decisions on a later copy can't be opened.
 - You can change a decision after an export. The screen stays blind, but errors.csv and left-out.csv name the conditions, so **don't open them until your review is final.**
 - If a condition is a tempo, a timeline may hint at it, since it shows how the beats are spaced.
+- A file error repeats the path that you gave, so keep labels out of the names of the recordings and the folder.
 
 ## How it aligns
 
@@ -65,7 +66,7 @@ Proved, for every recording and every series of decisions. None of the proofs ru
 - A trial's pairs and its left-out counts add up to its numbers of taps and beats, and each count is of just the taps or beats that have its reason, with bounces as NOTES.md defines them. Writing the counts out is only tested.
 - The export reads no label while a stretch is open, and its tables are refused only then. Finding the open stretches is only tested.
 
-The compiler lets only the export's two tables take a label from the study. The code that reads the CSV's text and writes those tables does handle labels, and that it shows none is only tested. At run time, the program can write only in the results folder, and refuses one that holds the recordings. Decisions are checked against each other on every realignment.
+The compiler lets only the export's two tables take a label from the study. It keeps those tables in the one function that saves them, limits which functions may read a file, and lets the refusal of a bad line carry no text from the CSV. The code that reads and saves files can still fail with a file error, and that this holds no label is only tested. At run time, the program can write only in the results folder, and refuses one that holds the recordings. Decisions are checked against each other on every realignment.
 
 Only tested:
 
@@ -74,4 +75,5 @@ Only tested:
 - Both exported tables are right from end to end. Generated studies, with shuffled rows and times in several spellings, are reviewed and compared with a plain model.
 - When rows are reordered or a trial is added, a decision stays with its trial, or the program refuses to start. That's tried on pairs of trials that are at most a microsecond apart.
 - The screens, including that they're the same whatever the labels are, and the marks and numbers on generated timelines with pauses.
+- No label reaches the terminal with any of the notices and refusals, or when any one of a session's calls to the disk fails.
 - An accepted decision survives a crash, a power cut and a full disk.

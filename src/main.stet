@@ -55,7 +55,7 @@ fn read_study(path: Path) -> Study {
     match problem {
       io.Error(e) => fail Failure { message: "{e}" }
       BadLine(e) => fail Failure {
-        message: "line {e.line} of the recordings: {system.unquoted_line(e.problem)}",
+        message: "line {e.line} of the recordings: {system.unquoted_line(e.problem.message())}",
       }
     }
   }

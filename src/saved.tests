@@ -110,7 +110,7 @@ test "however alike two trials are, a decision never moves from one to the other
   for earlier in [ann, ann + bo] {
     for later in [bo + ann, (ann + bo).reversed(), (bo + ann).reversed()] {
       (before, after) = (study_of(earlier), study_of(later)) catch refusal {
-        expect refusal.problem.contains("the same times")
+        expect refusal.problem is :copied_trial(_)
         return
       }
 

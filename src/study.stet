@@ -1,6 +1,6 @@
 // Reads the lab's CSV file, and separates each trial's times from the labels that identify it.
 import csv
-import ./recording { Recording, Time, Timing }
+import ./recording { Flaw, Recording, Time, Timing }
 
 pub data Label { participant: Text, trial: Text, condition: Text }
 
@@ -21,36 +21,55 @@ spec fn same_times(these: [Time], those: [Time]) -> Bool {
 
 pub fn Study.unblind(self, trial: Size) -> Label { @labels[trial] }
 
-// A problem never quotes a cell, since a misplaced one could hold a condition.
-pub data BadLine { line: Int, problem: Text }
+pub data BadLine { line: Int, problem: Problem }
+pub type Column = participant | trial | condition | event | time_ms
 
-const column_names = ["participant", "trial", "condition", "event", "time_ms"]
+// A problem holds no text, so it can't quote a cell. Any misplaced one could hold a condition.
+pub type Problem =
+  | not_csv(csv.ErrorKind)
+  | missing_column(Column)
+  | repeated_column(Column)
+  | no_rows
+  | bad_time
+  | bad_event
+  | bad_trial(Flaw)
+  | copied_trial(original_line: Int)
+
+pub fn Problem.message(self) -> Text {
+  match self {
+    :not_csv(kind) => "{kind.message()}"
+    :missing_column(column) => "there's no column named {column.name}"
+    :repeated_column(column) => "two columns are named {column.name}"
+    :no_rows => "there are no rows below the header"
+    :bad_time => "time_ms must be a number from -4e12 to 4e12"
+    :bad_event => "event must be beat or tap"
+    :bad_trial(flaw) => "the trial that starts here {flaw.message}"
+    :copied_trial(line) =>
+      "the trial that starts here has the same times as the one that starts on line {line}"
+  }
+}
+
 const spaces = ascii_set(" \t")
 
 type Events { first_line: Int, beats: List<Time> = [], taps: List<Time> = [] }
 
 pub fn Study.read(text: Str) -> Study {
   trials = events_by_trial(text) catch csv.ParseError(e) {
-    fail BadLine { line: e.line, problem: "{e.kind.message()}" }
+    fail BadLine { line: e.line, problem: :not_csv(e.kind) }
   }
 
-  if trials.is_empty() {
-    fail BadLine { line: 1, problem: "there are no rows below the header" }
-  }
+  if trials.is_empty() { fail BadLine { line: 1, problem: :no_rows } }
 
   var recordings = List<Recording>()
   for _, events in trials {
     recordings.push(Recording.new(events.beats, events.taps) catch flaw {
-      fail BadLine { line: events.first_line, problem: "the trial that starts here {flaw.message}" }
+      fail BadLine { line: events.first_line, problem: :bad_trial(flaw) }
     })
   }
 
   if first_copy(recordings) is some((original, later)) {
     lines = trials.map((_, events) => events.first_line)
-    fail BadLine {
-      line: lines[later],
-      problem: "the trial that starts here has the same times as the one that starts on line {lines[original]}",
-    }
+    fail BadLine { line: lines[later], problem: :copied_trial(lines[original]) }
   }
 
   Study { labels: trials.keys(), recordings }
@@ -90,20 +109,19 @@ fn events_by_trial(text: Str) -> Map<Label, Events> {
   var reader = csv.reader(strict, ','), trials = Map<Label, Events>()
   if not reader.next() { return trials }
   width = reader.row.size
-  columns = column_names.map(name => column_named(reader, name))
+  columns = Column.all.map(column => position_of(column, reader))
   while reader.next() {
     line = reader.line
     if reader.row.size != width { fail csv.ParseError { line, kind: :wrong_cell_count } }
     [participant, trial, condition, event, time_ms] =
       columns.map(column => reader.row[column].trim_chars(spaces)) else panic("there are five")
-    time = Time.read(time_ms)
-      else fail BadLine { line, problem: "time_ms must be a number from -4e12 to 4e12" }
+    time = Time.read(time_ms) else fail BadLine { line, problem: :bad_time }
     label = Label { participant, trial, condition }
     edit events = trials.get_or_insert(label, Events { first_line: line })
     match event {
       "beat" => events.beats.push(time)
       "tap" => events.taps.push(time)
-      else => fail BadLine { line, problem: "event must be beat or tap" }
+      else => fail BadLine { line, problem: :bad_event }
     }
   }
 
@@ -111,12 +129,11 @@ fn events_by_trial(text: Str) -> Map<Label, Events> {
 }
 
 // csv.named_reader would also refuse a repeated name among the columns that are ignored.
-fn column_named(header: csv.Reader, name: Str) -> Size {
+fn position_of(column: Column, header: csv.Reader) -> Size {
   names = header.row.map(cell => cell.trim_chars(spaces))
-  if names.count(other => other == name) > 1 {
-    fail BadLine { line: header.line, problem: "two columns are named {name}" }
+  if names.count(name => name == column.name) > 1 {
+    fail BadLine { line: header.line, problem: :repeated_column(column) }
   }
 
-  names.find(name)
-    else fail BadLine { line: header.line, problem: "there's no column named {name}" }
+  names.find(column.name) else fail BadLine { line: header.line, problem: :missing_column(column) }
 }

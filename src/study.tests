@@ -4,7 +4,7 @@ import ./recording { Milliseconds }
 const header = "participant,trial,condition,event,time_ms\n"
 
 fn problem_in(text: Str) -> Text {
-  _ = Study.read(text) catch e { return "{e.line}: {e.problem}" }
+  _ = Study.read(text) catch e { return "{e.line}: {e.problem.message()}" }
   "none"
 }
 
