@@ -49,7 +49,8 @@ fn large_study() -> Text {
   for trial in 0..=1000 {
     (beats, delay) = if trial == 0 { (50_000, 240) } else { (200, -30) }
     for beat in 0..beats {
-      text.add("p,{trial},c,beat,{beat * 500}\np,{trial},c,tap,{beat * 500 + delay}\n")
+      time = trial + beat * 500  // Each trial has its own start, so that none is a copy.
+      text.add("p,{trial},c,beat,{time}\np,{trial},c,tap,{time + delay}\n")
     }
   }
 
