@@ -1,18 +1,21 @@
 # Notes
 
 ## Open questions about the spec
-- **Should an old folder open if one of its decisions could belong to either of two trials?** Saved decisions round a time of over 15 digits by way of a float. So two trials that aren't copies can look alike to them, as when all that differs is 2000 and 2000.00050000000000000001. The ticket says that such a folder opens as before, but it doesn't record which trial was meant, so that could break rule 8. For now it's refused. The alternative is to trust the order of the rows.
+None.
 
 ## Rules that must always hold
 1. Each tap matches at most one beat and each beat at most one tap, always in order.
-2. Realignment honors every decision that I made earlier.
+2. Realignment honors every decision that stands, whether it's an answer or a correction.
 3. My recorded times never change.
 4. I can't see a trial's condition while I review.
 5. Every tap and every beat is either in the exported errors or counted as left out.
 6. I'm asked about a stretch when it has competing explanations, and only then.
-7. A decision that the screen has accepted is never lost.
+7. A decision or a reopening that the screen has accepted is never lost.
 8. However I reorder my file's rows or add trials, a decision stays with the trial that I made it on, or the program refuses to start.
 9. No screen, notice or refusal shows a participant, a trial's name or a condition, whatever fails.
+10. A correction adds just one decision, and a reopening removes just one. `u` puts back exactly the decisions, questions and pairs that I had before it, even after a restart.
+11. Every rule about answers holds for corrections.
+12. Looking, or a refused change, alters nothing that's saved or exported.
 
 ## Other rules
 - A trial is the rows that share a participant, a trial and a condition. Spaces around a cell are ignored.
@@ -22,12 +25,20 @@
 - An unpaired tap counts as a bounce if it follows another by less than 150 ms and less than half an interval, and otherwise as a stray. That's the interval that the tap falls in, or the nearest one if it's outside the beats. In an excluded stretch, it counts only as excluded.
 - Disputed pairs that are more than three beats apart, with none between them, are separate questions.
 - A decision can raise or settle a question beside it, so the number that are open doesn't always fall by one. Two close rivals with no settled pair between them may be asked about one at a time.
-- A rival that reaches across a stretch that was chosen to have no pairs is asked about separately on each side of it.
+- A rival that reaches across a stretch that was chosen to have no pairs, or a beat that was skipped by hand, is asked about separately on each side of it.
 - An exclusion splits a trial's scoring: the pairs on one side no longer steady those on the other. So excluding one or two beats can raise a question beside them, settle one unseen, or rarely leave out a pair that was drawn as settled.
 - Excluded taps count toward where a volunteer usually taps, so that an exclusion has no effect far away.
 - Trials may be added to the recordings between sessions, which may change the numbers on the screen. If a trial that has decisions is missing or has other times, the program refuses to start.
-- With times of over 15 digits, that refusal can also come from adding or removing a decided trial's look-alike (see the open question), or from reordering its taps that share a microsecond. Putting the file back mends it.
-- A decision or an undo that can't be saved isn't accepted. If the disk failed only at the save's last step, the next session may still find it made.
+- Saved decisions round a time of over 15 digits by way of a float, so two trials that aren't copies can look alike to them. That refusal can then also come from adding or removing a decided trial's look-alike, or from reordering its taps that share a microsecond. Putting the file back mends it.
+- An old folder is refused, and left alone, if one of its decisions could belong to either of two look-alikes.
+- A decision, a reopening or an undo that can't be saved isn't accepted. If the disk failed only at the save's last step, the next session may still find it made.
 - Only one session can use a folder at a time.
 - Where a timeline is crowded, it leaves out some beats' numbers and errors, the settled ones first.
 - An export stays as it is until the next one, so export again after changing a decision.
+- "Nearest" takes the earlier on a tie.
+- In a stretch that's in doubt, the trial view and `f` go by timeline A. `f` passes over bounces, goes through the trials by their numbers, and comes to the cursor's own beat last.
+- The screen rounds errors to whole milliseconds.
+- The picked tap starts afresh when the cursor moves or the decisions change. A change that's refused, or can't be saved, leaves the pick and the mark as they were.
+- `f`, `n` and `p` keep the mark if they end in the same trial.
+- The trial view opens zoomed out, and keeps its zoom until it's left.
+- `t` returns to the question that it left. If that's gone, it returns to the first one from there on.

@@ -44,6 +44,7 @@ The folder gets:
 ## Limits
 
 - A file with a copied trial is refused. Two trials are copies if they have at least one tap, and all of their beats and taps are the same once rounded to microseconds, whatever their labels. The refusal gives the lines on which the first copy and its original start. A folder that holds decisions on a later copy can't be opened.
+- An old folder is refused if one of its decisions could belong to either of two trials, as when all that differs between them is 2000 and 2000.00050000000000000001.
 - You can change a decision after an export. The screen stays blind, but errors.csv and left-out.csv name the conditions, so **don't open them until your review is final.**
 - If a condition is a tempo, a timeline may hint at it, since it shows how the beats are spaced.
 - A file error repeats the path that you gave, so keep labels out of the names of the recordings and the folder.
