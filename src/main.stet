@@ -98,6 +98,13 @@ fn load_review(folder: Path, recordings: [Recording]) -> Review {
 fn change_and_save(edit state: App, folder: Path, change: fn(edit App)) {
   var next = state
   change(edit next)
+
+  // A change that was refused leaves the file alone.
+  if next.review.answers.size == state.review.answers.size {
+    state.notice = next.notice
+    return
+  }
+
   io.save(decisions_file(folder), saved.encode(next.review.value)) catch e {
     return state.report_problem("That couldn't be saved, so try it again: {e}")
   }

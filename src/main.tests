@@ -163,6 +163,13 @@ test "a decision that can't be saved isn't accepted" with scenarios {
   })
 }
 
+test "an undo that's refused saves nothing" with scenarios {
+  in_lab(() => {
+    press(start_review(), "u", "nothing to undo")
+    expect read_file("out/decisions.json") is none
+  })
+}
+
 test "a second session in the same folder is refused until the first ends" with scenarios {
   in_lab(() => {
     first = start_review()
