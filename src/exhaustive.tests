@@ -3,10 +3,12 @@ import ./pairing { Pair }
 import ./score { Scorer }
 import ./search { Gap }
 
-pub fn pairings(scorer: Scorer, gap: Gap) -> List<List<Pair>> {
+// A pair that was made by hand may be one that the program would never consider.
+pub fn pairings(scorer: Scorer, gap: Gap, by_hand: [Pair] = []) -> List<List<Pair>> {
   var found: List<List<Pair>> = [[]]
   for tap in 0..scorer.recording.taps.size {
-    for pair in score.candidates(scorer.recording, tap).filter(pair => gap.stretch.has(pair)) {
+    possible = Set.of(score.candidates(scorer.recording, tap) + by_hand)
+    for pair in possible.filter(pair => pair.tap == tap and gap.stretch.has(pair)) {
       open = found.filter(pairs => pairs.all(other => other.tap < tap and other.beat < pair.beat))
       found.append(open.map(pairs => pairs + [pair]))
     }

@@ -26,9 +26,16 @@ pub fn is_in_order(pairs: [Pair]) -> Bool {
 // The positions from `start` up to, but not including, `end`.
 pub data Span { start: Size, end: Size } where start <= end
 
+pub fn Span.only(position: Size) -> Span { Span { start: position, end: position + 1 } }
+
 pub fn Span.size(self) -> Size { @end - @start }
 
 pub fn Span.has(self, position: Int) -> Bool { @start <= position < @end }
+
+pub fn Span.first_shared(self, other: Span) -> Size? {
+  first = max(@start, other.start)
+  if first < min(@end, other.end) { first } else { none }
+}
 
 pub data Stretch { taps: Span, beats: Span }
 

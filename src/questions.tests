@@ -1,5 +1,6 @@
-// Compares a trial's questions with trying every pairing, before and after each answer.
+// Compares a trial's questions with trying every pairing, before and after each decision.
 import random
+import ./correction
 import ./decision { Decision, Verdict }
 import ./doubts { Doubt }
 import ./exhaustive
@@ -23,6 +24,25 @@ fn stages(seed: u64) -> List<Trial> {
   all
 }
 
+// The same, and then what the trial becomes if corrections are mixed in with the answers.
+fn all_stages(seed: u64) -> List<Trial> {
+  var rng = random.new(~seed), all = stages(seed)
+  var current = all[0]
+  for _ in 0..6 {
+    decision = if rng.chance(0.3) and rng.choice(current.doubts) is some(doubt) {
+      Decision { stretch: doubt.stretch, verdict: :chosen(doubt.rival) }
+    } else {
+      wanted = samples.any_correction(edit rng, current.recording)
+      correction.decision_for(current, wanted) catch _ { continue }
+    }
+
+    current = current.with_decision(decision)
+    all.push(current)
+  }
+
+  all
+}
+
 fn is_before(pair: Pair, stretch: Stretch) -> Bool {
   pair.tap < stretch.taps.start and pair.beat < stretch.beats.start
 }
@@ -38,11 +58,20 @@ fn part_at(pairs: [Pair], stretch: Stretch) -> List<Pair> {
 
 // Every pairing of the whole trial that its decisions allow.
 fn allowed(current: Trial) -> List<List<Pair>> {
-  all = exhaustive.pairings(Scorer.new(current.recording), Gap {
-    stretch: current.recording.whole(),
-  })
+  all = exhaustive.pairings(
+    Scorer.new(current.recording),
+    Gap { stretch: current.recording.whole() },
+    current.decisions.flat_map(made => copy made.pairs()),
+  )
 
-  all.filter(pairs => current.decisions.all(made => part_at(pairs, made.stretch) == made.pairs()))
+  all.filter(pairs => current.decisions.all(made => allows(made, pairs)))
+}
+
+// A decision that holds no tap, such as a skip, rules out only the use of its beats.
+fn allows(made: Decision, pairs: [Pair]) -> Bool {
+  Stretch { taps, beats } = made.stretch
+  if taps.size() == 0 { return not pairs.any(pair => beats.has(pair.beat)) }
+  part_at(pairs, made.stretch) == made.pairs()
 }
 
 // No steadiness is earned across an excluded stretch.
@@ -102,7 +131,7 @@ fn with_rivals(current: Trial, asked: [Doubt]) -> List<Pair> {
 }
 
 test "no pairing that the decisions allow scores higher than the trial's own" (seed: u64) {
-  for current in stages(seed) {
+  for current in all_stages(seed) {
     scorer = Scorer.new(current.recording)
     expect total(current, scorer, current.pairs)
       == allowed(current).map(other => total(current, scorer, other)).max()
@@ -110,7 +139,7 @@ test "no pairing that the decisions allow scores higher than the trial's own" (s
 }
 
 fn check_reasons(seed: u64) {
-  for current in stages(seed) {
+  for current in all_stages(seed) {
     (scorer, pairings) = (Scorer.new(current.recording), allowed(current))
     for at, doubt in current.doubts {
       expect doubt.best == part_at(current.pairs, doubt.stretch)
@@ -143,7 +172,7 @@ test "two questions may share a rival that reaches across a stretch with no pair
 test "each stretch with a close rival is asked about, or waits for the question beside it" (
   seed: u64,
 ) {
-  for current in stages(seed) {
+  for current in all_stages(seed) {
     (scorer, settled) = (Scorer.new(current.recording), pairs_not_asked_about(current))
     for other in allowed(current).filter(other => slack(current, scorer, other) > 0) {
       // A question elsewhere doesn't count, so no pair that's beyond dispute may lie between them.
@@ -156,7 +185,7 @@ test "each stretch with a close rival is asked about, or waits for the question 
 }
 
 test "together, the rivals that are shown are the closest that there are" (seed: u64) {
-  for current in stages(seed) {
+  for current in all_stages(seed) {
     scorer = Scorer.new(current.recording)
     unchosen =
       current.pairs.filter(pair => not current.decisions.any(made => made.pairs().has(pair)))

@@ -1,6 +1,8 @@
 // Recordings for the other tests.
 import random
-import ./pairing { Pair }
+import ./correction { Correction }
+import ./nearby
+import ./pairing { Pair, Span }
 import ./recording { Milliseconds, Recording, Time }
 
 fn times(micros: [Int]) -> List<Time> {
@@ -19,6 +21,11 @@ pub fn recorded(beats: [Int], taps: [Int]) -> Recording {
 // The beats are at 0 ms, 500 ms and so on.
 pub fn to_metronome(beat_count: Size, taps: [Int]) -> Recording {
   recorded(List.filled_by(beat_count, beat => beat * 500), taps)
+}
+
+// Eight beats with a tap 20 ms before each, and these taps too.
+pub fn with_extra_taps(extra: [Int]) -> Recording {
+  to_metronome(8, List.filled_by(8, beat => beat * 500 - 20) + extra)
 }
 
 // A trial that's short enough to try every pairing of, with taps anywhere around an uneven beat.
@@ -49,6 +56,17 @@ pub fn paused(seed: u64) -> Recording {
   }
 
   recorded(beats, taps)
+}
+
+// Any correction that the trial view could ask for. It may well be refused.
+pub fn any_correction(edit rng: random.Rng, recording: Recording) -> Correction {
+  beat = rng.below(recording.beats.size)
+  taps = nearby.candidates(recording, beat)
+  match rng.below(4) {
+    0 | 1 if taps.size() > 0 => :pair(Pair { tap: taps.start + rng.below(taps.size()), beat })
+    2 => :exclude(Span { start: max(beat - rng.below(3), 0), end: beat + 1 })
+    else => :skip(beat)
+  }
 }
 
 // Writes each pair as (tap, beat).

@@ -16,7 +16,8 @@ pub type Trial {
   claim in_order(@pairs)
   claim every decision in @decisions { honors(@pairs, decision) }
 
-// The decisions overlap or cross, go beyond the trial, or hold pairs that are out of order.
+// The decisions overlap or cross, go beyond the trial, or hold no beat or pairs that are out of
+// order.
 pub data Contradiction {}
 
 // Aligns a recording around these decisions, which may be in any order.
@@ -28,7 +29,8 @@ pub fn Trial.new(take recording: Recording, decisions: [Decision]) -> Trial {
 
   claim if succeeds { is_permutation(result.decisions, decisions) }
 
-  by_time = decisions.sorted_by(decision => decision.stretch.taps.start)
+  // Every decision holds a beat, but one that was made by hand may hold no tap.
+  by_time = decisions.sorted_by(decision => decision.stretch.beats.start)
   if not can_hold(recording, by_time) { fail Contradiction {} }
   (pairs, found) = align(recording, by_time)
   Trial { recording, decisions: by_time, pairs, doubts: found }
@@ -59,7 +61,7 @@ fn can_hold(recording: Recording, decisions: [Decision]) -> Bool {
   for at, decision in decisions {
     stretch = decision.stretch
     if stretch.taps.end > recording.taps.size { return false }
-    if stretch.beats.end > recording.beats.size { return false }
+    if stretch.beats.size() == 0 or stretch.beats.end > recording.beats.size { return false }
     if at > 0 and not decisions[at - 1].stretch.precedes(stretch) { return false }
     if not decision.pairs().all(pair => stretch.has(pair)) { return false }
     if not pairing.is_in_order(decision.pairs()) { return false }

@@ -1,0 +1,84 @@
+// Turns a correction that's made by hand into a decision, or says why it can't be made.
+import ./decision { Decision }
+import ./nearby { is_nearest_beat }
+import ./pairing { Pair, Span, Stretch }
+import ./recording { Recording }
+import ./trial { Trial }
+
+pub type Correction = pair(Pair) | skip(beat: Size) | exclude(beats: Span)
+
+// The first two give the beat or the tap that a standing decision holds, and `out_of_order` gives
+// that decision's beats.
+pub type Refusal = beat_taken(Size) | tap_taken(Size) | out_of_order(Span) | no_taps
+
+pub fn decision_for(trial: Trial, correction: Correction) -> Decision fails Refusal {
+  claim if succeeds { is_decision_for(trial.recording, correction, result) }
+
+  // Trials with no taps may be copies, so a saved decision couldn't say which it was made on.
+  if trial.recording.taps.is_empty() { fail Refusal.no_taps }
+  wanted = as_decision(trial.recording, correction)
+  if clash(trial.decisions, wanted.stretch) is some(refusal) { fail refusal }
+  wanted
+}
+
+pub spec fn is_decision_for(recording: Recording, correction: Correction, made: Decision) -> Bool {
+  (taps, beats) = (made.stretch.taps, made.stretch.beats)
+  match correction {
+    :pair(pair) => made.verdict is :chosen(pairs)
+      and pairs == [pair]
+      and taps.start == pair.tap == taps.end - 1
+      and beats.start == pair.beat == beats.end - 1
+    :skip(beat) =>
+      made.is_blank() and taps.start == taps.end and beats.start == beat == beats.end - 1
+    :exclude(range) => made.verdict is :excluded
+      and beats == range
+      and every tap in 0..recording.taps.size {
+        every beat in 0..recording.beats.size {
+          if is_nearest_beat(recording, tap, beat) { taps.has(tap) == range.has(beat) }
+        }
+      }
+  }
+}
+
+fn as_decision(recording: Recording, correction: Correction) -> Decision {
+  match correction {
+    :pair(pair) => Decision {
+      stretch: Stretch { taps: Span.only(pair.tap), beats: Span.only(pair.beat) },
+      verdict: :chosen([pair]),
+    }
+    :skip(beat) => {
+      // It holds no tap, and sits among them at the beat's own time. No pair reaches past a
+      // neighboring beat, so there it's out of order with none.
+      at = recording.taps.partition_point(tap => tap.micros < recording.beats[beat].micros)
+      Decision {
+        stretch: Stretch { taps: Span { start: at, end: at }, beats: Span.only(beat) },
+        verdict: :chosen([]),
+      }
+    }
+    :exclude(beats) => Decision {
+      stretch: Stretch { taps: nearby.taps_nearest_to(recording, beats), beats },
+      verdict: :excluded,
+    }
+  }
+}
+
+fn clash(decisions: [Decision], wanted: Stretch) -> Refusal? {
+  claim (result is none) == every made in decisions {
+    made.stretch.precedes(wanted) or wanted.precedes(made.stretch)
+  }
+
+  for made in decisions {
+    if made.stretch.beats.first_shared(wanted.beats) is some(beat) { return :beat_taken(beat) }
+  }
+
+  for made in decisions {
+    if made.stretch.taps.first_shared(wanted.taps) is some(tap) { return :tap_taken(tap) }
+  }
+
+  for made in decisions {
+    if made.stretch.precedes(wanted) or wanted.precedes(made.stretch) { continue }
+    return :out_of_order(made.stretch.beats)
+  }
+
+  none
+}
