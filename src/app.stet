@@ -1,6 +1,6 @@
 // The state of the interface, and what the researcher can do to it.
 import ./decision { Decision, Verdict }
-import ./review { Answer, Question, Review }
+import ./review { Change, Question, Review }
 
 pub table Choice | done: Str {
   best           | "Chose A for"
@@ -38,8 +38,8 @@ pub fn App.toggle_zoom(edit self) {
 pub fn App.answer(edit self, choice: Choice) {
   // It adds one answer, which is this choice about the question on the screen.
   claim if (old self).question() is some(asked) {
-    @review.answers.last() is some(given)
-      and @review.answers == (old self).review.answers + [given]
+    @review.changes.last() is some(given)
+      and @review.changes == (old self).review.changes + [given]
       and is_answer_to(asked, choice, given)
   } else {
     identical(self, old self)
@@ -53,14 +53,14 @@ pub fn App.answer(edit self, choice: Choice) {
     :exclude => :excluded
   }
 
-  answer = Answer { trial: question.trial, decision: Decision { stretch: doubt.stretch, verdict } }
+  answer = Change { trial: question.trial, decision: Decision { stretch: doubt.stretch, verdict } }
   var next = @review.value
-  next.decide(answer) catch _ { panic("a doubt lies between the decisions") }
+  next.apply(answer) catch _ { panic("a doubt lies between the decisions") }
   @move_on(next, answer)
   @notice.text = "{choice.done} {place(question)}."
 }
 
-spec fn is_answer_to(asked: Question, choice: Choice, given: Answer) -> Bool {
+spec fn is_answer_to(asked: Question, choice: Choice, given: Change) -> Bool {
   given.trial == asked.trial
     and given.decision.stretch == asked.doubt.stretch
     and match given.decision.verdict {
@@ -71,7 +71,7 @@ spec fn is_answer_to(asked: Question, choice: Choice, given: Answer) -> Bool {
 }
 
 pub fn App.undo(edit self) {
-  claim @review.answers == (old self).review.answers[..max((old self).review.answers.size - 1, 0)]
+  claim @review.changes == (old self).review.changes[..max((old self).review.changes.size - 1, 0)]
 
   var next = @review.value
   undone = next.undo() else return @report_problem("There's nothing to undo.")
@@ -79,7 +79,7 @@ pub fn App.undo(edit self) {
   @notice.text = "Took back the last decision."
 }
 
-fn App.move_on(edit self, take next: Review, changed: Answer) {
+fn App.move_on(edit self, take next: Review, changed: Change) {
   @review = Frozen.of(next)
   @go_to(@review.value.position_of(changed))
 }

@@ -100,7 +100,7 @@ fn change_and_save(edit state: App, folder: Path, change: fn(edit App)) {
   change(edit next)
 
   // A change that was refused leaves the file alone.
-  if next.review.answers.size == state.review.answers.size {
+  if next.review.changes.size == state.review.changes.size {
     state.notice = next.notice
     return
   }
@@ -136,7 +136,7 @@ fn write_export(edit state: App, folder: Path, experiment: Study) {
 }
 
 fn carry_out(edit state: App, request: view.Request, folder: Path, experiment: Study) {
-  // No request changes the review unless all of its new answers are safely on the disk.
+  // No request changes the review unless its whole new history is safely on the disk.
   claim identical(state.review, old state.review)
     or (last io.save(_, contents, is_durable) returned _
       and is_durable

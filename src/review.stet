@@ -1,4 +1,4 @@
-// The queue of questions across all trials, and the answers so far. It's built from Recordings
+// The queue of questions across all trials, and the changes so far. It's built from Recordings
 // alone, so nothing here can depend on a participant or a condition.
 import codec
 import sha256
@@ -7,20 +7,20 @@ import ./doubts { Doubt }
 import ./recording { Milliseconds, Recording, Time, Timing }
 import ./trial { Trial }
 
-pub data Answer { trial: Size, decision: Decision }
+pub data Change { trial: Size, decision: Decision }
 
-// `trials` is in the order of the study, and `answers` in the order in which they were given. The
+// `trials` is in the order of the study, and `changes` in the order in which they were made. The
 // queue goes by `blind_order`, since a lab's file is often sorted by condition.
 pub type Review {
   pub readonly trials: List<Frozen<Trial>>,
-  pub readonly answers: List<Answer>,
+  pub readonly changes: List<Change>,
   pub readonly fingerprints: List<Text>,
   blind_order: List<Size>,
 }
   claim @fingerprints.size == @trials.size
-  claim every answer in @answers { answer.trial < @trials.size }
-  // The answers, which get saved, are exactly the decisions that the trials hold.
-  claim every at, trial in @trials { is_permutation(trial.decisions, decisions_for(@answers, at)) }
+  claim every change in @changes { change.trial < @trials.size }
+  // The changes, which get saved, are exactly the decisions that the trials hold.
+  claim every at, trial in @trials { is_permutation(trial.decisions, decisions_for(@changes, at)) }
 
 // `alias` is the number by which the researcher knows the trial.
 pub data Question { trial: Size, alias: Int, doubt: Doubt }
@@ -90,24 +90,24 @@ fn hashed_micros(time: Time) -> Int {
   Milliseconds.from_float(float, :half_even)?.units else panic("a time is in range")
 }
 
-pub fn Review.new(recordings: [Recording], answers: [Answer]) -> Review {
+pub fn Review.new(recordings: [Recording], changes: [Change]) -> Review {
   claim if succeeds {
     result.trials.size == recordings.size
       and every at, recording in recordings { identical(result.trials[at].recording, recording) }
   }
 
   claim if succeeds {
-    identical(result.answers, answers) and all_stand(result, answers)
+    identical(result.changes, changes) and all_stand(result, changes)
   }
 
   claim if succeeds { result.fingerprints == fingerprints_of(recordings) }
 
   var decisions = List.filled(recordings.size, List<Decision>())
-  for done, answer in answers {
-    invariant every i in 0..done { answers[i].trial < recordings.size }
-    invariant every at, made in decisions { identical(made, decisions_for(answers[..done], at)) }
+  for done, change in changes {
+    invariant every i in 0..done { changes[i].trial < recordings.size }
+    invariant every at, made in decisions { identical(made, decisions_for(changes[..done], at)) }
 
-    decisions[answer.trial].push(answer.decision)
+    decisions[change.trial].push(change.decision)
   }
 
   var trials = List<Frozen<Trial>>()
@@ -115,7 +115,7 @@ pub fn Review.new(recordings: [Recording], answers: [Answer]) -> Review {
 
   fingerprints = fingerprints_of(recordings)
   blind_order = List.filled_by(trials.size, at => Size(at)).sorted_by(at => fingerprints[at][..])
-  Review { trials, answers: copy answers, fingerprints, blind_order }
+  Review { trials, changes: copy changes, fingerprints, blind_order }
 }
 
 pub fn Review.open_count(self) -> Int { @trials.sum(trial => trial.doubts.size) }
@@ -139,52 +139,52 @@ pub fn Review.question(self, position: Size) -> Question? {
   none
 }
 
-// How many questions in the queue come before the stretch that this answer is about.
-pub fn Review.position_of(self, answer: Answer) -> Size {
-  rank = @blind_order.find(answer.trial) else panic("every trial is in the blind order")
-  first_tap = answer.decision.stretch.taps.start
+// How many questions in the queue come before the stretch that this change is about.
+pub fn Review.position_of(self, change: Change) -> Size {
+  rank = @blind_order.find(change.trial) else panic("every trial is in the blind order")
+  first_tap = change.decision.stretch.taps.start
   @blind_order[..rank].sum(trial => @trials[trial].doubts.size)
-    + @trials[answer.trial].doubts.count(doubt => doubt.stretch.taps.end <= first_tap)
+    + @trials[change.trial].doubts.count(doubt => doubt.stretch.taps.end <= first_tap)
 }
 
-pub fn Review.decide(edit self, answer: Answer) {
-  require answer.trial < @trials.size
+pub fn Review.apply(edit self, change: Change) {
+  require change.trial < @trials.size
   claim keeps_times(old self, self)
   claim if fails { identical(self, old self) }
-  claim if succeeds { @answers == old @answers + [answer] }
-  claim if succeeds { stands_in(@trials[answer.trial].value, answer.decision) }
+  claim if succeeds { @changes == old @changes + [change] }
+  claim if succeeds { stands_in(@trials[change.trial].value, change.decision) }
   claim every at, before in old @trials {
     every earlier in before.decisions { stands_in(@trials[at].value, earlier) }
   }
 
-  @trials[answer.trial] = Frozen.of(@trials[answer.trial].value.with_decision(answer.decision))
-  @answers.push(answer)
+  @trials[change.trial] = Frozen.of(@trials[change.trial].value.with_decision(change.decision))
+  @changes.push(change)
 }
 
-// Takes back the latest answer, and returns it.
-pub fn Review.undo(edit self) -> Answer? {
+// Takes back the latest change, and returns it.
+pub fn Review.undo(edit self) -> Change? {
   claim keeps_times(old self, self)
-  claim result == (old @answers).last()
+  claim result == (old @changes).last()
   claim if result is some(undone) {
-    old @answers == @answers + [undone]
+    old @changes == @changes + [undone]
   } else {
     identical(self, old self)
   }
 
-  claim all_stand(self, @answers)
+  claim all_stand(self, @changes)
 
-  latest = try @answers.pop()
-  remaining = @answers.filter(answer => answer.trial == latest.trial).map(answer => answer.decision)
-  prove identical(old @answers, @answers + [latest])
+  latest = try @changes.pop()
+  remaining = @changes.filter(change => change.trial == latest.trial).map(change => change.decision)
+  prove identical(old @changes, @changes + [latest])
   prove every at in 0..@trials.size {
     if at != latest.trial {
-      identical(decisions_for(old @answers, at), decisions_for(@answers, at))
+      identical(decisions_for(old @changes, at), decisions_for(@changes, at))
     }
   } by {
-    filter_join(@answers, [latest], answer => answer.trial == at)
+    filter_join(@changes, [latest], change => change.trial == at)
   }
 
-  prove identical(remaining, decisions_for(@answers, latest.trial))
+  prove identical(remaining, decisions_for(@changes, latest.trial))
   realigned = Trial.new(@trials[latest.trial].recording, remaining) catch _ {
     panic("these decisions held together before")
   }
@@ -202,13 +202,13 @@ spec fn stands_in(trial: Trial, decision: Decision) -> Bool {
   trial.decisions.has(decision) and honors(trial.pairs, decision)
 }
 
-pub spec fn all_stand(review: Review, answers: [Answer]) -> Bool {
-  every answer in answers {
-    answer.trial < review.trials.size
-      and stands_in(review.trials[answer.trial].value, answer.decision)
+pub spec fn all_stand(review: Review, changes: [Change]) -> Bool {
+  every change in changes {
+    change.trial < review.trials.size
+      and stands_in(review.trials[change.trial].value, change.decision)
   }
 }
 
-spec fn decisions_for(answers: [Answer], trial: Int) -> [Decision] {
-  answers.filter(answer => answer.trial == trial).map(answer => answer.decision)
+spec fn decisions_for(changes: [Change], trial: Int) -> [Decision] {
+  changes.filter(change => change.trial == trial).map(change => change.decision)
 }

@@ -29,7 +29,7 @@ test "undo puts the queue back as it was, one answer at a time" (seed: u32) {
     position = rng.below(open.size)
     Question { trial, doubt, .. } = open[position]
     verdict: Verdict = if rng.chance(0.5) { :chosen(doubt.rival) } else { :excluded }
-    review.decide(Answer { trial, decision: Decision { stretch: doubt.stretch, verdict } })
+    review.apply(Change { trial, decision: Decision { stretch: doubt.stretch, verdict } })
     earlier.push((position, open))
   }
 

@@ -1,15 +1,18 @@
-// The file that keeps the answers between sessions. It holds no label and no time.
+// The file that keeps the changes between sessions. It holds no label and no time.
 import json { Json }
 import ./decision { Decision }
 import ./recording { Recording }
-import ./review { Answer, Review, all_stand }
+import ./review { Change, Review, all_stand }
 
-// A trial is named by its fingerprint, so its answers follow it if the lab's file grows or is
+// A trial is named by its fingerprint, so its changes follow it if the lab's file grows or is
 // sorted, and are never applied to other times.
 data Entry { trial: Text, decision: Decision }
-data Saved { answers: List<Entry> }
+data Saved { changes: List<Entry> }
 
-Saved is Json { is_saved = true }
+Saved is Json {
+  is_saved = true
+  changes as "answers"
+}
 
 pub table Problem | message: LogLine {
   damaged         | "decisions.json is damaged"
@@ -19,19 +22,19 @@ pub table Problem | message: LogLine {
 pub fn encode(current: Review) -> Text {
   claim holds(result, current)
 
-  answers = current.answers.map(answer => {
-    Entry { trial: current.fingerprints[answer.trial], decision: answer.decision }
+  changes = current.changes.map(change => {
+    Entry { trial: current.fingerprints[change.trial], decision: change.decision }
   })
 
-  json.encode(Saved { answers })
+  json.encode(Saved { changes })
 }
 
 pub fn resume(recordings: [Recording], contents: [u8]) -> Review {
   claim every written: Saved {
-    if succeeds and json.spells(contents, written) { lists_answers(written, result) }
+    if succeeds and json.spells(contents, written) { lists_changes(written, result) }
   }
 
-  claim if succeeds { all_stand(result, result.answers) }
+  claim if succeeds { all_stand(result, result.changes) }
   claim if succeeds { result.fingerprints == review.fingerprints_of(recordings) }
   claim if succeeds {
     result.trials.size == recordings.size
@@ -47,34 +50,34 @@ pub fn resume(recordings: [Recording], contents: [u8]) -> Review {
     trials[fingerprint] = trial
   }
 
-  answers = file.answers.map(entry => {
+  changes = file.changes.map(entry => {
     trial = trials.get(entry.trial) else fail Problem.other_times
-    Answer { trial, decision: entry.decision }
+    Change { trial, decision: entry.decision }
   })
 
-  Review.new(recordings, answers) catch _ { fail Problem.damaged }
+  Review.new(recordings, changes) catch _ { fail Problem.damaged }
 }
 
 pub spec fn holds(contents: [u8], current: Review) -> Bool {
-  any file: Saved { json.spells(contents, file) and lists_answers(file, current) }
+  any file: Saved { json.spells(contents, file) and lists_changes(file, current) }
 }
 
-// The file has each of the review's answers, in order, under its trial's fingerprint, and no other.
-spec fn lists_answers(file: Saved, current: Review) -> Bool {
-  file.answers.size == current.answers.size and every at, answer in current.answers {
-    file.answers[at].decision == answer.decision
-      and file.answers[at].trial == current.fingerprints[answer.trial]
+// The file has each of the review's changes, in order, under its trial's fingerprint, and no other.
+spec fn lists_changes(file: Saved, current: Review) -> Bool {
+  file.changes.size == current.changes.size and every at, change in current.changes {
+    file.changes[at].decision == change.decision
+      and file.changes[at].trial == current.fingerprints[change.trial]
   }
 }
 
-// The next session has the same answers, and they all stand, even if the lab's file has grown.
-pub proof fn answers_outlast_a_session(before: Review, recordings: [Recording]) {
+// The next session has the same changes, and they all stand, even if the lab's file has grown.
+pub proof fn changes_outlast_a_session(before: Review, recordings: [Recording]) {
   claim if encode(before) returns contents and resume(recordings, contents) returns after {
-    after.answers.size == before.answers.size
-      and all_stand(after, after.answers)
-      and every at, answer in before.answers {
-        after.answers[at].decision == answer.decision
-          and after.fingerprints[after.answers[at].trial] == before.fingerprints[answer.trial]
+    after.changes.size == before.changes.size
+      and all_stand(after, after.changes)
+      and every at, change in before.changes {
+        after.changes[at].decision == change.decision
+          and after.fingerprints[after.changes[at].trial] == before.fingerprints[change.trial]
       }
   }
 }

@@ -11,7 +11,7 @@ fn after_answers(recordings: [Recording], count: Int) -> Review {
       verdict: if at % 2 == 0 { :chosen(question.doubt.rival) } else { :excluded },
     }
 
-    current.decide(Answer { trial: question.trial, decision })
+    current.apply(Change { trial: question.trial, decision })
   }
 
   current
@@ -45,7 +45,7 @@ test "a changed digit doesn't cause a panic" {
       var changed = copy file
       changed[position] = digit
       resumed = resume([erratic(1)], changed) catch _ { continue }
-      expect resumed.answers.size == 2
+      expect resumed.changes.size == 2
     }
   }
 }
@@ -120,8 +120,8 @@ test "however alike two trials are, a decision never moves from one to the other
         continue
       }
 
-      expect resumed.answers.map(answer => after.unblind(answer.trial))
-        == [before.unblind(decided.answers[0].trial)]
+      expect resumed.changes.map(answer => after.unblind(answer.trial))
+        == [before.unblind(decided.changes[0].trial)]
     }
   }
 }

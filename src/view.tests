@@ -65,7 +65,7 @@ test "zooming separates a bounce from its tap" {
 test "no answer is taken unless both timelines can be seen" (columns: u8, rows: u8) {
   var state = double_taps()
   _ = press(edit state, "a", (columns, rows % 40))
-  expect state.review.answers.is_empty() == (columns < 80 or rows % 40 < 22)
+  expect state.review.changes.is_empty() == (columns < 80 or rows % 40 < 22)
 }
 
 test "a key keeps the error that's drawn under its letter" {
