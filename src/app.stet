@@ -62,6 +62,7 @@ pub fn App.answer(edit self, choice: Choice) {
 
 spec fn is_answer_to(asked: Question, choice: Choice, given: Change) -> Bool {
   given.trial == asked.trial
+    and not given.is_reopening
     and given.decision.stretch == asked.doubt.stretch
     and match given.decision.verdict {
       :excluded => choice is :exclude

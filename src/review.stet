@@ -5,9 +5,16 @@ import sha256
 import ./decision { Decision, honors }
 import ./doubts { Doubt }
 import ./recording { Milliseconds, Recording, Time, Timing }
-import ./trial { Trial }
+import ./trial { Contradiction, Trial, hold_together }
 
-pub data Change { trial: Size, decision: Decision }
+// A decision that was made, by an answer or a correction, or else one that was reopened.
+pub data Change { trial: Size, decision: Decision, is_reopening: Bool = false }
+
+fn Change.replay(self, edit standing: List<Decision>) {
+  claim identical(standing, after_change(old standing, self))
+
+  if @is_reopening { standing.retain(made => made != @decision) } else { standing.push(@decision) }
+}
 
 // `trials` is in the order of the study, and `changes` in the order in which they were made. The
 // queue goes by `blind_order`, since a lab's file is often sorted by condition.
@@ -19,7 +26,7 @@ pub type Review {
 }
   claim @fingerprints.size == @trials.size
   claim every change in @changes { change.trial < @trials.size }
-  // The changes, which get saved, are exactly the decisions that the trials hold.
+  // The changes, which get saved, leave exactly the decisions that the trials hold.
   claim every at, trial in @trials { is_permutation(trial.decisions, decisions_for(@changes, at)) }
 
 // `alias` is the number by which the researcher knows the trial.
@@ -96,9 +103,7 @@ pub fn Review.new(recordings: [Recording], changes: [Change]) -> Review {
       and every at, recording in recordings { identical(result.trials[at].recording, recording) }
   }
 
-  claim if succeeds {
-    identical(result.changes, changes) and all_stand(result, changes)
-  }
+  claim if succeeds { identical(result.changes, changes) and all_stand(result) }
 
   claim if succeeds { result.fingerprints == fingerprints_of(recordings) }
 
@@ -107,7 +112,15 @@ pub fn Review.new(recordings: [Recording], changes: [Change]) -> Review {
     invariant every i in 0..done { changes[i].trial < recordings.size }
     invariant every at, made in decisions { identical(made, decisions_for(changes[..done], at)) }
 
-    decisions[change.trial].push(change.decision)
+    edit standing = decisions[change.trial]
+    if change.is_reopening {
+      if not standing.has(change.decision) { fail Contradiction {} }
+
+      // An undo can bring these back, though they aren't what the trial is aligned around now.
+      if not hold_together(recordings[change.trial], standing) { fail Contradiction {} }
+    }
+
+    change.replay(edit standing)
   }
 
   var trials = List<Frozen<Trial>>()
@@ -119,6 +132,8 @@ pub fn Review.new(recordings: [Recording], changes: [Change]) -> Review {
 }
 
 pub fn Review.open_count(self) -> Int { @trials.sum(trial => trial.doubts.size) }
+
+pub fn Review.decided_count(self) -> Int { @trials.sum(trial => trial.decisions.size) }
 
 // Returns the question at this position in the queue, or none if the queue isn't that long.
 pub fn Review.question(self, position: Size) -> Question? {
@@ -152,12 +167,25 @@ pub fn Review.apply(edit self, change: Change) {
   claim keeps_times(old self, self)
   claim if fails { identical(self, old self) }
   claim if succeeds { @changes == old @changes + [change] }
-  claim if succeeds { stands_in(@trials[change.trial].value, change.decision) }
-  claim every at, before in old @trials {
-    every earlier in before.decisions { stands_in(@trials[at].value, earlier) }
+  claim if succeeds and not change.is_reopening {
+    stands_in(@trials[change.trial].value, change.decision)
   }
 
-  @trials[change.trial] = Frozen.of(@trials[change.trial].value.with_decision(change.decision))
+  claim every at, before in old @trials {
+    every earlier in before.decisions {
+      stands_in(@trials[at].value, earlier)
+        or (change.is_reopening and at == change.trial and earlier == change.decision)
+    }
+  }
+
+  current = @trials[change.trial].value
+  realigned = if change.is_reopening {
+    current.without_decision(change.decision)
+  } else {
+    current.with_decision(change.decision)
+  }
+
+  @trials[change.trial] = Frozen.of(realigned)
   @changes.push(change)
 }
 
@@ -171,26 +199,29 @@ pub fn Review.undo(edit self) -> Change? {
     identical(self, old self)
   }
 
-  claim all_stand(self, @changes)
+  claim all_stand(self)
 
   latest = try @changes.pop()
-  remaining = @changes.filter(change => change.trial == latest.trial).map(change => change.decision)
-  prove identical(old @changes, @changes + [latest])
-  prove every at in 0..@trials.size {
-    if at != latest.trial {
-      identical(decisions_for(old @changes, at), decisions_for(@changes, at))
-    }
-  } by {
-    filter_join(@changes, [latest], change => change.trial == at)
-  }
-
-  prove identical(remaining, decisions_for(@changes, latest.trial))
+  remaining = standing_after(@changes, latest.trial)
   realigned = Trial.new(@trials[latest.trial].recording, remaining) catch _ {
     panic("these decisions held together before")
   }
 
   @trials[latest.trial] = Frozen.of(realigned)
   latest
+}
+
+fn standing_after(changes: [Change], trial: Size) -> List<Decision> {
+  claim identical(result, decisions_for(changes, trial))
+
+  var standing = List<Decision>()
+  for done, change in changes {
+    invariant identical(standing, decisions_for(changes[..done], trial))
+
+    if change.trial == trial { change.replay(edit standing) }
+  }
+
+  standing
 }
 
 spec fn keeps_times(before: Review, after: Review) -> Bool {
@@ -202,13 +233,21 @@ spec fn stands_in(trial: Trial, decision: Decision) -> Bool {
   trial.decisions.has(decision) and honors(trial.pairs, decision)
 }
 
-pub spec fn all_stand(review: Review, changes: [Change]) -> Bool {
-  every change in changes {
-    change.trial < review.trials.size
-      and stands_in(review.trials[change.trial].value, change.decision)
+// Every decision that was made and not reopened is honored.
+pub spec fn all_stand(review: Review) -> Bool {
+  every at, trial in review.trials {
+    every made in decisions_for(review.changes, at) { stands_in(trial.value, made) }
   }
 }
 
+// The decisions that these changes leave standing in one trial.
 spec fn decisions_for(changes: [Change], trial: Int) -> [Decision] {
-  changes.filter(change => change.trial == trial).map(change => change.decision)
+  latest = changes.last() else return []
+  before = decisions_for(changes[..changes.size - 1], trial)
+  if latest.trial == trial { after_change(before, latest) } else { before }
+}
+
+spec fn after_change(standing: [Decision], change: Change) -> [Decision] {
+  if change.is_reopening { return standing.filter(made => made != change.decision) }
+  standing + [change.decision]
 }

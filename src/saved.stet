@@ -6,7 +6,7 @@ import ./review { Change, Review, all_stand }
 
 // A trial is named by its fingerprint, so its changes follow it if the lab's file grows or is
 // sorted, and are never applied to other times.
-data Entry { trial: Text, decision: Decision }
+data Entry { trial: Text, decision: Decision, is_reopening: Bool = false }
 data Saved { changes: List<Entry> }
 
 Saved is Json {
@@ -23,7 +23,11 @@ pub fn encode(current: Review) -> Text {
   claim holds(result, current)
 
   changes = current.changes.map(change => {
-    Entry { trial: current.fingerprints[change.trial], decision: change.decision }
+    Entry {
+      trial: current.fingerprints[change.trial],
+      decision: change.decision,
+      is_reopening: change.is_reopening,
+    }
   })
 
   json.encode(Saved { changes })
@@ -34,7 +38,7 @@ pub fn resume(recordings: [Recording], contents: [u8]) -> Review {
     if succeeds and json.spells(contents, written) { lists_changes(written, result) }
   }
 
-  claim if succeeds { all_stand(result, result.changes) }
+  claim if succeeds { all_stand(result) }
   claim if succeeds { result.fingerprints == review.fingerprints_of(recordings) }
   claim if succeeds {
     result.trials.size == recordings.size
@@ -52,7 +56,7 @@ pub fn resume(recordings: [Recording], contents: [u8]) -> Review {
 
   changes = file.changes.map(entry => {
     trial = trials.get(entry.trial) else fail Problem.other_times
-    Change { trial, decision: entry.decision }
+    Change { trial, decision: entry.decision, is_reopening: entry.is_reopening }
   })
 
   Review.new(recordings, changes) catch _ { fail Problem.damaged }
@@ -66,6 +70,7 @@ pub spec fn holds(contents: [u8], current: Review) -> Bool {
 spec fn lists_changes(file: Saved, current: Review) -> Bool {
   file.changes.size == current.changes.size and every at, change in current.changes {
     file.changes[at].decision == change.decision
+      and file.changes[at].is_reopening == change.is_reopening
       and file.changes[at].trial == current.fingerprints[change.trial]
   }
 }
@@ -74,9 +79,10 @@ spec fn lists_changes(file: Saved, current: Review) -> Bool {
 pub proof fn changes_outlast_a_session(before: Review, recordings: [Recording]) {
   claim if encode(before) returns contents and resume(recordings, contents) returns after {
     after.changes.size == before.changes.size
-      and all_stand(after, after.changes)
+      and all_stand(after)
       and every at, change in before.changes {
         after.changes[at].decision == change.decision
+          and after.changes[at].is_reopening == change.is_reopening
           and after.fingerprints[after.changes[at].trial] == before.fingerprints[change.trial]
       }
   }

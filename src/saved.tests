@@ -68,6 +68,27 @@ test "a file that the first version saved is still read" {
   expect resumed.open_count() == 0
 }
 
+test "a reopening is saved, and can be undone in the next session" {
+  before = after_answers([erratic(1)], 2)
+  var reopened = copy before
+  reopened.apply(Change { ..before.changes[0], is_reopening: true })
+  var resumed = resume([erratic(1)], encode(reopened))
+  expect resumed == reopened and resumed.decided_count() == 1
+  expect resumed.trials[0].decisions == [before.changes[1].decision]
+  _ = resumed.undo()
+  expect resumed == before
+}
+
+test "a history that couldn't have happened is refused, even if it ends well" {
+  made = json.decode_saved<Saved>(encode(after_answers([erratic(1)], 1))).changes[0]
+  reopened = Entry { ..made, is_reopening: true }
+  rival = Entry { ..made, decision: Decision { ..made.decision, verdict: :excluded } }
+  histories: List<List<Entry>> = [[reopened], [made, reopened, reopened], [made, rival, reopened]]
+  for changes in histories {
+    expect resume([erratic(1)], json.encode(Saved { changes })) fails Problem.damaged
+  }
+}
+
 type Action = answer(position: u8, Choice) | undo
 type Actions = List<Action> where it.size <= 12
 

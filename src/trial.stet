@@ -17,7 +17,7 @@ pub type Trial {
   claim every decision in @decisions { honors(@pairs, decision) }
 
 // The decisions overlap or cross, go beyond the trial, or hold no beat or pairs that are out of
-// order.
+// order. Or else one that doesn't stand is reopened.
 pub data Contradiction {}
 
 // Aligns a recording around these decisions, which may be in any order.
@@ -29,8 +29,7 @@ pub fn Trial.new(take recording: Recording, decisions: [Decision]) -> Trial {
 
   claim if succeeds { is_permutation(result.decisions, decisions) }
 
-  // Every decision holds a beat, but one that was made by hand may hold no tap.
-  by_time = decisions.sorted_by(decision => decision.stretch.beats.start)
+  by_time = in_time_order(decisions)
   if not can_hold(recording, by_time) { fail Contradiction {} }
   (pairs, found) = align(recording, by_time)
   Trial { recording, decisions: by_time, pairs, doubts: found }
@@ -47,6 +46,27 @@ pub fn Trial.with_decision(self, decision: Decision) -> Trial {
   claim if succeeds { is_permutation(result.decisions, @decisions + [decision]) }
 
   Trial.new(@recording, @decisions + [decision])
+}
+
+// Returns this trial realigned without one of its decisions.
+pub fn Trial.without_decision(self, decision: Decision) -> Trial {
+  claim if succeeds { identical(result.recording, @recording) }
+  claim if succeeds {
+    is_permutation(result.decisions, @decisions.filter(made => made != decision))
+  }
+
+  if not @decisions.has(decision) { fail Contradiction {} }
+  Trial.new(@recording, @decisions.filter(made => made != decision))
+}
+
+// Whether `Trial.new` would accept these decisions.
+pub fn hold_together(recording: Recording, decisions: [Decision]) -> Bool {
+  can_hold(recording, in_time_order(decisions))
+}
+
+// Every decision holds a beat, but one that was made by hand may hold no tap.
+fn in_time_order(decisions: [Decision]) -> List<Decision> {
+  decisions.sorted_by(decision => decision.stretch.beats.start)
 }
 
 spec fn are_consistent(decisions: [Decision]) -> Bool {

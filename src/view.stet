@@ -49,7 +49,7 @@ fn whole_screen(edit state: App, columns: Int) -> Request? {
   ui.row(() => {
     ui.label("Which Beat Was That", style: Style { bold: true })
     ui.spacer()
-    ui.label("{state.review.value.open_count()} open, {state.review.changes.size} decided")
+    ui.label("{state.review.value.open_count()} open, {state.review.value.decided_count()} decided")
   })
 
   if state.question() is some(question) {
