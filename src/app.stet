@@ -1,4 +1,5 @@
 // The state of the interface, and what the researcher can do to it.
+import ./cursor { Cursor }
 import ./decision { Decision, Verdict }
 import ./review { Change, Question, Review }
 
@@ -10,12 +11,14 @@ pub table Choice | done: Str {
 
 pub data Notice { text: Text = "", is_problem: Bool = false }
 
-// The review is frozen because the state is copied for every key.
+// The review is frozen because the state is copied for every key. There's a cursor only in the
+// trial view, and the fields above it keep the researcher's place in the questions meanwhile.
 pub data App {
   review: Frozen<Review>,
   position: Size = 0,
   scroll: Size = 0,
   is_zoomed: Bool = false,
+  cursor: Cursor? = none,
   notice: Notice = Notice {},
 }
 
@@ -34,6 +37,18 @@ pub fn App.toggle_zoom(edit self) {
   @is_zoomed = not @is_zoomed
   if @is_zoomed { @scroll = max(@scroll, 1) }
 }
+
+pub fn App.switch_view(edit self) {
+  if @cursor is not none {
+    @look_at(none)
+  } else if @question() is some(asked) {
+    @look_at(Cursor { trial: asked.trial, beat: asked.doubt.stretch.beats.start })
+  } else {
+    @look_at(Cursor { trial: @review.value.trial_at(0), beat: 0 })
+  }
+}
+
+pub fn App.look_at(edit self, at: Cursor?) { (@cursor, @notice) = (at, Notice {}) }
 
 pub fn App.answer(edit self, choice: Choice) {
   // It adds one answer, which is this choice about the question on the screen.
@@ -77,12 +92,22 @@ pub fn App.undo(edit self) {
   var next = @review.value
   undone = next.undo() else return @report_problem("There's nothing to undo.")
   @move_on(next, undone)
+  if edit @cursor is some(at) { at.go_to(undone.trial, undone.decision.stretch.beats.start) }
   @notice.text = "Took back the last decision."
 }
 
 fn App.move_on(edit self, take next: Review, changed: Change) {
+  (at, asked) = (@cursor, @question())
   @review = Frozen.of(next)
-  @go_to(@review.value.position_of(changed))
+  if at is none {
+    return @go_to(@review.value.position_of(changed.trial, changed.decision.stretch.beats.start))
+  }
+
+  // The question that was left may have moved in the queue.
+  position =
+    asked.map(left => @review.value.position_of(left.trial, left.doubt.stretch.beats.start))
+  @go_to(position else 0)
+  @cursor = at
 }
 
 pub fn App.report_problem(edit self, text: Str) { @notice = Notice { text, is_problem: true } }

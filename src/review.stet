@@ -154,12 +154,18 @@ pub fn Review.question(self, position: Size) -> Question? {
   none
 }
 
-// How many questions in the queue come before the stretch that this change is about.
-pub fn Review.position_of(self, change: Change) -> Size {
-  rank = @blind_order.find(change.trial) else panic("every trial is in the blind order")
-  first_tap = change.decision.stretch.taps.start
-  @blind_order[..rank].sum(trial => @trials[trial].doubts.size)
-    + @trials[change.trial].doubts.count(doubt => doubt.stretch.taps.end <= first_tap)
+// A trial's place in the blind order, which is one less than its alias.
+pub fn Review.rank_of(self, trial: Size) -> Size {
+  @blind_order.find(trial) else panic("every trial is in the blind order")
+}
+
+// The blind order wraps round at both ends.
+pub fn Review.trial_at(self, rank: Int) -> Size { @blind_order[rank.floor_mod(@blind_order.size)] }
+
+// How many questions in the queue come before this beat.
+pub fn Review.position_of(self, trial: Size, beat: Size) -> Size {
+  @blind_order[..@rank_of(trial)].sum(earlier => @trials[earlier].doubts.size)
+    + @trials[trial].doubts.count(doubt => doubt.stretch.beats.end <= beat)
 }
 
 pub fn Review.apply(edit self, change: Change) {

@@ -35,7 +35,8 @@ test "undo puts the queue back as it was, one answer at a time" (seed: u32) {
 
   while earlier.pop() is some((position, open)) {
     undone = review.undo() else panic("there was an answer")
-    expect queue(review) == open and review.position_of(undone) == position
+    expect queue(review) == open
+    expect review.position_of(undone.trial, undone.decision.stretch.beats.start) == position
   }
 
   expect review.undo() is none

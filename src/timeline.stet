@@ -1,5 +1,7 @@
-// Draws one explanation of a doubtful stretch: beats above, taps below, and a line for each pair.
+// Draws one explanation of a doubtful stretch, or a trial's present alignment: beats above, taps
+// below, and a line for each pair.
 import extra/tui { Frame, Style }
+import ./cursor { Cursor }
 import ./pairing { Pair, Span, Stretch }
 import ./recording { Recording, Time }
 import ./trial { Trial }
@@ -17,6 +19,7 @@ const context_beats = 2
 const close_up_beats = 3
 
 const muted = Style { dim: true }
+const cursor_style = Style { color: :cyan, bold: true }
 
 // The beats that can be scrolled through, and how many of them are shown at once.
 pub type Scroller { beats: Span, shown: Size }
@@ -43,6 +46,10 @@ pub fn Scroller.last_offset(self) -> Size { @beats.size() - @shown }
 pub fn Scroller.visible(self, offset: Size) -> Span {
   start = @beats.start + min(offset, @last_offset())
   Span { start, end: start + @shown }
+}
+
+pub fn Scroller.around(self, beat: Size) -> Span {
+  @visible(max(beat - @beats.start - @shown / 2, 0))
 }
 
 // Time runs evenly across the columns, from `lead_in` microseconds before the `first` beat.
@@ -115,6 +122,30 @@ pub fn draw(edit frame: Frame, trial: Trial, explanation: Explanation, visible: 
   frame.put(0, error_row, "ms", muted)
 }
 
+// The cursor's beat and its tap stand out as a doubtful stretch would.
+pub fn draw_alignment(edit frame: Frame, trial: Trial, at: Cursor, visible: Span) {
+  taps = trial.pair_at(at.beat).map(pair => Span.only(pair.tap)) else Span { start: 0, end: 0 }
+  stretch = Stretch { taps, beats: Span.only(at.beat) }
+  doubtful = trial.doubts.flat_map(doubt => doubt.best)
+  draw(edit frame, trial, Explanation { stretch, pairs: doubtful, style: cursor_style }, visible)
+}
+
+// This is the row above the alignment.
+pub fn draw_cursor(edit frame: Frame, recording: Recording, at: Cursor, visible: Span) {
+  if frame.columns <= margin { return }
+  axis = Axis.new(recording.beats, visible, frame.columns - margin)
+  frame.put(axis.column(recording.beats[at.beat]), 0, "▼", cursor_style)
+}
+
+// Shows which part of the whole trial is on the screen.
+pub fn draw_overview(edit frame: Frame, trial: Trial, visible: Span) {
+  count = trial.recording.beats.size
+  start = visible.start * frame.columns / count
+  end = (visible.end * frame.columns).ceil_div(count)
+  frame.put(0, 0, "─".repeat(frame.columns), muted)
+  frame.put(start, 0, "━".repeat(end - start), Style { bold: true })
+}
+
 fn Explanation.style_of(self, pair: Pair) -> Style {
   if @stretch.has(pair) { @style } else { muted }
 }
@@ -145,6 +176,7 @@ fn link(shift: Int, is_heavy: Bool) -> Text {
 }
 
 pub const legend = "● paired  ○ left out  × excluded  ? also in doubt  2 two at once"
+pub const alignment_legend = "● paired  ○ left out  × excluded  ? doubtful  2 two at once"
 
 fn mark(
   trial: Trial,
@@ -152,11 +184,11 @@ fn mark(
   is_paired: Bool,
   is_in: fn(Stretch) -> Bool,
 ) -> tui.Run {
-  dot = if is_paired { "●" } else { "○" }
+  is_excluded = trial.decisions.any(made => made.verdict is :excluded and is_in(made.stretch))
+  dot = if is_paired { "●" } else if is_excluded { "×" } else { "○" }
   if is_in(explanation.stretch) { return tui.Run { text: dot, style: explanation.style } }
   if trial.doubts.any(doubt => is_in(doubt.stretch)) { return tui.Run { text: "?" } }
-  is_excluded = trial.decisions.any(made => made.verdict is :excluded and is_in(made.stretch))
-  tui.Run { text: if is_excluded { "×" } else { dot } }
+  tui.Run { text: dot }
 }
 
 // Events that share a column are drawn as their count, so that none hides another.
@@ -211,15 +243,19 @@ fn error_numbers(
   pairs: [Pair],
 ) -> List<Number> {
   pairs.filter(pair => axis.shows(recording.taps[pair.tap])).map(pair => {
-    error = recording.error(pair).to_int(:half_even)
     Number {
-      text: if error > 0 { "+{error}" } else { "{error}" },
+      text: error_text(recording, pair),
       center: axis.column(recording.taps[pair.tap]),
       style: explanation.style_of(pair),
       is_disputed: explanation.stretch.has(pair),
       leeway: if explanation.stretch.has(pair) { columns_per_beat } else { 0 },
     }
   })
+}
+
+pub fn error_text(recording: Recording, pair: Pair) -> Text {
+  error = recording.error(pair).to_int(:half_even)
+  if error > 0 { "+{error}" } else { "{error}" }
 }
 
 // A number is drawn whole or not at all, since part of one would read as another. Each goes on the

@@ -59,6 +59,12 @@ pub fn Trial.without_decision(self, decision: Decision) -> Trial {
   Trial.new(@recording, @decisions.filter(made => made != decision))
 }
 
+pub fn Trial.pair_at(self, beat: Size) -> Pair? { @pairs.first_where(pair => pair.beat == beat) }
+
+pub fn Trial.decision_at(self, beat: Size) -> read Decision? {
+  @decisions.first_where(made => made.stretch.beats.has(beat))
+}
+
 // Whether `Trial.new` would accept these decisions.
 pub fn hold_together(recording: Recording, decisions: [Decision]) -> Bool {
   can_hold(recording, in_time_order(decisions))

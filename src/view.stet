@@ -1,11 +1,12 @@
 // What the screen shows, and what each key does.
 import extra/term_ui as ui
-import extra/tui { Frame, Style }
+import extra/tui { Style }
 import ./app { App, Choice, place }
-import ./pairing { Span }
 import ./review { Question }
 import ./timeline { Explanation, Scroller }
 import ./trial { Trial }
+import ./trial_view
+import ./pairing { Span }
 
 // Below this size the two timelines can't both be seen, so no answer is taken.
 const least_columns = 80
@@ -18,6 +19,7 @@ const rival_style = Style { color: :magenta, bold: true }
 const done_text = """
   No stretch is left to review.
 
+  Press t to look through the trials, and correct them by hand.
   Press e to export the timing errors, with a count of everything left out.
   The export names the conditions, so undo anything that you regret first.
   """
@@ -46,13 +48,20 @@ pub fn show(edit state: App) -> Request? {
 
 fn whole_screen(edit state: App, columns: Int) -> Request? {
   var request: Request? = none
+  is_in_trial = state.cursor is not none
   ui.row(() => {
     ui.label("Which Beat Was That", style: Style { bold: true })
+    ui.spacer()
+
+    // A question's row of keys has no room for this one.
+    if not is_in_trial { ui.label("t trial view", style: muted) }
     ui.spacer()
     ui.label("{state.review.value.open_count()} open, {state.review.value.decided_count()} decided")
   })
 
-  if state.question() is some(question) {
+  if state.cursor is some(at) {
+    trial_view.show(edit state, at, columns)
+  } else if state.question() is some(question) {
     compare(edit state, question, columns)
     if answer_keys(edit state) is some(choice) { request = :answer(choice) }
   } else {
@@ -64,9 +73,14 @@ fn whole_screen(edit state: App, columns: Int) -> Request? {
     color: if state.notice.is_problem { :red } else { :green },
   })
 
+  if is_in_trial { trial_view.list_keys() }
   if ui.is_pressed(:char('u'), help: "undo") { request = :undo }
-  export_help = if state.review.value.open_count() == 0 { "export" } else { "" }
+  export_help = if is_in_trial or state.review.value.open_count() == 0 { "export" } else { "" }
   if ui.is_pressed(:char('e'), help: export_help) { request = :export }
+  if ui.is_pressed(:char('t'), help: if is_in_trial { "questions" } else { "" }) {
+    state.switch_view()
+  }
+
   request
 }
 
@@ -92,7 +106,10 @@ fn compare(edit state: App, question: Question, columns: Int) {
   visible = scroller.visible(offset)
   ui.row(gap: 2, () => {
     ui.label("Question {state.position + 1}: {place(question)}")
-    ui.canvas(height: :fixed(1), (edit frame) => draw_overview(edit frame, trial.value, visible))
+    ui.canvas(
+      height: :fixed(1),
+      (edit frame) => timeline.draw_overview(edit frame, trial.value, visible),
+    )
   })
 
   option(
@@ -125,13 +142,4 @@ fn option(letter: Str, trial: Trial, explanation: Explanation, visible: Span) {
       (edit frame) => timeline.draw(edit frame, trial, explanation, visible),
     )
   })
-}
-
-// Shows which part of the whole trial is on the screen.
-fn draw_overview(edit frame: Frame, trial: Trial, visible: Span) {
-  count = trial.recording.beats.size
-  start = visible.start * frame.columns / count
-  end = (visible.end * frame.columns).ceil_div(count)
-  frame.put(0, 0, "─".repeat(frame.columns), muted)
-  frame.put(start, 0, "━".repeat(end - start), Style { bold: true })
 }

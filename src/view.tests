@@ -1,24 +1,9 @@
+import ./keyboard { left, press, right }
 import ./review { Review }
 import ./samples { to_metronome, tuples }
 
-const right = "\x1b[C"
-const left = "\x1b[D"
-
 fn double_taps() -> App {
   App.new(Review.new([to_metronome(7, [0, 500, 925, 1085, 1500, 1925, 2085, 2500, 3000])], []))
-}
-
-// Types the keys, and returns the text on the screen.
-fn press(edit state: App, keys: Str, size: (Int, Int) = (least_columns, least_rows)) -> Text {
-  var session = ui.Session.new(size)
-  session.send_keys(keys)
-  frame = session.render((edit provider) => with ui.View = edit provider {
-    request = show(edit state)
-    if request is some(:answer(choice)) { state.answer(choice) }
-    if request is some(:undo) { state.undo() }
-  })
-
-  frame.text()
 }
 
 test "both timelines, the legend and every key fit in the smallest window" {

@@ -1,0 +1,65 @@
+import ./keyboard { end_key, home_key, left, press, right }
+import ./recording { Recording }
+import ./samples { to_metronome, with_extra_taps }
+
+fn opened(recordings: [Recording]) -> App { App.new(Review.new(recordings, [])) }
+
+// There's a question at beat 3, and another at beat 5.
+fn double_taps() -> Recording {
+  to_metronome(7, [0, 500, 925, 1085, 1500, 1925, 2085, 2500, 3000])
+}
+
+test "t opens on the current question, and goes back to it" {
+  var state = opened([double_taps()])
+  question = press(edit state, "nz")
+  expect press(edit state, "t").contains("Beat 5 of 7: tap 6, -75 ms, in doubt")
+  expect press(edit state, "{left}zt") == question
+}
+
+test "with no question, t opens on beat 1 of trial 1, whatever the order of the file" {
+  recordings = [with_extra_taps([1180]), to_metronome(3, [0]), to_metronome(4, [0])]
+  var forward = opened(recordings), backward = opened(recordings.reversed())
+  for (keys, number) in [("t", 1), ("{right}p", 3), ("{right}n", 1), ("n", 2)] {
+    screen = press(edit forward, keys)
+    expect screen.contains("Trial {number} of 3") and screen.contains("Beat 1 of")
+    expect press(edit backward, keys) == screen
+  }
+}
+
+test "the cursor stops at a trial's ends" {
+  var state = opened([with_extra_taps([1180])])
+  expect press(edit state, "t{left}").contains("Beat 1 of 8: tap 1, -20 ms, settled by the program")
+  expect press(edit state, right).contains("Beat 2 of")
+  expect press(edit state, end_key + right).contains("Beat 8 of 8: tap 9,")
+  expect press(edit state, left).contains("Beat 7 of")
+  expect press(edit state, home_key).contains("Beat 1 of")
+}
+
+test "the words say what became of the beat, and who settled that" {
+  var state = opened([double_taps(), to_metronome(3, [0, 1000])])
+  _ = press(edit state, "bxt")
+  if not press(edit state, "").contains("of 7") { _ = press(edit state, "n") }
+  expect press(edit state, right + right).contains("Beat 3 of 7: tap 4, +85 ms, decided")
+  excluded = press(edit state, right + right)
+  expect excluded.contains("Beat 5 of 7: excluded, decided") and excluded.count("┈×") == 3
+  expect press(edit state, "n{right}").contains("Beat 2 of 3: skipped, settled by the program")
+  expect press(edit state, "u").contains("Beat 5 of 7: tap 6, -75 ms, in doubt")
+}
+
+test "the timeline follows the cursor, whatever the beat" (seed: u64, is_zoomed: Bool) {
+  var state = opened([samples.paused(seed)])
+  var screen = press(edit state, if is_zoomed { "tz{home_key}" } else { "t{home_key}" })
+  for beat in 1..=30 {
+    [pointer, numbers, beats, ..] = screen.lines()[3..] else panic("there's a timeline")
+    column = pointer.char_list().find('▼') else panic("the cursor is in sight")
+    expect numbers.replace("│", "").words().has("{beat}") and numbers.char_list()[column] != ' '
+    expect beats.char_list()[column] != '┈'
+    screen = press(edit state, right)
+  }
+}
+
+test "zooming separates a bounce from its tap, and lasts while the cursor moves" {
+  var state = opened([with_extra_taps([965])])
+  expect not press(edit state, "t{right}").contains("┈●○┈")
+  expect press(edit state, "z{right}").contains("┈●○┈")
+}
