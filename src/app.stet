@@ -1,6 +1,7 @@
 // The state of the interface, and what the researcher can do to it.
 import ./cursor { Cursor }
 import ./decision { Decision, Verdict }
+import ./loose_ends
 import ./review { Change, Question, Review }
 
 pub table Choice | done: Str {
@@ -49,6 +50,16 @@ pub fn App.switch_view(edit self) {
 }
 
 pub fn App.look_at(edit self, at: Cursor?) { (@cursor, @notice) = (at, Notice {}) }
+
+pub fn App.find_next(edit self) {
+  var at = @cursor else return
+  (trial, beat) = loose_ends.next(@review.value, at.trial, at.beat) else return @report_problem(
+    "There's nothing to find: no undecided beat is skipped or has a stray tap."
+  )
+
+  at.go_to(trial, beat)
+  @look_at(at)
+}
 
 pub fn App.answer(edit self, choice: Choice) {
   // It adds one answer, which is this choice about the question on the screen.

@@ -14,6 +14,7 @@ pub fn show(edit state: App, at: Cursor, columns: Int) {
   var next = at
   move_keys(edit next, state.review.value)
   if next != at { state.look_at(next) }
+  if ui.is_pressed(:char('f')) { state.find_next() }
 }
 
 fn move_keys(edit at: Cursor, current: Review) {
@@ -30,7 +31,12 @@ fn move_keys(edit at: Cursor, current: Review) {
 
 // These are laid out by hand, since `ui.key_help` would wrap between a key and its meaning.
 pub fn list_keys() {
-  key_row([("← →", "move"), ("Home End", "ends"), ("n p", "next or previous trial")])
+  key_row([
+    ("← →", "move"),
+    ("Home End", "ends"),
+    ("n p", "next or previous trial"),
+    ("f", "find a skip or a stray"),
+  ])
 }
 
 fn key_row(keys: [(Str, Str)]) {

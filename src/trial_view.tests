@@ -63,3 +63,11 @@ test "zooming separates a bounce from its tap, and lasts while the cursor moves"
   expect not press(edit state, "t{right}").contains("┈●○┈")
   expect press(edit state, "z{right}").contains("┈●○┈")
 }
+
+test "f stays on the only beat that there is to find, and says if there's none" {
+  var one = opened([with_extra_taps([1180])]), clean = opened([with_extra_taps([])])
+  found = press(edit one, "tf")
+  expect found.contains("Beat 3 of") and press(edit one, "f") == found
+  nothing = press(edit clean, "t{right}f")
+  expect nothing.contains("Beat 2 of") and nothing.contains("There's nothing to find")
+}
