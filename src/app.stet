@@ -1,7 +1,9 @@
 // The state of the interface, and what the researcher can do to it.
-import ./cursor { Cursor }
+import ./correction { Correction, Refusal }
+import ./cursor { Cursor, Tool }
 import ./decision { Decision, Verdict }
 import ./loose_ends
+import ./pairing { Span }
 import ./review { Change, Question, Review }
 
 pub table Choice | done: Str {
@@ -9,6 +11,9 @@ pub table Choice | done: Str {
   rival          | "Chose B for"
   exclude        | "Excluded"
 }
+
+// What a key asks for that needs the disk.
+pub type Request = answer(Choice) | correct(Tool) | undo | export
 
 pub data Notice { text: Text = "", is_problem: Bool = false }
 
@@ -97,6 +102,40 @@ spec fn is_answer_to(asked: Question, choice: Choice, given: Change) -> Bool {
     }
 }
 
+pub fn App.correct(edit self, tool: Tool) {
+  at = @cursor else return
+  shown = @review.trials[at.trial]
+  wanted = at.correction(shown.value, tool)
+    else return @report_problem("Can't pair this beat: no tap is near enough to be a candidate.")
+
+  decision = correction.decision_for(shown.value, wanted) catch refusal {
+    return @report_problem("Can't do that: {reason_for(refusal)}.")
+  }
+
+  change = Change { trial: at.trial, decision }
+  var next = @review.value
+  next.apply(change) catch _ { panic("it clashes with no decision") }
+  @move_on(next, change)
+  @notice.text = confirmation(wanted)
+}
+
+fn confirmation(made: Correction) -> Text {
+  match made {
+    :pair(pair) => "Paired beat {pair.beat + 1} with tap {pair.tap + 1}."
+    :skip(beat) => "Decided that beat {beat + 1} was skipped."
+    :exclude(beats) => "Excluded {name_beats(beats)}."
+  }
+}
+
+fn reason_for(refusal: Refusal) -> Text {
+  match refusal {
+    :beat_taken(beat) => "beat {beat + 1} is already decided. Press r there to reopen it"
+    :tap_taken(tap) => "tap {tap + 1} is already taken by another decision"
+    :out_of_order(beats) => "it's out of order with the decision on {name_beats(beats)}"
+    :no_taps => "this trial has no taps"
+  }
+}
+
 pub fn App.undo(edit self) {
   claim @review.changes == (old self).review.changes[..max((old self).review.changes.size - 1, 0)]
 
@@ -108,25 +147,27 @@ pub fn App.undo(edit self) {
 }
 
 fn App.move_on(edit self, take next: Review, changed: Change) {
-  (at, asked) = (@cursor, @question())
+  asked = @question()
   @review = Frozen.of(next)
-  if at is none {
-    return @go_to(@review.value.position_of(changed.trial, changed.decision.stretch.beats.start))
-  }
+  at = @cursor else return @go_to(
+    @review.value.position_of(changed.trial, changed.decision.stretch.beats.start)
+  )
 
   // The question that was left may have moved in the queue.
   position =
     asked.map(left => @review.value.position_of(left.trial, left.doubt.stretch.beats.start))
   @go_to(position else 0)
-  @cursor = at
+  @cursor = Cursor { ..at, picked: none, mark: none }
 }
 
 pub fn App.report_problem(edit self, text: Str) { @notice = Notice { text, is_problem: true } }
 
 // Such as "beats 4 to 9 of trial 2".
 pub fn place(question: Question) -> Text {
-  beats = question.doubt.stretch.beats
+  "{name_beats(question.doubt.stretch.beats)} of trial {question.alias}"
+}
+
+pub fn name_beats(beats: Span) -> Text {
   first = beats.start + 1
-  range = if first == beats.end { "beat {first}" } else { "beats {first} to {beats.end}" }
-  "{range} of trial {question.alias}"
+  if first == beats.end { "beat {first}" } else { "beats {first} to {beats.end}" }
 }

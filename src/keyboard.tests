@@ -3,6 +3,9 @@ import extra/term_ui as ui
 import ./app { App }
 import ./view
 
+pub const enter = "\r"
+pub const up = "\x1b[A"
+pub const down = "\x1b[B"
 pub const right = "\x1b[C"
 pub const left = "\x1b[D"
 pub const home_key = "\x1b[H"
@@ -15,6 +18,7 @@ pub fn press(edit state: App, keys: Str, size: (Int, Int) = (80, 22)) -> Text {
   frame = session.render((edit provider) => with ui.View = edit provider {
     request = view.show(edit state)
     if request is some(:answer(choice)) { state.answer(choice) }
+    if request is some(:correct(tool)) { state.correct(tool) }
     if request is some(:undo) { state.undo() }
   })
 

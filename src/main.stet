@@ -7,7 +7,7 @@ import screen_io { ScreenIo }
 import system
 import terminal
 import extra/term_ui as ui
-import ./app { App, Notice }
+import ./app { App, Notice, Request }
 import ./export
 import ./recording { Recording }
 import ./review { Review }
@@ -135,7 +135,7 @@ fn write_export(edit state: App, folder: Path, experiment: Study) {
   }
 }
 
-fn carry_out(edit state: App, request: view.Request, folder: Path, experiment: Study) {
+fn carry_out(edit state: App, request: Request, folder: Path, experiment: Study) {
   // No request changes the review unless its whole new history is safely on the disk.
   claim identical(state.review, old state.review)
     or (last io.save(_, contents, is_durable) returned _
@@ -144,6 +144,7 @@ fn carry_out(edit state: App, request: view.Request, folder: Path, experiment: S
 
   match request {
     :answer(choice) => change_and_save(edit state, folder, (edit next) => next.answer(choice))
+    :correct(tool) => change_and_save(edit state, folder, (edit next) => next.correct(tool))
     :undo => change_and_save(edit state, folder, (edit next) => next.undo())
     :export => write_export(edit state, folder, experiment)
   }

@@ -13,6 +13,10 @@ const tap_row = 3
 const error_row = 4  // An error that doesn't fit here goes on the row below.
 pub const rows = 6
 
+// The trial view points at the picked tap from just below it, which moves the errors down a row.
+const pick_row = error_row
+pub const alignment_rows = rows + 1
+
 const margin = 6
 const columns_per_beat = 7
 const context_beats = 2
@@ -20,6 +24,7 @@ const close_up_beats = 3
 
 const muted = Style { dim: true }
 const cursor_style = Style { color: :cyan, bold: true }
+const pick_style = Style { color: :magenta, bold: true }
 
 // The beats that can be scrolled through, and how many of them are shown at once.
 pub type Scroller { beats: Span, shown: Size }
@@ -82,7 +87,13 @@ fn Axis.shows(self, time: Time) -> Bool { margin <= @column(time) < margin + @co
 // How the stretch would be paired.
 pub data Explanation { stretch: Stretch, pairs: [Pair], style: Style }
 
-pub fn draw(edit frame: Frame, trial: Trial, explanation: Explanation, visible: Span) {
+pub fn draw(
+  edit frame: Frame,
+  trial: Trial,
+  explanation: Explanation,
+  visible: Span,
+  errors_at: Int = error_row,
+) {
   if frame.columns <= margin { return }
   recording = trial.recording
   axis = Axis.new(recording.beats, visible, frame.columns - margin)
@@ -114,26 +125,39 @@ pub fn draw(edit frame: Frame, trial: Trial, explanation: Explanation, visible: 
   draw_numbers(edit frame, [number_row], beat_numbers(axis, recording, explanation, visible))
   draw_numbers(
     edit frame,
-    [error_row, error_row + 1],
+    [errors_at, errors_at + 1],
     error_numbers(axis, recording, explanation, pairs),
   )
   frame.put(0, beat_row, "beat", muted)
   frame.put(0, tap_row, "tap", muted)
-  frame.put(0, error_row, "ms", muted)
+  frame.put(0, errors_at, "ms", muted)
 }
 
 // The cursor's beat and its tap stand out as a doubtful stretch would.
 pub fn draw_alignment(edit frame: Frame, trial: Trial, at: Cursor, visible: Span) {
+  if frame.columns <= margin { return }
   taps = trial.pair_at(at.beat).map(pair => Span.only(pair.tap)) else Span { start: 0, end: 0 }
   stretch = Stretch { taps, beats: Span.only(at.beat) }
   doubtful = trial.doubts.flat_map(doubt => doubt.best)
-  draw(edit frame, trial, Explanation { stretch, pairs: doubtful, style: cursor_style }, visible)
+  present = Explanation { stretch, pairs: doubtful, style: cursor_style }
+  draw(edit frame, trial, present, visible, errors_at: pick_row + 1)
+
+  picked = at.pick(trial) else return
+  axis = Axis.new(trial.recording.beats, visible, frame.columns - margin)
+  frame.put(axis.column(trial.recording.taps[picked.tap]), pick_row, "▲", pick_style)
 }
 
-// This is the row above the alignment.
+// This is the row above the alignment, which also has a line over the marked beats.
 pub fn draw_cursor(edit frame: Frame, recording: Recording, at: Cursor, visible: Span) {
   if frame.columns <= margin { return }
   axis = Axis.new(recording.beats, visible, frame.columns - margin)
+  if at.mark is not none {
+    Span { start, end } = at.range()
+    (from, to) =
+      (axis.column(recording.beats[start]) - 1, axis.column(recording.beats[end - 1]) + 1)
+    frame.put(from, 0, "═".repeat(to - from + 1), cursor_style)
+  }
+
   frame.put(axis.column(recording.beats[at.beat]), 0, "▼", cursor_style)
 }
 

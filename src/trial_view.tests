@@ -1,4 +1,4 @@
-import ./keyboard { end_key, home_key, left, press, right }
+import ./keyboard { down, end_key, enter, home_key, left, press, right, up }
 import ./recording { Recording }
 import ./samples { to_metronome, with_extra_taps }
 
@@ -50,10 +50,12 @@ test "the timeline follows the cursor, whatever the beat" (seed: u64, is_zoomed:
   var state = opened([samples.paused(seed)])
   var screen = press(edit state, if is_zoomed { "tz{home_key}" } else { "t{home_key}" })
   for beat in 1..=30 {
-    [pointer, numbers, beats, ..] = screen.lines()[3..] else panic("there's a timeline")
+    [pointer, numbers, beats, _, taps, pick, ..] =
+      screen.lines()[3..] else panic("there's a timeline")
     column = pointer.char_list().find('▼') else panic("the cursor is in sight")
     expect numbers.replace("│", "").words().has("{beat}") and numbers.char_list()[column] != ' '
     expect beats.char_list()[column] != '┈'
+    expect pick.char_list().find('▲') is some(under) and taps.char_list()[under] != '┈'
     screen = press(edit state, right)
   }
 }
@@ -70,4 +72,53 @@ test "f stays on the only beat that there is to find, and says if there's none" 
   expect found.contains("Beat 3 of") and press(edit one, "f") == found
   nothing = press(edit clean, "t{right}f")
   expect nothing.contains("Beat 2 of") and nothing.contains("There's nothing to find")
+}
+
+test "the pick starts on the beat's own tap, stops at the ends, and is forgotten after a move" {
+  var state = opened([with_extra_taps([1005])])
+  for (keys, picked) in [
+    ("t{right}{right}", "tap 3, -20 ms"),
+    (up, "tap 3, -20 ms"),
+    (down, "tap 4, +5 ms"),
+    (down + down, "tap 5, +480 ms"),
+    (up, "tap 4, +5 ms"),
+    (right + left, "tap 3, -20 ms"),
+    ("s", "tap 4, +5 ms"),
+  ] {
+    expect press(edit state, keys).contains("Picked: {picked}")
+  }
+}
+
+test "Enter is refused with no candidate, where s and x aren't" {
+  var state = opened([to_metronome(3, [0, 1000])])
+  refused = press(edit state, "t{right}{down}{enter}")
+  expect refused.contains("No tap is a candidate") and refused.contains("Can't pair this beat")
+  expect refused.contains("0 decided") and press(edit state, each("s", "x")).contains("1 decided")
+}
+
+// Beat 1 is decided, and beats 2 to 4 are marked.
+fn marked() -> App {
+  var state = opened([with_extra_taps([1180]), with_extra_taps([1181])])
+  _ = press(edit state, "ts{right}m{right}{right}")
+  state
+}
+
+test "the marked range is shown, and outlasts looking and refusals" {
+  var state = marked()
+  screen = press(edit state, each("", "zz", down, "{home_key}xf{right}"))
+  expect screen.contains("Marked: beats 2 to 4") and screen.contains(" {"═".repeat(17)}▼═ ")
+}
+
+test "the mark is cleared by m, by any change, and by leaving the trial or the view" {
+  var state = marked()
+  screen = press(edit state, each("m", "s", "x", enter, "u", "np", "ff", "tt"))
+  expect not screen.contains("Marked") and not screen.contains("═")
+}
+
+test "t returns to its question, though a correction has settled an earlier one" {
+  taps = [0, 425, 585, 1000, 1425, 1585, 2000, 2425, 2585, 3000]
+  var state = opened([to_metronome(7, taps)])
+  expect press(edit state, "n").contains("Question 2: beat 4")
+  expect press(edit state, "t{left}{left}{enter}t").contains("Question 1: beat 4")
+  expect press(edit state, "u").contains("Question 1: beat 2")
 }

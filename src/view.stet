@@ -1,7 +1,7 @@
 // What the screen shows, and what each key does.
 import extra/term_ui as ui
 import extra/tui { Style }
-import ./app { App, Choice, place }
+import ./app { App, Choice, Request, place }
 import ./review { Question }
 import ./timeline { Explanation, Scroller }
 import ./trial { Trial }
@@ -23,9 +23,6 @@ const done_text = """
   Press e to export the timing errors, with a count of everything left out.
   The export names the conditions, so undo anything that you regret first.
   """
-
-// What a key asks of the caller.
-pub type Request = answer(Choice) | undo | export
 
 pub fn show(edit state: App) -> Request? {
   // Only the caller may change the review, since a change has to be saved first.
@@ -60,7 +57,7 @@ fn whole_screen(edit state: App, columns: Int) -> Request? {
   })
 
   if state.cursor is some(at) {
-    trial_view.show(edit state, at, columns)
+    request = trial_view.show(edit state, at, columns)
   } else if state.question() is some(question) {
     compare(edit state, question, columns)
     if answer_keys(edit state) is some(choice) { request = :answer(choice) }
