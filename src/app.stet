@@ -13,7 +13,7 @@ pub table Choice | done: Str {
 }
 
 // What a key asks for that needs the disk.
-pub type Request = answer(Choice) | correct(Tool) | undo | export
+pub type Request = answer(Choice) | correct(Tool) | reopen | undo | export
 
 pub data Notice { text: Text = "", is_problem: Bool = false }
 
@@ -136,6 +136,18 @@ fn reason_for(refusal: Refusal) -> Text {
   }
 }
 
+pub fn App.reopen(edit self) {
+  at = @cursor else return
+  decision = @review.trials[at.trial].value.decision_at(at.beat)
+    else return @report_problem("There's no decision on this beat to reopen.")
+
+  change = Change { trial: at.trial, decision, is_reopening: true }
+  var next = @review.value
+  next.apply(change) catch _ { panic("the decision stands") }
+  @move_on(next, change)
+  @notice.text = "Reopened {name_beats(change.decision.stretch.beats)}."
+}
+
 pub fn App.undo(edit self) {
   claim @review.changes == (old self).review.changes[..max((old self).review.changes.size - 1, 0)]
 
@@ -143,7 +155,7 @@ pub fn App.undo(edit self) {
   undone = next.undo() else return @report_problem("There's nothing to undo.")
   @move_on(next, undone)
   if edit @cursor is some(at) { at.go_to(undone.trial, undone.decision.stretch.beats.start) }
-  @notice.text = "Took back the last decision."
+  @notice.text = "Took back the last {if undone.is_reopening { "reopening" } else { "decision" }}."
 }
 
 fn App.move_on(edit self, take next: Review, changed: Change) {

@@ -19,6 +19,7 @@ pub fn press(edit state: App, keys: Str, size: (Int, Int) = (80, 22)) -> Text {
     request = view.show(edit state)
     if request is some(:answer(choice)) { state.answer(choice) }
     if request is some(:correct(tool)) { state.correct(tool) }
+    if request is some(:reopen) { state.reopen() }
     if request is some(:undo) { state.undo() }
   })
 

@@ -145,6 +145,7 @@ fn carry_out(edit state: App, request: Request, folder: Path, experiment: Study)
   match request {
     :answer(choice) => change_and_save(edit state, folder, (edit next) => next.answer(choice))
     :correct(tool) => change_and_save(edit state, folder, (edit next) => next.correct(tool))
+    :reopen => change_and_save(edit state, folder, (edit next) => next.reopen())
     :undo => change_and_save(edit state, folder, (edit next) => next.undo())
     :export => write_export(edit state, folder, experiment)
   }

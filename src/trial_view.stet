@@ -21,6 +21,7 @@ pub fn show(edit state: App, at: Cursor, columns: Int) -> Request? {
   if ui.is_pressed(:enter) { request = :correct(:pair) }
   if ui.is_pressed(:char('s')) { request = :correct(:skip) }
   if ui.is_pressed(:char('x')) { request = :correct(:exclude) }
+  if ui.is_pressed(:char('r')) { request = :reopen }
   request
 }
 
@@ -54,6 +55,7 @@ pub fn list_keys() {
     ("s", "skip"),
     ("m", "mark"),
     ("x", "exclude"),
+    ("r", "reopen"),
   ])
 }
 

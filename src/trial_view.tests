@@ -1,6 +1,10 @@
+import random
+import ./app { Notice }
 import ./keyboard { down, end_key, enter, home_key, left, press, right, up }
 import ./recording { Recording }
 import ./samples { to_metronome, with_extra_taps }
+import ./saved
+import ./nearby
 
 fn opened(recordings: [Recording]) -> App { App.new(Review.new(recordings, [])) }
 
@@ -121,4 +125,68 @@ test "t returns to its question, though a correction has settled an earlier one"
   expect press(edit state, "n").contains("Question 2: beat 4")
   expect press(edit state, "t{left}{left}{enter}t").contains("Question 1: beat 4")
   expect press(edit state, "u").contains("Question 1: beat 2")
+}
+
+test "r reopens the whole decision, and u goes to its first beat from any trial" {
+  var state = marked()
+  reopened = press(edit state, "xr")
+  expect reopened.contains("Reopened beats 2 to 4.") and reopened.contains("1 decided")
+  expect reopened.contains("Beat 4 of 8: tap 5, -20 ms, settled by the program")
+  restored = press(edit state, "nu")
+  expect restored.contains("Took back the last reopening.") and restored.contains("2 decided")
+  expect restored.contains("Trial 1 of") and restored.contains("Beat 2 of 8: excluded, decided")
+}
+
+test "the words, every key and the longest notice fit in the smallest window" {
+  var state = marked()
+  state.notice = Notice { text: "An export\nhas three rows,\nand a file error\nmay have more." }
+  screen = press(edit state, "")
+  expect screen.contains(state.notice.text) and screen.contains("Picked")
+  keys = screen.lines().last_items(3).join(" ")
+  expect "← → Home End n p f ↑ ↓ Enter s m x r z u e t q".words().all(key => keys.words().has(key))
+  expect not screen.contains("…")
+}
+
+fn check_any_keys(seed: u64) {
+  recordings = [
+    samples.erratic(seed),
+    samples.tiny(seed),
+    samples.paused(seed),
+    to_metronome(2, []),
+  ]
+  keys = [left, right, right, home_key, end_key, up, down, enter, enter]
+    + "t n p f f z m s x r r u a b".words().list()
+  var rng = random.new(seed), state = opened(recordings), earlier = List<Review>()
+  _ = press(edit state, "t")
+  for _ in 0..80 {
+    (key, before) = (keys[rng.below(keys.size)], state)
+    _ = press(edit state, key)
+    (was, now) = (before.review.value, state.review.value)
+    if key == "u" {
+      expect now == (earlier.pop() else was)
+    } else if now != was {
+      expect [enter, "s", "x", "r", "a", "b"].has(key) and not state.notice.is_problem
+      expect now.decided_count() == was.decided_count() + if key == "r" { -1 } else { 1 }
+      expect (state.cursor?.trial, state.cursor?.beat)
+        == (before.cursor?.trial, before.cursor?.beat)
+      expect saved.resume(recordings, saved.encode(now)) == now
+      earlier.push(was)
+    }
+
+    if state.cursor is some(at) and at.pick(now.trials[at.trial].value) is some(picked) {
+      expect nearby.candidates(recordings[at.trial], at.beat).has(picked.tap)
+    }
+
+    expect (state.question() is none) == (now.open_count() == 0)
+  }
+
+  var resumed = saved.resume(recordings, saved.encode(state.review.value))
+  while resumed.undo() is not none { expect resumed == earlier.pop() }
+  expect earlier.is_empty()
+}
+
+test "whatever the keys, each change is one decision, and is undone exactly after a restart" (
+  seed: u64,
+) {
+  check_any_keys(seed)
 }
