@@ -3,6 +3,7 @@
 import csv
 import random { Rng }
 import ./app { App, Choice }
+import ./cursor { Cursor, Tool }
 import ./export
 import ./review { Review }
 import ./study { Study }
@@ -118,9 +119,22 @@ fn count_row(one: Original, reviewed: Trial) -> List<Text> {
     ].map(count => "{count}")
 }
 
+fn correct_at_random(edit rng: Rng, edit state: App) {
+  for _ in 0..12 {
+    trial = rng.below(state.review.trials.size)
+    shown = state.review.trials[trial]
+    var at = Cursor { trial, beat: rng.below(shown.recording.beats.size) }
+    at.move_pick(shown.value, rng.below(3) - 1)
+    if rng.chance(0.3) { at.mark = rng.below(shown.recording.beats.size) }
+    state.look_at(at)
+    if rng.chance(0.2) { state.reopen() } else { state.correct(Tool.all[rng.below(3)]) }
+  }
+}
+
 test "the tables have the times as they were written, with the right errors and counts" (
   seed: u64,
 ) {
+  is_corrected = each(false, true)
   var rng = random.new(seed)
   originals = [
     original(edit rng, ["Lee, \"Zoë\"", "01", "=fast"]),
@@ -131,6 +145,7 @@ test "the tables have the times as they were written, with the right errors and 
 
   experiment = Study.read(lab_file(originals))
   var state = App.new(Review.new(experiment.recordings, []))
+  if is_corrected { correct_at_random(edit rng, edit state) }
   while state.question() is not none {
     if rng.chance(0.2) { state.undo() } else { state.answer(Choice.all[rng.below(3)]) }
   }
