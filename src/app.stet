@@ -5,6 +5,7 @@ import ./decision { Decision, Verdict }
 import ./loose_ends
 import ./pairing { Span }
 import ./review { Change, Question, Review }
+import ./trial { Trial }
 
 pub table Choice | done: Str {
   best           | "Chose A for"
@@ -103,6 +104,18 @@ spec fn is_answer_to(asked: Question, choice: Choice, given: Change) -> Bool {
 }
 
 pub fn App.correct(edit self, tool: Tool) {
+  // It changes nothing, or else adds one decision, which is this correction at the cursor.
+  claim identical(@review, (old self).review)
+    or ((old self).cursor is some(was)
+      and @review.changes.last() is some(made)
+      and @review.changes == (old self).review.changes + [made]
+      and is_correction_at(was, (old self).review.trials[was.trial].value, tool, made))
+  claim if (old self).cursor is some(was) {
+    before = (old self).review.trials[was.trial].value
+    (@review.changes.size > (old self).review.changes.size)
+      == (was.correction(before, tool) is some(asked) and correction.is_allowed(before, asked))
+  }
+
   at = @cursor else return
   shown = @review.trials[at.trial]
   wanted = at.correction(shown.value, tool)
@@ -117,6 +130,13 @@ pub fn App.correct(edit self, tool: Tool) {
   next.apply(change) catch _ { panic("it clashes with no decision") }
   @move_on(next, change)
   @notice.text = confirmation(wanted)
+}
+
+spec fn is_correction_at(at: Cursor, shown: Trial, tool: Tool, made: Change) -> Bool {
+  made.trial == at.trial
+    and not made.is_reopening
+    and at.correction(shown, tool) is some(wanted)
+    and correction.is_decision_for(shown.recording, wanted, made.decision)
 }
 
 fn confirmation(made: Correction) -> Text {
@@ -137,6 +157,19 @@ fn reason_for(refusal: Refusal) -> Text {
 }
 
 pub fn App.reopen(edit self) {
+  // It changes nothing, or else reopens one decision, which holds the cursor's beat.
+  claim identical(@review, (old self).review)
+    or ((old self).cursor is some(was)
+      and @review.changes.last() is some(made)
+      and @review.changes == (old self).review.changes + [made]
+      and made.is_reopening
+      and made.trial == was.trial
+      and made.decision.stretch.beats.has(was.beat))
+  claim if (old self).cursor is some(was) {
+    (@review.changes.size > (old self).review.changes.size)
+      == (old self).review.trials[was.trial].decisions.any(one => one.stretch.beats.has(was.beat))
+  }
+
   at = @cursor else return
   decision = @review.trials[at.trial].value.decision_at(at.beat)
     else return @report_problem("There's no decision on this beat to reopen.")

@@ -13,12 +13,20 @@ pub type Refusal = beat_taken(Size) | tap_taken(Size) | out_of_order(Span) | no_
 
 pub fn decision_for(trial: Trial, correction: Correction) -> Decision fails Refusal {
   claim if succeeds { is_decision_for(trial.recording, correction, result) }
+  claim succeeds == is_allowed(trial, correction)
 
   // Trials with no taps may be copies, so a saved decision couldn't say which it was made on.
   if trial.recording.taps.is_empty() { fail Refusal.no_taps }
   wanted = as_decision(trial.recording, correction)
   if clash(trial.decisions, wanted.stretch) is some(refusal) { fail refusal }
   wanted
+}
+
+pub spec fn is_allowed(trial: Trial, correction: Correction) -> Bool {
+  trial.recording.taps.size > 0 and every made in trial.decisions {
+    wanted = as_decision(trial.recording, correction).stretch
+    made.stretch.precedes(wanted) or wanted.precedes(made.stretch)
+  }
 }
 
 pub spec fn is_decision_for(recording: Recording, correction: Correction, made: Decision) -> Bool {

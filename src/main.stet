@@ -142,6 +142,11 @@ fn carry_out(edit state: App, request: Request, folder: Path, experiment: Study)
       and is_durable
       and saved.holds(contents, state.review.value))
 
+  // A change that's refused saves nothing.
+  claim if request is not :export and io.save returned _ {
+    state.review.changes.size != (old state).review.changes.size
+  }
+
   match request {
     :answer(choice) => change_and_save(edit state, folder, (edit next) => next.answer(choice))
     :correct(tool) => change_and_save(edit state, folder, (edit next) => next.correct(tool))

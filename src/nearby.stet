@@ -42,11 +42,23 @@ fn taps_short_of(recording: Recording, beat: Size) -> Size {
 
 // The taps that may be paired with a beat by hand, which are those strictly between its neighbors.
 pub fn candidates(recording: Recording, beat: Size) -> Span {
+  require beat < recording.beats.size
+  claim every tap: Size { result.has(tap) == is_candidate(recording, tap, beat) }
+
   (from, to) = (neighbor_micros(recording, beat, -1), neighbor_micros(recording, beat, 1))
   Span {
     start: recording.taps.partition_point(tap => tap.micros <= from),
     end: recording.taps.partition_point(tap => tap.micros < to),
   }
+}
+
+spec fn is_candidate(recording: Recording, tap: Int, beat: Int) -> Bool {
+  (beats, last) = (recording.beats, recording.beats.size - 1)
+  if not (0 <= tap < recording.taps.size and 0 <= beat <= last) { return false }
+  error = recording.taps[tap].micros - beats[beat].micros
+  before = beats[max(beat, 1)].micros - beats[max(beat, 1) - 1].micros
+  after = beats[min(beat + 1, last)].micros - beats[min(beat + 1, last) - 1].micros
+  -before < error < after
 }
 
 // At a trial's ends, the missing neighbor is as far away as the other.

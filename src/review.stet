@@ -5,7 +5,7 @@ import sha256
 import ./decision { Decision, honors }
 import ./doubts { Doubt }
 import ./recording { Milliseconds, Recording, Time, Timing }
-import ./trial { Contradiction, Trial, hold_together }
+import ./trial { Contradiction, Trial, hold_together, same_decisions_give_same_trial }
 
 // A decision that was made, by an answer or a correction, or else one that was reopened.
 pub data Change { trial: Size, decision: Decision, is_reopening: Bool = false }
@@ -171,8 +171,13 @@ pub fn Review.position_of(self, trial: Size, beat: Size) -> Size {
 pub fn Review.apply(edit self, change: Change) {
   require change.trial < @trials.size
   claim keeps_times(old self, self)
+  claim @fingerprints == old @fingerprints
   claim if fails { identical(self, old self) }
   claim if succeeds { @changes == old @changes + [change] }
+  claim if succeeds {
+    @decided_count() == (old self).decided_count() + if change.is_reopening { -1 } else { 1 }
+  }
+
   claim if succeeds and not change.is_reopening {
     stands_in(@trials[change.trial].value, change.decision)
   }
@@ -198,6 +203,7 @@ pub fn Review.apply(edit self, change: Change) {
 // Takes back the latest change, and returns it.
 pub fn Review.undo(edit self) -> Change? {
   claim keeps_times(old self, self)
+  claim @fingerprints == old @fingerprints
   claim result == (old @changes).last()
   claim if result is some(undone) {
     old @changes == @changes + [undone]
@@ -228,6 +234,15 @@ fn standing_after(changes: [Change], trial: Size) -> List<Decision> {
   }
 
   standing
+}
+
+// An undo leaves the history as it was before the change, and a restart keeps it. So both give back
+// exactly the same decisions, pairs and questions.
+pub proof fn same_history_gives_same_trials(one: Review, other: Review) {
+  require keeps_times(one, other), one.changes == other.changes
+  claim every at in 0..one.trials.size { one.trials[at].value == other.trials[at].value } by {
+    same_decisions_give_same_trial(one.trials[at].value, other.trials[at].value)
+  }
 }
 
 spec fn keeps_times(before: Review, after: Review) -> Bool {

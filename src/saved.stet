@@ -87,3 +87,18 @@ pub proof fn changes_outlast_a_session(before: Review, recordings: [Recording]) 
       }
   }
 }
+
+// With the same recordings, it has the same decisions, pairs and questions too.
+pub proof fn a_restart_changes_no_trial(before: Review, recordings: [Recording]) {
+  require before.fingerprints == review.fingerprints_of(recordings)
+  require before.trials.size == recordings.size
+  require every at, recording in recordings { identical(before.trials[at].recording, recording) }
+  claim if encode(before) returns contents and resume(recordings, contents) returns after {
+    after.changes == before.changes
+      and every at, trial in before.trials { after.trials[at].value == trial.value }
+  }
+
+  if encode(before) returns contents and resume(recordings, contents) returns after {
+    review.same_history_gives_same_trials(before, after)
+  }
+}

@@ -15,6 +15,9 @@ pub type Trial {
 }
   claim in_order(@pairs)
   claim every decision in @decisions { honors(@pairs, decision) }
+  claim are_consistent(@decisions)
+  // The pairs and the doubts depend on nothing else, such as the order of the researcher's changes.
+  claim (@pairs, @doubts) == align(@recording, @decisions)
 
 // The decisions overlap or cross, go beyond the trial, or hold no beat or pairs that are out of
 // order. Or else one that doesn't stand is reopened.
@@ -55,6 +58,8 @@ pub fn Trial.without_decision(self, decision: Decision) -> Trial {
     is_permutation(result.decisions, @decisions.filter(made => made != decision))
   }
 
+  claim if succeeds { result.decisions.size == @decisions.size - 1 }
+
   if not @decisions.has(decision) { fail Contradiction {} }
   Trial.new(@recording, @decisions.filter(made => made != decision))
 }
@@ -75,9 +80,22 @@ fn in_time_order(decisions: [Decision]) -> List<Decision> {
   decisions.sorted_by(decision => decision.stretch.beats.start)
 }
 
+pub proof fn same_decisions_give_same_trial(one: Trial, other: Trial) {
+  require identical(one.recording, other.recording), is_permutation(one.decisions, other.decisions)
+  claim one == other
+
+  permutation_sorted(
+    one.decisions,
+    other.decisions,
+    (a, b) => a.stretch.beats.start < b.stretch.beats.start,
+  )
+}
+
 spec fn are_consistent(decisions: [Decision]) -> Bool {
   every j, later in decisions {
-    is_sound(later) and every i in 0..j { decisions[i].stretch.precedes(later.stretch) }
+    later.stretch.beats.start < later.stretch.beats.end
+      and is_sound(later)
+      and every i in 0..j { decisions[i].stretch.precedes(later.stretch) }
   }
 }
 
