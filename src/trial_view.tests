@@ -50,6 +50,20 @@ test "the words say what became of the beat, and who settled that" {
   expect press(edit state, "u").contains("Beat 5 of 7: tap 6, -75 ms, in doubt")
 }
 
+test "the timeline has every pair, with the cursor, the marked beats and the picked tap" {
+  var state = opened([double_taps()])
+  lines = press(edit state, "t{left}m{right}{down}").lines()[3..10]
+  expect lines.map(line => line.trim_prefix("│").trim_suffix("│").trim_end()).join("\n") == """
+                           ══════════▼═
+                   1        2        3        4        5        6        7
+    beat  ┈┈┈┈┈┈┈┈┈●┈┈┈┈┈┈┈┈●┈┈┈┈┈┈┈┈●┈┈┈┈┈┈┈┈●┈┈┈┈┈┈┈┈?┈┈┈┈┈┈┈┈●┈┈┈┈┈┈┈┈●┈┈┈┈┈┈┈┈
+                   │        │      ┏━┛        │      ╭─╯        │        │
+    tap   ┈┈┈┈┈┈┈┈┈●┈┈┈┈┈┈┈┈●┈┈┈┈┈┈●┈┈?┈┈┈┈┈┈┈●┈┈┈┈┈┈?┈┈?┈┈┈┈┈┈┈●┈┈┈┈┈┈┈┈●┈┈┈┈┈┈┈┈
+                                      ▲
+    ms             0        0     -75         0     -75         0        0
+    """
+}
+
 test "the timeline follows the cursor, whatever the beat" (seed: u64, is_zoomed: Bool) {
   var state = opened([samples.paused(seed)])
   var screen = press(edit state, if is_zoomed { "tz{home_key}" } else { "t{home_key}" })

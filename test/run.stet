@@ -70,4 +70,15 @@ fn main() {
   io.save("taps.csv", large_study())
   review([("", "1 open"), ("xe", "excluded taps")])
   check_exported(200_000)
+
+  // Search every trial, exclude the long one by hand, reopen it, and exclude all but its last beat.
+  review([
+    ("", "1 open"),
+    ("tm\x1b[Fx", "Excluded beats 1 to 50000."),
+    ("f", "nothing to find"),
+    ("r", "1 open, 0 decided"),
+    ("\r", "Paired beat 50000"),
+    ("\x1b[Dm\x1b[Hxe", "49999 excluded beats"),
+  ])
+  check_exported(200_001)
 }
