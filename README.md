@@ -1,6 +1,6 @@
 # Which Beat Was That
 
-A cleanup queue for finger-tapping experiments. It aligns each trial's taps with its beats, deals with skips, key bounces and stray taps by itself, and asks you only about stretches that have competing explanations. You see each as two timelines, and choose one or exclude the stretch.
+A cleanup queue for finger-tapping experiments. It aligns each trial's taps with its beats, deals with skips, key bounces and stray taps by itself, and asks you only about stretches that have competing explanations. You see each as two timelines, and choose one or exclude the stretch. You can also open any trial, and correct it by hand.
 
     stet build
     tmp/main sample.csv tmp/results
@@ -20,11 +20,30 @@ Were these two taps early, or late?
 | `x` | Excludes the stretch's taps and beats |
 | `n`, `p` | Goes to the next or the previous question |
 | `←`, `→`, `z` | Scrolls a long stretch, and zooms in or out |
-| `u` | Undoes the latest decision, even one from an earlier session |
+| `t` | Switches between the questions and the trial view |
+| `u` | Undoes the latest decision or reopening, even one from an earlier session |
 | `e` | Exports, once every stretch is decided |
 | `q` | Quits. Each decision is already saved, and the same command resumes |
 
 Trials are shuffled and known only by a number, so you see no condition, participant or trial name.
+
+## Correcting by hand
+
+The trial view draws a trial's present alignment around a cursor. It opens on the current question, or else on trial 1. `t`, `u`, `z`, `e` and `q` work there too.
+
+| Key | What it does |
+|-|-|
+| `←`, `→`, Home, End | Moves the cursor by one beat, or to either end |
+| `n`, `p` | Goes to the next or the previous trial |
+| `f` | Finds the next undecided beat, in any trial with taps, that's skipped or is the nearest to a stray tap |
+| `↑`, `↓` | Picks the previous or the next of the taps that are strictly between the beat's neighbors. At a trial's ends, the missing neighbor is as far away as the other |
+| Enter | Pairs the picked tap with the beat, however offbeat it is |
+| `s` | Decides that the beat was skipped, and nothing about any tap |
+| `m` | Sets the mark, or clears it |
+| `x` | Excludes the beats from the mark to the cursor, or just the cursor's, with every tap whose nearest beat is among them |
+| `r` | Reopens the whole decision that holds the beat, whether an answer or a correction |
+
+Each correction is one decision, and the rest of the trial is realigned around it, which may raise, split or settle questions. It's refused if it uses a beat or a tap of another decision, or is out of order with one, so reopen that one first. A trial with no taps can't be corrected.
 
 ## Files
 
@@ -39,12 +58,13 @@ The folder gets:
 
 - **errors.csv**, with a row for each pair: the trial's labels, the beat's and the tap's numbers and times, `error_ms` (negative if the tap was early), and whether the program or the researcher paired them.
 - **left-out.csv**, with a row for each trial, in which `beats` = `pairs` + `skipped_beats` + `excluded_beats`, and `taps` = `pairs` + `bounces` + `stray_taps` + `excluded_taps`.
-- **decisions.json**, with your answers so far.
+- **decisions.json**, with your decisions and reopenings so far, in order.
 
 ## Limits
 
 - A file with a copied trial is refused. Two trials are copies if they have at least one tap, and all of their beats and taps are the same once rounded to microseconds, whatever their labels. The refusal gives the lines on which the first copy and its original start. A folder that holds decisions on a later copy can't be opened.
 - An old folder is refused if one of its decisions could belong to either of two trials, as when all that differs between them is 2000 and 2000.00050000000000000001.
+- Folders from before the trial view still open. Once you've saved a decision in one, those older versions call it damaged.
 - You can change a decision after an export. The screen stays blind, but errors.csv and left-out.csv name the conditions, so **don't open them until your review is final.**
 - If a condition is a tempo, a timeline may hint at it, since it shows how the beats are spaced.
 - A file error repeats the path that you gave, so keep labels out of the names of the recordings and the folder.
@@ -58,10 +78,13 @@ A tap may pair with the beat before it or the beat after it. A pairing earns poi
 Proved, for every recording and every series of decisions. None of the proofs rules out a panic.
 
 - In a trial's alignment, each tap matches at most one beat and each beat at most one tap, in order.
-- After a decision, an undo or a resume, every remaining decision stands: each chosen pair is in the alignment, and nothing else in a decided stretch is paired.
-- Choosing A, B or an exclusion adds just that answer to the current question, and an undo removes just the latest answer. Which key makes which choice, and drawing A and B, are only tested.
-- The answers that get saved are exactly the decisions that the trials hold, and a decision or an undo takes effect only once they've been saved. That the event loop changes the review in no other way, and that the next session opens the same file, are only tested.
-- If saved answers are resumed, they all come back in order, each in the one trial that has its fingerprint. That a good file is accepted, and that a fingerprint follows its trial's times, are only tested.
+- After an answer, a correction, a reopening, an undo or a resume, every remaining decision stands: each chosen pair is in the alignment, and nothing else in a decided stretch is paired.
+- Choosing A, B or an exclusion adds just that answer to the current question, and an undo removes just the latest change. Which key makes which choice, and drawing A and B, are only tested.
+- A correction adds just one decision. A pair holds just its tap and its beat, a skip holds no tap, and an exclusion holds just the taps that are nearest to its beats. It's refused only if no tap is picked for a pair, the trial has no taps, or it isn't wholly before or after each other decision. A beat's candidates are just the taps between its neighbors. Moving the cursor, the pick and the mark, the reason that a refusal gives, and that a decision with no tap never gets in a tap's way are only tested.
+- A reopening removes just the decision that holds the cursor's beat, and is refused only if there's none.
+- The same recordings and the same history of changes give the same decisions, pairs and questions. So an undo puts back exactly those that you had, even after a restart.
+- The history that gets saved leaves exactly the decisions that the trials hold, and a change or an undo takes effect only once it has been saved. Looking changes no decision, and a refused change saves nothing. That the event loop changes the review and the folder in no other way, and that the next session opens the same file, are only tested.
+- If saved changes are resumed, they all come back in order, each in the one trial that has its fingerprint. That a good file is accepted, and that a fingerprint follows its trial's times, are only tested.
 - No two trials of an accepted file are copies, and the search for a copy finds the earliest one, and only a real one. The lines that the refusal gives are only tested.
 - Sorting, aligning, deciding, undoing and resuming leave the recorded times as they were. A pair's cells in the export have its two times as they were written, and the error is the tap's microseconds less the beat's. Reading the CSV, rounding to microseconds and putting the rows together are only tested.
 - A trial's pairs and its left-out counts add up to its numbers of taps and beats, and each count is of just the taps or beats that have its reason, with bounces as NOTES.md defines them. Writing the counts out is only tested.
@@ -71,10 +94,11 @@ The compiler lets only the export's two tables take a label from the study. It k
 
 Only tested:
 
-- The alignment has the best score, each question has a close rival or an offbeat tap of its own (or shares one across a stretch that was chosen to have no pairs), and each stretch with a close rival is asked about or waits for the question beside it. These are compared with trying every pairing of small trials, before and after each answer. That comparison uses the program's own scores.
+- The alignment has the best score, each question has a close rival or an offbeat tap of its own (or shares one across a stretch that was chosen to have no pairs), and each stretch with a close rival is asked about or waits for the question beside it. These are compared with trying every pairing of small trials, before and after each answer and correction. That comparison uses the program's own scores.
 - The scores make sense. The weights were set on simulated volunteers, and haven't been tried on real ones.
 - Both exported tables are right from end to end. Generated studies, with shuffled rows and times in several spellings, are reviewed and compared with a plain model.
 - When rows are reordered or a trial is added, a decision stays with its trial, or the program refuses to start. That's tried on pairs of trials that are at most a microsecond apart.
+- `f` finds each beat that it should, in order.
 - The screens, including that they're the same whatever the labels are, and the marks and numbers on generated timelines with pauses.
 - No label reaches the terminal with any of the notices and refusals, or when any one of a session's calls to the disk fails.
 - An accepted decision survives a crash, a power cut and a full disk.
