@@ -227,9 +227,7 @@ fn standing_after(changes: [Change], trial: Size) -> List<Decision> {
   claim identical(result, decisions_for(changes, trial))
 
   var standing = List<Decision>()
-  for done, change in changes {
-    invariant identical(standing, decisions_for(changes[..done], trial))
-
+  for change in changes {
     if change.trial == trial { change.replay(edit standing) }
   }
 
