@@ -78,7 +78,7 @@ fn main() {
     ("f", "nothing to find"),
     ("r", "1 open, 0 decided"),
     ("\r", "Paired beat 50000"),
-    ("\x1b[Dm\x1b[Hxe", "49999 excluded beats"),
+    ("\x1b[Dm\x1b[Hxe", "49,999 excluded beats"),
   ])
   check_exported(200_001)
 }
