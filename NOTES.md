@@ -1,7 +1,7 @@
 # Notes
 
 ## Open questions about the spec
-None.
+- Should a pair that you chose earlier be exported if it's now in the lead-in? The ticket doesn't say, but a folder can be opened with another N, and rules 2 and 7 keep every decision. So for now the decision stands, and **its pairs are in errors.csv**, as the researcher's. To drop them, reopen it with `r`.
 
 ## Rules that must always hold
 1. Each tap matches at most one beat and each beat at most one tap, always in order.
@@ -9,25 +9,31 @@ None.
 3. My recorded times never change.
 4. I can't see a trial's condition while I review.
 5. Every tap and every beat is either in the exported errors or counted as left out.
-6. I'm asked about a stretch when it has competing explanations, and only then.
+6. I'm asked about a stretch outside the lead-in when it has competing explanations, and only then.
 7. A decision or a reopening that the screen has accepted is never lost.
 8. However I reorder my file's rows or add trials, a decision stays with the trial that I made it on, or the program refuses to start.
 9. No screen, notice or refusal shows a participant, a trial's name or a condition, whatever fails.
-10. A correction adds just one decision, and a reopening removes just one. `u` puts back exactly the decisions, questions and pairs that I had before it, even after a restart.
+10. A correction adds just one decision, and a reopening removes just one. `u` puts back exactly the decisions, questions and pairs that I had before it, even after a restart. With another lead-in, it puts back the same decisions, and the questions and pairs follow from them.
 11. Every rule about answers holds for corrections.
 12. Looking, or a refused change, alters nothing that's saved or exported.
+13. The program never makes a pair of its own, or asks a question, with a beat or a tap of the lead-in. A correction that would use one is refused.
+14. The lead-in isn't a decision. It's never saved, it doesn't count as decided or as an excluded stretch, and neither `r` nor `u` removes it.
 
 ## Other rules
 - A trial is the rows that share a participant, a trial and a condition. Spaces around a cell are ignored.
 - A file is refused if it repeats one of the five columns, or if a trial has fewer than two beats, or two at the same time, since it then has no tempo. A trial may have no taps.
 - A time may be from -4e12 to 4e12 ms. Times are exported as they were written. For everything else, including errors, each is rounded to the nearest microsecond, and a tie to the even one. Taps in the same microsecond keep the order of their rows.
 - A tap that's more than 31% of an interval from where it's expected is never paired unless the researcher chooses that. Beside a pause, an interval counts as at most 1.5 times its neighbor.
-- An unpaired tap counts as a bounce if it follows another by less than 150 ms and less than half an interval, and otherwise as a stray. That's the interval that the tap falls in, or the nearest one if it's outside the beats. In an excluded stretch, it counts only as excluded.
+- An unpaired tap counts as a bounce if it follows another by less than 150 ms and less than half an interval, and otherwise as a stray. That's the interval that the tap falls in, or the nearest one if it's outside the beats. In an excluded stretch, it counts only as excluded, and if the lead-in leaves it out, only as lead-in.
 - Disputed pairs that are more than three beats apart, with none between them, are separate questions.
 - A decision can raise or settle a question beside it, so the number that are open doesn't always fall by one. Two close rivals with no settled pair between them may be asked about one at a time.
 - A rival that reaches across a stretch that was chosen to have no pairs, or a beat that was skipped by hand, is asked about separately on each side of it.
 - An exclusion splits a trial's scoring: the pairs on one side no longer steady those on the other. So excluding one or two beats can raise a question beside them, settle one unseen, or rarely leave out a pair that was drawn as settled.
-- Excluded taps count toward where a volunteer usually taps, so that an exclusion has no effect far away.
+- Excluded and lead-in taps count toward where a volunteer usually taps, so that leaving them out has no effect far away.
+- The lead-in leaves out only the beats and taps that no decision holds. Those of a decision are counted, drawn and described as they are without a lead-in, and `r` and `u` work on it as usual.
+- A chosen pair that uses a beat or a tap of the lead-in doesn't steady the pairs after it.
+- A question's timelines draw the lead-in as the trial view does.
+- If a correction uses the lead-in, its refusal gives that reason before any other.
 - Trials may be added to the recordings between sessions, which may change the numbers on the screen. If a trial that has decisions is missing or has other times, the program refuses to start.
 - Saved decisions round a time of over 15 digits by way of a float, so two trials that aren't copies can look alike to them. That refusal can then also come from adding or removing a decided trial's look-alike, or from reordering its taps that share a microsecond. Putting the file back mends it.
 - An old folder is refused, and left alone, if one of its decisions could belong to either of two look-alikes.
