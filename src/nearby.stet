@@ -1,5 +1,5 @@
 // Which taps are near a beat, and which beat is nearest to a tap. A tie goes to the earlier one.
-import ./pairing { Span }
+import ./pairing { Span, Stretch }
 import ./recording { Recording }
 
 pub spec fn is_nearest_beat(recording: Recording, tap: Int, beat: Int) -> Bool {
@@ -30,6 +30,13 @@ pub fn taps_nearest_to(recording: Recording, beats: Span) -> Span {
   }
 
   Span { start: taps_short_of(recording, beats.start), end: taps_short_of(recording, beats.end) }
+}
+
+// The first `count` beats, or all of them if there are fewer, with the taps that are nearest to
+// them.
+pub fn lead_in(recording: Recording, count: Size) -> Stretch {
+  beats = Span { start: 0, end: min(count, recording.beats.size) }
+  Stretch { taps: taps_nearest_to(recording, beats), beats }
 }
 
 // How many taps are nearest to a beat before this one.

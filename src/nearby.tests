@@ -34,3 +34,9 @@ test "the nearest beats and the candidates are those that measuring every distan
     }
   }
 }
+
+test "a lead-in has a tap that's halfway to the next beat, and stops at the trial's end" {
+  (count, beats, taps) = each((0, 0, 0), (1, 1, 2), (2, 2, 3), (3, 3, 4), (1000, 3, 4))
+  expect lead_in(to_metronome(3, [-9000, 250, 251, 9000]), count)
+    == Stretch { taps: Span { start: 0, end: taps }, beats: Span { start: 0, end: beats } }
+}

@@ -32,6 +32,11 @@ pub fn Span.size(self) -> Size { @end - @start }
 
 pub fn Span.has(self, position: Int) -> Bool { @start <= position < @end }
 
+// The part from this position on, which may be empty.
+pub fn Span.from(self, position: Size) -> Span {
+  Span { start: min(max(@start, position), @end), end: @end }
+}
+
 pub fn Span.first_shared(self, other: Span) -> Size? {
   first = max(@start, other.start)
   if first < min(@end, other.end) { first } else { none }

@@ -24,11 +24,20 @@ fn stages(seed: u64) -> List<Trial> {
   all
 }
 
-// The same, and then what the trial becomes if corrections are mixed in with the answers.
+// The same, and then with corrections, and then with a lead-in over some of those decisions.
 fn all_stages(seed: u64) -> List<Trial> {
   var rng = random.new(~seed), all = stages(seed)
-  var current = all[0]
-  for _ in 0..6 {
+  all.append(corrected_stages(edit rng, all[0], 6))
+
+  earlier = all[rng.below(all.size)]
+  led = Trial.new(earlier.recording, earlier.decisions, lead_in_beats: 1 + rng.below(5))
+  all + [led] + corrected_stages(edit rng, led, 3)
+}
+
+// What a trial becomes if corrections are mixed in with the answers.
+fn corrected_stages(edit rng: random.Rng, take current: Trial, tries: Size) -> List<Trial> {
+  var all = List<Trial>()
+  for _ in 0..tries {
     decision = if rng.chance(0.3) and rng.choice(current.doubts) is some(doubt) {
       Decision { stretch: doubt.stretch, verdict: :chosen(doubt.rival) }
     } else {
@@ -56,15 +65,18 @@ fn part_at(pairs: [Pair], stretch: Stretch) -> List<Pair> {
   pairs.filter(pair => not is_before(pair, stretch) and not is_after(pair, stretch))
 }
 
-// Every pairing of the whole trial that its decisions allow.
+// Every pairing of the whole trial that its decisions and its lead-in allow.
 fn allowed(current: Trial) -> List<List<Pair>> {
+  chosen = current.decisions.flat_map(made => copy made.pairs())
   all = exhaustive.pairings(
     Scorer.new(current.recording),
     Gap { stretch: current.recording.whole() },
-    current.decisions.flat_map(made => copy made.pairs()),
+    chosen,
   )
 
-  all.filter(pairs => current.decisions.all(made => allows(made, pairs)))
+  all
+    .filter(pairs => current.decisions.all(made => allows(made, pairs)))
+    .filter(pairs => pairs.all(pair => chosen.has(pair) or is_after(pair, current.lead_in)))
 }
 
 // A decision that holds no tap, such as a skip, rules out only the use of its beats.
@@ -74,7 +86,7 @@ fn allows(made: Decision, pairs: [Pair]) -> Bool {
   part_at(pairs, made.stretch) == made.pairs()
 }
 
-// No steadiness is earned across an excluded stretch.
+// No steadiness is earned across an excluded stretch, or from the lead-in.
 fn total(current: Trial, scorer: Scorer, pairs: [Pair]) -> Int {
   var sum = pairs.sum(pair => scorer.fit(pair))
   for at, pair in pairs {
@@ -84,7 +96,7 @@ fn total(current: Trial, scorer: Scorer, pairs: [Pair]) -> Int {
         and is_before(earlier, made.stretch)
         and is_after(pair, made.stretch)
     )
-    if not is_cut { sum += scorer.steadiness(earlier, pair) }
+    if not is_cut and is_after(earlier, current.lead_in) { sum += scorer.steadiness(earlier, pair) }
   }
 
   sum

@@ -1,14 +1,17 @@
 // One trial under review: its decisions, and the alignment and doubts that follow from them.
 import ./decision { Decision, honors, is_sound }
 import ./doubts { Doubt }
+import ./nearby
 import ./pairing { Pair, Span, Stretch, in_order }
 import ./recording { Recording }
 import ./score { Scorer }
 import ./search { Gap }
 
-// The decisions, the pairs and the doubts are each in order of time.
+// The decisions, the pairs and the doubts are each in order of time. A decision from an earlier
+// session may reach into the lead-in, and still stands.
 pub type Trial {
   pub readonly recording: Recording,
+  pub readonly lead_in: Stretch,
   pub readonly decisions: List<Decision>,
   pub readonly pairs: List<Pair>,
   pub readonly doubts: List<Doubt>,
@@ -17,14 +20,18 @@ pub type Trial {
   claim every decision in @decisions { honors(@pairs, decision) }
   claim are_consistent(@decisions)
   // The pairs and the doubts depend on nothing else, such as the order of the researcher's changes.
-  claim (@pairs, @doubts) == align(@recording, @decisions)
+  claim (@pairs, @doubts) == align(@recording, @lead_in, @decisions)
 
 // The decisions overlap or cross, go beyond the trial, or hold no beat or pairs that are out of
 // order. Or else one that doesn't stand is reopened.
 pub data Contradiction {}
 
 // Aligns a recording around these decisions, which may be in any order.
-pub fn Trial.new(take recording: Recording, decisions: [Decision]) -> Trial {
+pub fn Trial.new(
+  take recording: Recording,
+  decisions: [Decision],
+  lead_in_beats: Size = 0,
+) -> Trial {
   claim if succeeds { identical(result.recording, recording) }
   claim if succeeds {
     every decision in decisions { result.decisions.has(decision) }
@@ -34,8 +41,9 @@ pub fn Trial.new(take recording: Recording, decisions: [Decision]) -> Trial {
 
   by_time = in_time_order(decisions)
   if not can_hold(recording, by_time) { fail Contradiction {} }
-  (pairs, found) = align(recording, by_time)
-  Trial { recording, decisions: by_time, pairs, doubts: found }
+  lead_in = nearby.lead_in(recording, lead_in_beats)
+  (pairs, found) = align(recording, lead_in, by_time)
+  Trial { recording, lead_in, decisions: by_time, pairs, doubts: found }
 }
 
 // Returns this trial realigned around one more decision.
@@ -48,7 +56,7 @@ pub fn Trial.with_decision(self, decision: Decision) -> Trial {
 
   claim if succeeds { is_permutation(result.decisions, @decisions + [decision]) }
 
-  Trial.new(@recording, @decisions + [decision])
+  Trial.new(@recording, @decisions + [decision], @lead_in.beats.size())
 }
 
 // Returns this trial realigned without one of its decisions.
@@ -61,7 +69,7 @@ pub fn Trial.without_decision(self, decision: Decision) -> Trial {
   claim if succeeds { result.decisions.size == @decisions.size - 1 }
 
   if not @decisions.has(decision) { fail Contradiction {} }
-  Trial.new(@recording, @decisions.filter(made => made != decision))
+  Trial.new(@recording, @decisions.filter(made => made != decision), @lead_in.beats.size())
 }
 
 pub fn Trial.pair_at(self, beat: Size) -> Pair? { @pairs.first_where(pair => pair.beat == beat) }
@@ -115,7 +123,11 @@ fn can_hold(recording: Recording, decisions: [Decision]) -> Bool {
 }
 
 // Searches only the gaps between the decisions, so no score can ever outweigh one.
-fn align(recording: Recording, decisions: [Decision]) -> (List<Pair>, List<Doubt>) {
+fn align(
+  recording: Recording,
+  lead_in: Stretch,
+  decisions: [Decision],
+) -> (List<Pair>, List<Doubt>) {
   proved require are_consistent(decisions)
   claim in_order(result.0)
   claim every decision in decisions { honors(result.0, decision) }
@@ -133,7 +145,7 @@ fn align(recording: Recording, decisions: [Decision]) -> (List<Pair>, List<Doubt
     }
 
     if at < decisions.size and decisions[at].is_blank() { continue }
-    gap = gap_around(recording, decisions, Span { start: done, end: at })
+    gap = past_lead_in(gap_around(recording, decisions, Span { start: done, end: at }), lead_in)
     best = search.best_pairs(scorer, gap, pair => scorer.fit(pair))
     found.append(doubts.find(scorer, gap, best))
     pairs.extend(best)
@@ -160,5 +172,13 @@ fn gap_around(recording: Recording, decisions: [Decision], run: Span) -> Gap {
     gap.after = later.pairs().first()
   }
 
+  gap
+}
+
+// As beside an exclusion, nothing in the lead-in steadies the pairs after it.
+fn past_lead_in(take gap: Gap, lead_in: Stretch) -> Gap {
+  gap.stretch.taps = gap.stretch.taps.from(lead_in.taps.end)
+  gap.stretch.beats = gap.stretch.beats.from(lead_in.beats.end)
+  if gap.before is some(pair) and not lead_in.is_clear_of(pair) { gap.before = none }
   gap
 }

@@ -88,3 +88,30 @@ test "any answers, in any order, are accepted and kept, and empty the queue" (se
     expect trial.pairs.filter(pair => taps.has(pair.tap) or beats.has(pair.beat)) == answer.pairs()
   }
 }
+
+test "after a lead-in, the pairs and the questions are those beside an exclusion" (seed: u64) {
+  var rng = random.new(seed)
+  var led = Trial.new(samples.erratic(seed), [], lead_in_beats: 1 + rng.below(32))
+  var excluded = Trial.new(led.recording, [Decision { stretch: led.lead_in, verdict: :excluded }])
+  loop {
+    expect led.pairs == excluded.pairs and led.doubts == excluded.doubts
+    doubt = rng.choice(led.doubts) else break
+    answer = Decision { stretch: doubt.stretch, verdict: :chosen(doubt.rival) }
+    (led, excluded) = (led.with_decision(answer), excluded.with_decision(answer))
+  }
+}
+
+test "a decision stands in the lead-in, or across its end" {
+  earlier = decided((1, 3), (1, 3), chosen([(1, 1), (2, 2)]))
+  expect tuples(Trial.new(steady(), [earlier], lead_in_beats: 2).pairs)
+    == [(1, 1), (2, 2), (3, 3), (4, 4)]
+  expect tuples(Trial.new(steady(), [earlier], lead_in_beats: 4).pairs) == [(1, 1), (2, 2), (4, 4)]
+}
+
+test "a chosen pair steadies the next one only if it's outside the lead-in" {
+  lagging = to_metronome(6, [0, 500, 1000, 1500, 2190, 2645])
+  earlier = decided((4, 5), (4, 5), chosen([(4, 4)]))
+  expect Trial.new(lagging, [earlier], lead_in_beats: 4).doubts == []
+  alone = Trial.new(lagging, [earlier], lead_in_beats: 5)
+  expect alone.doubts.map(doubt => tuples(doubt.best + doubt.rival)) == [[(5, 5)]]
+}
