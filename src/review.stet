@@ -22,6 +22,7 @@ pub type Review {
   pub readonly trials: List<Frozen<Trial>>,
   pub readonly changes: List<Change>,
   pub readonly fingerprints: List<Text>,
+  pub readonly lead_in_beats: Size,
   blind_order: List<Size>,
 }
   claim @fingerprints.size == @trials.size
@@ -97,7 +98,7 @@ fn hashed_micros(time: Time) -> Int {
   Milliseconds.from_float(float, :half_even)?.units else panic("a time is in range")
 }
 
-pub fn Review.new(recordings: [Recording], changes: [Change]) -> Review {
+pub fn Review.new(recordings: [Recording], changes: [Change], lead_in_beats: Size = 0) -> Review {
   claim if succeeds {
     result.trials.size == recordings.size
       and every at, recording in recordings { identical(result.trials[at].recording, recording) }
@@ -124,11 +125,13 @@ pub fn Review.new(recordings: [Recording], changes: [Change]) -> Review {
   }
 
   var trials = List<Frozen<Trial>>()
-  for at, recording in recordings { trials.push(Frozen.of(Trial.new(recording, decisions[at]))) }
+  for at, recording in recordings {
+    trials.push(Frozen.of(Trial.new(recording, decisions[at], lead_in_beats)))
+  }
 
   fingerprints = fingerprints_of(recordings)
   blind_order = List.filled_by(trials.size, at => Size(at)).sorted_by(at => fingerprints[at][..])
-  Review { trials, changes: copy changes, fingerprints, blind_order }
+  Review { trials, changes: copy changes, fingerprints, lead_in_beats, blind_order }
 }
 
 pub fn Review.open_count(self) -> Int { @trials.sum(trial => trial.doubts.size) }
@@ -215,7 +218,7 @@ pub fn Review.undo(edit self) -> Change? {
 
   latest = try @changes.pop()
   remaining = standing_after(@changes, latest.trial)
-  realigned = Trial.new(@trials[latest.trial].recording, remaining) catch _ {
+  realigned = Trial.new(@trials[latest.trial].recording, remaining, @lead_in_beats) catch _ {
     panic("these decisions held together before")
   }
 

@@ -33,7 +33,7 @@ pub fn encode(current: Review) -> Text {
   json.encode(Saved { changes })
 }
 
-pub fn resume(recordings: [Recording], contents: [u8]) -> Review {
+pub fn resume(recordings: [Recording], contents: [u8], lead_in_beats: Size = 0) -> Review {
   claim every written: Saved {
     if succeeds and json.spells(contents, written) { lists_changes(written, result) }
   }
@@ -59,7 +59,7 @@ pub fn resume(recordings: [Recording], contents: [u8]) -> Review {
     Change { trial, decision: entry.decision, is_reopening: entry.is_reopening }
   })
 
-  Review.new(recordings, changes) catch _ { fail Problem.damaged }
+  Review.new(recordings, changes, lead_in_beats) catch _ { fail Problem.damaged }
 }
 
 pub spec fn holds(contents: [u8], current: Review) -> Bool {

@@ -146,3 +146,19 @@ test "however alike two trials are, a decision never moves from one to the other
     }
   }
 }
+
+test "answers resume under any other lead-in, which leaves no trace in the file" (
+  seed: u64,
+  first: u8,
+  second: u8,
+) {
+  var state = App.new(Review.new([erratic(seed)], [], lead_in_beats: first % 32))
+  for choice in Choice.all { state.answer(choice) }
+  file = encode(state.review.value)
+  var resumed = resume([erratic(seed)], file, lead_in_beats: second % 32)
+  expect encode(resumed) == file
+  expect resumed.trials[0].decisions == state.review.trials[0].decisions
+
+  while resumed.undo() is not none {}
+  expect resumed == Review.new([erratic(seed)], [], lead_in_beats: second % 32)
+}

@@ -6,7 +6,9 @@ import ./samples { to_metronome, with_extra_taps }
 import ./saved
 import ./nearby
 
-fn opened(recordings: [Recording]) -> App { App.new(Review.new(recordings, [])) }
+fn opened(recordings: [Recording], lead_in_beats: Size = 0) -> App {
+  App.new(Review.new(recordings, [], lead_in_beats))
+}
 
 // There's a question at beat 3, and another at beat 5.
 fn double_taps() -> Recording {
@@ -161,7 +163,7 @@ test "the words, every key and the longest notice fit in the smallest window" {
   expect not screen.contains("…")
 }
 
-fn check_any_keys(seed: u64) {
+fn check_any_keys(seed: u64, lead_in_beats: Size = 0) {
   recordings = [
     samples.erratic(seed),
     samples.tiny(seed),
@@ -170,7 +172,7 @@ fn check_any_keys(seed: u64) {
   ]
   keys = [left, right, right, home_key, end_key, up, down, enter, enter]
     + "t n p f f z m s x r r u a b".words().list()
-  var rng = random.new(seed), state = opened(recordings), earlier = List<Review>()
+  var rng = random.new(seed), state = opened(recordings, lead_in_beats), earlier = List<Review>()
   _ = press(edit state, "t")
   for _ in 0..80 {
     (key, before) = (keys[rng.below(keys.size)], state)
@@ -183,7 +185,7 @@ fn check_any_keys(seed: u64) {
       expect now.decided_count() == was.decided_count() + if key == "r" { -1 } else { 1 }
       expect (state.cursor?.trial, state.cursor?.beat)
         == (before.cursor?.trial, before.cursor?.beat)
-      expect saved.resume(recordings, saved.encode(now)) == now
+      expect saved.resume(recordings, saved.encode(now), lead_in_beats) == now
       earlier.push(was)
     }
 
@@ -194,7 +196,7 @@ fn check_any_keys(seed: u64) {
     expect (state.question() is none) == (now.open_count() == 0)
   }
 
-  var resumed = saved.resume(recordings, saved.encode(state.review.value))
+  var resumed = saved.resume(recordings, saved.encode(state.review.value), lead_in_beats)
   while resumed.undo() is not none { expect resumed == earlier.pop() }
   expect earlier.is_empty()
 }
@@ -203,4 +205,8 @@ test "whatever the keys, each change is one decision, and is undone exactly afte
   seed: u64,
 ) {
   check_any_keys(seed)
+}
+
+test "with a lead-in too, each change is one decision, and is undone exactly" (seed: u64) {
+  check_any_keys(seed, lead_in_beats: 1 + Int(seed % 3))
 }
