@@ -12,6 +12,7 @@ const error_columns = "beat tap beat_ms tap_ms error_ms paired_by"
 const count_columns = """
   beats taps pairs skipped_beats excluded_beats bounces stray_taps excluded_taps excluded_stretches
   """
+const lead_in_columns = "lead_in_beats lead_in_taps"
 
 pub data Tables { errors: Text, left_out: Text }
 pub data Unfinished {}
@@ -25,11 +26,17 @@ pub fn tables(study: Study, review: Review) -> Tables {
   claim fails == any trial in review.trials { not trial.doubts.is_empty() }
 
   if review.open_count() > 0 { fail Unfinished {} }
-  var errors = with_header(error_columns), left_out = with_header(count_columns)
+  has_lead_in = review.lead_in_beats > 0
+  last_columns = if has_lead_in { lead_in_columns } else { "" }
+  var errors = with_header(error_columns), left_out = with_header("{count_columns} {last_columns}")
   for at, trial in review.trials {
     label = study.unblind(at)
     for pair in trial.pairs { add_row(edit errors, label, error_cells(trial.value, pair)) }
-    add_row(edit left_out, label, count_cells(trial.value, tally.left_out(trial.value)))
+    add_row(
+      edit left_out,
+      label,
+      count_cells(trial.value, tally.left_out(trial.value), has_lead_in),
+    )
   }
 
   Tables { errors: errors.take_text(), left_out: left_out.take_text() }
@@ -64,8 +71,8 @@ fn error_cells(trial: Trial, pair: Pair) -> List<Text> {
   ]
 }
 
-fn count_cells(trial: Trial, left_out: Tally) -> List<Text> {
-  [
+fn count_cells(trial: Trial, left_out: Tally, has_lead_in: Bool) -> List<Text> {
+  var counts: List<Int> = [
     trial.recording.beats.size,
     trial.recording.taps.size,
     trial.pairs.size,
@@ -75,20 +82,31 @@ fn count_cells(trial: Trial, left_out: Tally) -> List<Text> {
     left_out.stray_taps,
     left_out.excluded_taps,
     left_out.excluded_stretches,
-  ].map(count => "{count}")
+  ]
+
+  if has_lead_in {
+    counts.extend([left_out.lead_in_beats, left_out.lead_in_taps])
+  }
+
+  counts.map(count => "{count}")
 }
 
 // The totals over all trials, for the screen. They say nothing about any one condition.
 pub fn summary(review: Review) -> Text {
   pairs = review.trials.sum(trial => trial.pairs.size)
   all = review.trials.map(trial => tally.left_out(trial.value))
-  counts = [
+  var counts: List<Text> = [
     all.sum(one => one.skipped_beats).with_noun("skipped beat", "skipped beats"),
     all.sum(one => one.excluded_beats).with_noun("excluded beat", "excluded beats"),
     all.sum(one => one.bounces).with_noun("bounce", "bounces"),
     all.sum(one => one.stray_taps).with_noun("stray tap", "stray taps"),
     all.sum(one => one.excluded_taps).with_noun("excluded tap", "excluded taps"),
   ]
+
+  if review.lead_in_beats > 0 {
+    counts.push(all.sum(one => one.lead_in_beats).with_noun("lead-in beat", "lead-in beats"))
+    counts.push(all.sum(one => one.lead_in_taps).with_noun("lead-in tap", "lead-in taps"))
+  }
 
   "Kept {pairs.with_noun("timing error", "timing errors")}. Left out {counts.join(", ")}."
 }

@@ -97,26 +97,43 @@ fn is_bounce(one: Original, tap: Size) -> Bool {
     < min(300_000, one.beats[end].micros() - one.beats[end - 1].micros())
 }
 
-fn count_row(one: Original, reviewed: Trial) -> List<Text> {
+fn is_lead_in_tap(one: Original, tap: Size, lead_in: Size) -> Bool {
+  distances = one.beats.map(beat => (beat.micros() - one.taps[tap].micros()).abs())
+  distances.first_items(lead_in).min() == distances.min()
+}
+
+fn count_row(one: Original, reviewed: Trial, lead_in: Size) -> List<Text> {
+  decided = reviewed.decisions.map(made => made.stretch)
+  lead_in_beats = List.filled_by(one.beats.size, beat => beat).count(beat => {
+    beat < lead_in and not decided.any(stretch => stretch.beats.has(beat))
+  })
+
+  lead_in_taps = List.filled_by(one.taps.size, tap => Size(tap)).filter(tap => {
+    is_lead_in_tap(one, tap, lead_in) and not decided.any(stretch => stretch.taps.has(tap))
+  })
+
   excluded = reviewed.decisions.filter(made => made.verdict is :excluded).map(made => made.stretch)
   excluded_beats = excluded.sum(stretch => stretch.beats.size())
   unpaired = List.filled_by(one.taps.size, tap => Size(tap)).filter(tap => {
     not reviewed.pairs.any(pair => pair.tap == tap)
       and not excluded.any(stretch => stretch.taps.has(tap))
+      and not lead_in_taps.has(tap)
   })
 
-  one.label
+  row = one.label
     + [
       one.beats.size,
       one.taps.size,
       reviewed.pairs.size,
-      one.beats.size - reviewed.pairs.size - excluded_beats,
+      one.beats.size - reviewed.pairs.size - excluded_beats - lead_in_beats,
       excluded_beats,
       unpaired.count(tap => is_bounce(one, tap)),
       unpaired.count(tap => not is_bounce(one, tap)),
       excluded.sum(stretch => stretch.taps.size()),
       excluded.size,
     ].map(count => "{count}")
+
+  if lead_in == 0 { row } else { row + ["{lead_in_beats}", "{lead_in_taps.size}"] }
 }
 
 fn correct_at_random(edit rng: Rng, edit state: App) {
@@ -134,7 +151,7 @@ fn correct_at_random(edit rng: Rng, edit state: App) {
 test "the tables have the times as they were written, with the right errors and counts" (
   seed: u64,
 ) {
-  is_corrected = each(false, true)
+  (is_corrected, has_lead_in) = (each(false, true), each(false, true))
   var rng = random.new(seed)
   originals = [
     original(edit rng, ["Lee, \"Zoë\"", "01", "=fast"]),
@@ -146,6 +163,13 @@ test "the tables have the times as they were written, with the right errors and 
   experiment = Study.read(lab_file(originals))
   var state = App.new(Review.new(experiment.recordings, []))
   if is_corrected { correct_at_random(edit rng, edit state) }
+
+  // The lead-in comes with a second session, so it may cover some of the corrections.
+  lead_in = if has_lead_in { 1 + rng.below(6) } else { 0 }
+  if has_lead_in {
+    state = App.new(Review.new(experiment.recordings, state.review.changes, lead_in))
+  }
+
   while state.question() is not none {
     if rng.chance(0.2) { state.undo() } else { state.answer(Choice.all[rng.below(3)]) }
   }
@@ -155,7 +179,7 @@ test "the tables have the times as they were written, with the right errors and 
     one => (one.beats + one.taps).map(event => event.rank).sorted()
   ) {
     errors.append(error_rows(one, state.review.trials[at].value))
-    counts.push(count_row(one, state.review.trials[at].value))
+    counts.push(count_row(one, state.review.trials[at].value, lead_in))
   }
 
   tables = export.tables(experiment, state.review.value)
@@ -164,11 +188,13 @@ test "the tables have the times as they were written, with the right errors and 
 
   // The screen shows the totals of these columns.
   header = csv.rows(tables.left_out, ',')[0]
-  totals = "pairs skipped_beats excluded_beats bounces stray_taps excluded_taps".words()
-    .map(name => {
-      column = header.find(name) else panic("that's a column")
-      counts.sum(row => row[column].to_int() else panic("that's a count"))
-    })
+  last_names = if has_lead_in { "lead_in_beats lead_in_taps" } else { "" }
+  totals =
+    "pairs skipped_beats excluded_beats bounces stray_taps excluded_taps {last_names}".words()
+      .map(name => {
+        column = header.find(name) else panic("that's a column")
+        counts.sum(row => row[column].to_int() else panic("that's a count"))
+      })
 
   expect export.summary(state.review.value).words().filter_map(word => word.to_int()) == totals
 }

@@ -11,15 +11,21 @@ pub data Tally {
   skipped_beats: Size,
   excluded_beats: Size,
   excluded_stretches: Size,
+  lead_in_beats: Size,
+  lead_in_taps: Size,
 }
 
-type Fate = paired | unpaired | excluded
+type Fate = paired | unpaired | excluded | lead_in
 
 pub fn left_out(trial: Trial) -> Tally {
   // Each tap and each beat is either paired or counted here, and only once.
-  claim trial.pairs.size + result.bounces + result.stray_taps + result.excluded_taps
+  claim trial.pairs.size
+      + result.bounces
+      + result.stray_taps
+      + result.excluded_taps
+      + result.lead_in_taps
     == trial.recording.taps.size
-  claim trial.pairs.size + result.skipped_beats + result.excluded_beats
+  claim trial.pairs.size + result.skipped_beats + result.excluded_beats + result.lead_in_beats
     == trial.recording.beats.size
 
   // Each is counted under its own reason.
@@ -31,6 +37,8 @@ pub fn left_out(trial: Trial) -> Tally {
   claim result.skipped_beats == beat_fates.count(fate => fate is :unpaired)
   claim result.excluded_beats == beat_fates.count(fate => fate is :excluded)
   claim result.excluded_stretches == trial.decisions.count(made => made.verdict is :excluded)
+  claim result.lead_in_beats == beat_fates.count(fate => fate is :lead_in)
+  claim result.lead_in_taps == tap_fates.count(fate => fate is :lead_in)
 
   recording = trial.recording
   excluded = trial.decisions.filter(made => made.verdict is :excluded).map(made => made.stretch)
@@ -38,11 +46,15 @@ pub fn left_out(trial: Trial) -> Tally {
     recording.taps.size,
     trial.pairs.map(pair => pair.tap),
     excluded.map(stretch => stretch.taps),
+    trial.decisions.map(made => made.stretch.taps),
+    trial.lead_in.taps,
   )
   beats = fates(
     recording.beats.size,
     trial.pairs.map(pair => pair.beat),
     excluded.map(stretch => stretch.beats),
+    trial.decisions.map(made => made.stretch.beats),
+    trial.lead_in.beats,
   )
 
   prove taps == tap_fates
@@ -63,10 +75,18 @@ pub fn left_out(trial: Trial) -> Tally {
     skipped_beats: beats.count(fate => fate is :unpaired),
     excluded_beats: beats.count(fate => fate is :excluded),
     excluded_stretches: excluded.size,
+    lead_in_beats: beats.count(fate => fate is :lead_in),
+    lead_in_taps: taps.count(fate => fate is :lead_in),
   }
 }
 
-fn fates(count: Size, paired: [Size], excluded: [Span]) -> List<Fate> {
+fn fates(
+  count: Size,
+  paired: [Size],
+  excluded: [Span],
+  decided: [Span],
+  lead_in: Span,
+) -> List<Fate> {
   proved require every j in 0..paired.size {
     every i in 0..j { paired[i] < paired[j] }
   }
@@ -74,16 +94,25 @@ fn fates(count: Size, paired: [Size], excluded: [Span]) -> List<Fate> {
   claim paired.size
       + result.count(fate => fate is :unpaired)
       + result.count(fate => fate is :excluded)
+      + result.count(fate => fate is :lead_in)
     == count
   claim result.size == count
   claim every at, fate in result {
     fate == fate_of(
       paired.any(position => position == at),
       excluded.any(span => span.start <= at < span.end),
+      lead_in.start <= at < lead_in.end and not decided.any(span => span.start <= at < span.end),
     )
   }
 
   var all = List.filled(count, Fate.unpaired)
+  for position in lead_in.start..lead_in.end { all[position] = :lead_in }
+
+  // The lead-in takes nothing from a decision.
+  for span in decided {
+    for position in span.start..span.end { all[position] = :unpaired }
+  }
+
   for span in excluded {
     for position in span.start..span.end { all[position] = :excluded }
   }
@@ -106,6 +135,8 @@ spec fn tap_fate(trial: Trial, tap: Int) -> Fate {
     trial.decisions.any(
       made => made.verdict is :excluded and made.stretch.taps.start <= tap < made.stretch.taps.end
     ),
+    trial.lead_in.taps.start <= tap < trial.lead_in.taps.end
+      and not trial.decisions.any(made => made.stretch.taps.start <= tap < made.stretch.taps.end),
   )
 }
 
@@ -116,11 +147,16 @@ spec fn beat_fate(trial: Trial, beat: Int) -> Fate {
       made => made.verdict is :excluded
         and made.stretch.beats.start <= beat < made.stretch.beats.end
     ),
+    trial.lead_in.beats.start <= beat < trial.lead_in.beats.end
+      and not trial.decisions.any(
+        made => made.stretch.beats.start <= beat < made.stretch.beats.end
+      ),
   )
 }
 
-spec fn fate_of(is_paired: Bool, is_excluded: Bool) -> Fate {
-  if is_paired { :paired } else if is_excluded { :excluded } else { :unpaired }
+spec fn fate_of(is_paired: Bool, is_excluded: Bool, is_undecided_lead_in: Bool) -> Fate {
+  if is_paired { return :paired }
+  if is_excluded { :excluded } else if is_undecided_lead_in { :lead_in } else { :unpaired }
 }
 
 spec fn bounces_before(trial: Trial, end: Int) -> Int {

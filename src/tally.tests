@@ -1,4 +1,5 @@
 import ./decision { Decision }
+import ./nearby
 import ./samples { in_micros, to_metronome }
 
 test "a bounce in an excluded stretch counts as excluded, and one outside it as a bounce" {
@@ -11,6 +12,8 @@ test "a bounce in an excluded stretch counts as excluded, and one outside it as 
     skipped_beats: 0,
     excluded_beats: 3,
     excluded_stretches: 1,
+    lead_in_beats: 0,
+    lead_in_taps: 0,
   }
 }
 
@@ -52,4 +55,11 @@ test "a bounce is judged by the interval that it falls in, or else by the neares
 
 test "each bounce in a rattle is measured from the tap just before it" {
   expect bounces_and_strays([0, 500_000], [0, 100_000, 200_000, 300_000]) == (3, 1)
+}
+
+test "a decision that covers the lead-in is counted as it is without one" {
+  recording = to_metronome(4, [0, 30, 700, 1000, 1500])
+  made = Decision { stretch: nearby.lead_in(recording, 2), verdict: each(:excluded, :chosen([])) }
+  expect left_out(Trial.new(recording, [made], lead_in_beats: each(1, 2)))
+    == left_out(Trial.new(recording, [made]))
 }
