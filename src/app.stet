@@ -118,13 +118,12 @@ pub fn App.correct(edit self, tool: Tool) {
 
   at = @cursor else return
   shown = @review.trials[at.trial]
-  wanted = at.correction(shown.value, tool)
-    else return @report_problem("Can't pair this beat: no tap is near enough to be a candidate.")
-
-  decision = correction.decision_for(shown.value, wanted) catch refusal {
-    return @report_problem("Can't do that: {reason_for(refusal)}.")
+  wanted = at.correction(shown.value, tool) else {
+    if shown.lead_in.beats.has(at.beat) { return @refuse(:lead_in_beat(at.beat)) }
+    return @report_problem("Can't pair this beat: no tap is near enough to be a candidate.")
   }
 
+  decision = correction.decision_for(shown.value, wanted) catch refusal { return @refuse(refusal) }
   change = Change { trial: at.trial, decision }
   var next = @review.value
   next.apply(change) catch _ { panic("it clashes with no decision") }
@@ -147,12 +146,18 @@ fn confirmation(made: Correction) -> Text {
   }
 }
 
+fn App.refuse(edit self, refusal: Refusal) {
+  @report_problem("Can't do that: {reason_for(refusal)}.")
+}
+
 fn reason_for(refusal: Refusal) -> Text {
   match refusal {
     :beat_taken(beat) => "beat {beat + 1} is already decided. Press r there to reopen it"
     :tap_taken(tap) => "tap {tap + 1} is already taken by another decision"
     :out_of_order(beats) => "it's out of order with the decision on {name_beats(beats)}"
     :no_taps => "this trial has no taps"
+    :lead_in_beat(beat) => "beat {beat + 1} is in the lead-in"
+    :lead_in_tap(tap) => "tap {tap + 1} is in the lead-in"
   }
 }
 

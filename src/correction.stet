@@ -9,24 +9,41 @@ pub type Correction = pair(Pair) | skip(beat: Size) | exclude(beats: Span)
 
 // The first two give the beat or the tap that a standing decision holds, and `out_of_order` gives
 // that decision's beats.
-pub type Refusal = beat_taken(Size) | tap_taken(Size) | out_of_order(Span) | no_taps
+pub type Refusal =
+  | beat_taken(Size)
+  | tap_taken(Size)
+  | out_of_order(Span)
+  | no_taps
+  | lead_in_beat(Size)
+  | lead_in_tap(Size)
 
 pub fn decision_for(trial: Trial, correction: Correction) -> Decision fails Refusal {
   claim if succeeds { is_decision_for(trial.recording, correction, result) }
   claim succeeds == is_allowed(trial, correction)
 
+  wanted = as_decision(trial.recording, correction)
+  Stretch { taps, beats } = wanted.stretch
+  if beats.first_shared(trial.lead_in.beats) is some(beat) { fail Refusal.lead_in_beat(beat) }
+  if taps.first_shared(trial.lead_in.taps) is some(tap) { fail Refusal.lead_in_tap(tap) }
+
   // Trials with no taps may be copies, so a saved decision couldn't say which it was made on.
   if trial.recording.taps.is_empty() { fail Refusal.no_taps }
-  wanted = as_decision(trial.recording, correction)
   if clash(trial.decisions, wanted.stretch) is some(refusal) { fail refusal }
   wanted
 }
 
 pub spec fn is_allowed(trial: Trial, correction: Correction) -> Bool {
-  trial.recording.taps.size > 0 and every made in trial.decisions {
-    wanted = as_decision(trial.recording, correction).stretch
-    made.stretch.precedes(wanted) or wanted.precedes(made.stretch)
-  }
+  wanted = as_decision(trial.recording, correction).stretch
+  trial.recording.taps.size > 0
+    and not overlap(wanted.beats, trial.lead_in.beats)
+    and not overlap(wanted.taps, trial.lead_in.taps)
+    and every made in trial.decisions {
+      made.stretch.precedes(wanted) or wanted.precedes(made.stretch)
+    }
+}
+
+spec fn overlap(one: Span, other: Span) -> Bool {
+  any position in one.start..one.end { other.has(position) }
 }
 
 pub spec fn is_decision_for(recording: Recording, correction: Correction, made: Decision) -> Bool {

@@ -68,8 +68,8 @@ fn shares_or_crosses(one: Stretch, other: Stretch) -> Bool {
   })
 }
 
-fn check_refusals(seed: u64) {
-  var rng = random.new(seed), current = Trial.new(samples.tiny(seed), [])
+fn check_refusals(seed: u64, lead_in_beats: Size = 0) {
+  var rng = random.new(seed), current = Trial.new(samples.tiny(seed), [], lead_in_beats)
   for _ in 0..20 {
     if rng.chance(0.3) and rng.choice(current.doubts) is some(doubt) {
       verdicts: List<Verdict> = [:chosen(doubt.best), :chosen(doubt.rival), :excluded]
@@ -80,6 +80,9 @@ fn check_refusals(seed: u64) {
     correction = samples.any_correction(edit rng, current.recording)
     wanted = as_decision(current.recording, correction).stretch
     has_reason = current.recording.taps.is_empty()
+      or positions(wanted.beats).any(beat => beat < lead_in_beats)
+      or positions(wanted.taps)
+        .any(tap => nearby.nearest_beat(current.recording, tap) < lead_in_beats)
       or current.decisions.any(made => shares_or_crosses(made.stretch, wanted))
     accepted = decision_for(current, correction) catch _ {
       expect has_reason
@@ -93,4 +96,8 @@ fn check_refusals(seed: u64) {
 
 test "a correction is refused only if it uses a decision's beat or tap, or crosses it" (seed: u64) {
   check_refusals(seed)
+}
+
+test "with a lead-in, it's also refused if it uses a beat or a tap of that" (seed: u64) {
+  check_refusals(seed, lead_in_beats: each(1, 3, 6, 1000))
 }

@@ -210,3 +210,10 @@ test "whatever the keys, each change is one decision, and is undone exactly afte
 test "with a lead-in too, each change is one decision, and is undone exactly" (seed: u64) {
   check_any_keys(seed, lead_in_beats: 1 + Int(seed % 3))
 }
+
+test "a refusal names the lead-in, even with no candidate or no taps" {
+  taps: List<Int> = each([], [1000], [0, 500, 1000])
+  var state = opened([to_metronome(3, taps)], lead_in_beats: 1)
+  refused = press(edit state, "t" + each(enter, "s", "x", "m{end_key}x"))
+  expect refused.contains("beat 1 is in the lead-in") and refused.contains("0 decided")
+}
