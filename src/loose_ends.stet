@@ -1,5 +1,5 @@
-// Finds the beats that are worth a look: those that are undecided, and either skipped or the
-// nearest to a stray tap.
+// Finds the beats that are worth a look: those past the lead-in that are undecided, and either
+// skipped or the nearest to a stray tap.
 import ./nearby
 import ./review { Review }
 import ./score
@@ -33,10 +33,11 @@ fn by_beat(trial: Trial) -> List<Bool> {
     for beat in made.stretch.beats.start..made.stretch.beats.end { is_loose[beat] = false }
   }
 
+  for beat in 0..trial.lead_in.beats.end { is_loose[beat] = false }
   is_loose
 }
 
-// Whether the export would count each tap as a stray.
+// Whether the export would count each tap as a stray, if the lead-in didn't leave it out.
 fn strays(trial: Trial) -> List<Bool> {
   recording = trial.recording
   var is_stray = List.filled_by(recording.taps.size, tap => not score.may_be_bounce(recording, tap))

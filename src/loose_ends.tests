@@ -41,3 +41,9 @@ test "the search visits every loose end in turn, and wraps round" (seed: u64) {
     expect trial != 1 and next(current, trial, beat) == all[(at + 1) % all.size]
   }
 }
+
+test "the lead-in is passed over, with its skips and strays" {
+  taps = [0, 30, 500, 1500, 2000, 2250, 2500, 3000, 9000]
+  expect by_beat(Trial.new(to_metronome(7, taps), [], lead_in_beats: 4)).find(true) == 4
+  expect by_beat(Trial.new(to_metronome(7, taps), [], lead_in_beats: 5)).find(true) == 6
+}

@@ -57,15 +57,15 @@ pub fn Scroller.around(self, beat: Size) -> Span {
   @visible(max(beat - @beats.start - @shown / 2, 0))
 }
 
-// Time runs evenly across the columns, from `lead_in` microseconds before the `first` beat.
-type Axis { first: read Time, lead_in: Int, length: Int, columns: Int }
+// Time runs evenly across the columns, from `room_before` microseconds before the `first` beat.
+type Axis { first: read Time, room_before: Int, length: Int, columns: Int }
 
 fn Axis.new(beats: [Time], visible: Span, columns: Int) -> Axis {
   (first, last) = (visible.start, visible.end - 1)
-  lead_in = room_beyond(beats, first, -1)
-  lead_out = room_beyond(beats, last, 1)
-  length = lead_in + beats[last].since(beats[first]) + lead_out
-  Axis { first: beats[first], lead_in, length, columns }
+  room_before = room_beyond(beats, first, -1)
+  room_after = room_beyond(beats, last, 1)
+  length = room_before + beats[last].since(beats[first]) + room_after
+  Axis { first: beats[first], room_before, length, columns }
 }
 
 // How far the axis runs past its outermost beat on this side. That's as far as the beat's tap can
@@ -78,7 +78,7 @@ fn room_beyond(beats: [Time], outermost: Size, side: Int) -> Int {
 
 // A time that's out of sight is put just beyond the edge, so that its line runs off that side.
 fn Axis.column(self, time: Time) -> Int {
-  share = F64(time.since(@first) + @lead_in) / F64(@length)
+  share = F64(time.since(@first) + @room_before) / F64(@length)
   margin + (share * F64(@columns)).floor().to_int_clamped(-1, @columns)
 }
 
@@ -209,7 +209,8 @@ fn mark(
   is_in: fn(Stretch) -> Bool,
 ) -> tui.Run {
   is_excluded = trial.decisions.any(made => made.verdict is :excluded and is_in(made.stretch))
-  dot = if is_paired { "●" } else if is_excluded { "×" } else { "○" }
+  is_lead_in = is_in(trial.lead_in) and not trial.decisions.any(made => is_in(made.stretch))
+  dot = if is_paired { "●" } else if is_excluded or is_lead_in { "×" } else { "○" }
   if is_in(explanation.stretch) { return tui.Run { text: dot, style: explanation.style } }
   if trial.doubts.any(doubt => is_in(doubt.stretch)) { return tui.Run { text: "?" } }
   tui.Run { text: dot }

@@ -105,6 +105,8 @@ fn name_tap(shown: Trial, pair: Pair) -> Text {
 // Such as "tap 3, -20 ms, settled by the program".
 fn describe(shown: Trial, beat: Size) -> Text {
   made = shown.decision_at(beat)
+  if made is none and shown.lead_in.beats.has(beat) { return "lead-in" }
+
   fate = if shown.pair_at(beat) is some(pair) {
     name_tap(shown, pair)
   } else if made?.verdict is some(:excluded) {

@@ -217,3 +217,30 @@ test "a refusal names the lead-in, even with no candidate or no taps" {
   refused = press(edit state, "t" + each(enter, "s", "x", "m{end_key}x"))
   expect refused.contains("beat 1 is in the lead-in") and refused.contains("0 decided")
 }
+
+test "the lead-in is drawn as an exclusion is, in both views, but has its own name" {
+  var led = opened([double_taps()], lead_in_beats: 3), excluded = opened([double_taps()])
+  _ = press(edit excluded, "tm{home_key}x")
+  expect press(edit led, "").lines()[1..] == press(edit excluded, "t").lines()[1..]
+
+  screen = press(edit led, "t{left}{left}")
+  expect screen.contains("Beat 3 of 7: lead-in") and screen.count("┈×") == 7
+  expect screen.lines()[1..12] == press(edit excluded, "t{left}{left}").lines()[1..12]
+  expect press(edit led, right).contains("Beat 4 of 7: tap 5, 0 ms, settled by the program")
+}
+
+test "an earlier answer in the lead-in is shown, and can be reopened and brought back" {
+  var earlier = opened([double_taps()])
+  _ = press(edit earlier, "ba")
+  var state = App.new(Review.new([double_taps()], earlier.review.changes, lead_in_beats: 3))
+  for (keys, words, crosses) in [
+    ("t{right}{right}", "Beat 3 of 7: tap 4, +85 ms, decided", 4),
+    ("s", "beat 3 is in the lead-in", 4),
+    ("r", "Beat 3 of 7: lead-in", 7),
+    ("r", "no decision on this beat", 7),
+    ("u", "Beat 3 of 7: tap 4, +85 ms, decided", 4),
+  ] {
+    screen = press(edit state, keys)
+    expect screen.contains(words) and screen.contains("0 open") and screen.count("┈×") == crosses
+  }
+}
