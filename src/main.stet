@@ -1,4 +1,4 @@
-// whichbeat RECORDINGS FOLDER
+// whichbeat RECORDINGS FOLDER [--lead-in N]
 //
 // This is the only module that uses files.
 import cli
@@ -21,9 +21,15 @@ data Options {
   recordings: cli.File,
   // where the decisions and the export are kept
   folder: cli.File,
+  // leave out each trial's first N beats, and the taps that are nearest to them
+  lead_in: LeadIn = 0,
 }
 
-Options is cli.Cli { recordings as "RECORDINGS", folder as "FOLDER" }
+type LeadIn = Int where 0 <= it <= 1000
+
+Options is cli.Cli {
+  recordings as "RECORDINGS", folder as "FOLDER", lead_in as "--lead-in N"
+}
 
 // How long the program has to finish after a signal such as SIGTERM.
 const time_to_stop = 5s
@@ -85,13 +91,15 @@ fn decisions_file(folder: Path) -> Path { "{folder}/decisions.json" }
 
 fn read_decisions(folder: Path) -> List<u8> { io.read(decisions_file(folder)) }
 
-fn load_review(folder: Path, recordings: [Recording]) -> Review {
+fn load_review(folder: Path, recordings: [Recording], lead_in: LeadIn) -> Review {
   contents = read_decisions(folder) catch e {
     if e.reason is not :missing { fail Failure { message: "{e}" } }
-    return Review.new(recordings, []) catch _ { panic("nothing is decided yet") }
+    return Review.new(recordings, [], lead_in) catch _ { panic("nothing is decided yet") }
   }
 
-  saved.resume(recordings, contents) catch problem { fail Failure { message: problem.message } }
+  saved.resume(recordings, contents, lead_in) catch problem {
+    fail Failure { message: problem.message }
+  }
 }
 
 // The screen moves on only once the change is on the disk.
@@ -160,7 +168,7 @@ fn run(options: Options) -> ui.Ending {
   folder = options.folder.path()
   experiment = read_study(options.recordings.path())
   _lock = take_folder(folder, options.recordings.path())
-  var state = App.new(load_review(folder, experiment.recordings))
+  var state = App.new(load_review(folder, experiment.recordings, options.lead_in))
   (ending, received) = terminal.full_screen(time_to_stop, screen => with ScreenIo = screen.io() {
     ui.run(edit state, (edit draft, edit provider) => with ui.View = edit provider {
       if view.show(edit draft) is some(request) {

@@ -468,9 +468,13 @@ fn metronome_rows(beat_count: Size, taps: [Int], label: Str = marked_label) -> L
     + taps.map(tap => "{label},tap,{tap}")
 }
 
-// Starts on eight beats with a tap 20 ms before each, and these taps too.
-fn start_with_extra_taps(extra: [Int]) -> HostProcess {
+// Eight beats with a tap 20 ms before each, and these taps too.
+fn write_with_extra_taps(extra: [Int]) {
   write_rows(metronome_rows(8, List.filled_by(8, beat => beat * 500 - 20) + extra))
+}
+
+fn start_with_extra_taps(extra: [Int]) -> HostProcess {
+  write_with_extra_taps(extra)
   process = start_review()
   press(process, "", "0 open, 0 decided")
   process
@@ -648,5 +652,131 @@ test "a correction or a reopening that can't be saved isn't accepted" with scena
       set_disk_fault(:ok)
       press(process, key, after)
     }
+  })
+}
+
+fn start_with_lead_in(beats: Int, opening: Str) -> HostProcess {
+  process = start_command("taps.csv out --lead-in {beats}", has_terminal: true)
+  press(process, "", opening)
+  process
+}
+
+test "a lead-in is counted in two last columns, and in the notice" with scenarios {
+  in_lab(() => {
+    write_with_extra_taps([1180])
+    process = start_with_lead_in(2, "0 open, 0 decided")
+    expect export_now(process).0[0] == "3 3 -20.000 program"
+    expect screen(process).words().list().join(" ").contains("2 lead-in beats, 2 lead-in taps.")
+    counts = read_file("out/left-out.csv") else panic("it was exported")
+    expect counts.lines() == [
+      "participant,trial,condition,beats,taps,pairs,skipped_beats,excluded_beats,bounces,stray_taps,excluded_taps,excluded_stretches,lead_in_beats,lead_in_taps",
+      "{marked_label},8,9,6,0,0,0,1,0,0,2,2",
+    ]
+  })
+}
+
+test "a tap that's halfway past the lead-in's last beat is in it" with scenarios {
+  in_lab(() => {
+    (tap, counts) = each(
+      (1250, "5 pairs, 3 lead_in_beats, 4 lead_in_taps"),
+      (1251, "5 pairs, 1 stray_taps, 3 lead_in_beats, 3 lead_in_taps"),
+    )
+
+    write_with_extra_taps([tap])
+    expect export_now(start_with_lead_in(3, "0 open")).1 == counts
+  })
+}
+
+test "a question goes while the lead-in covers it, and comes back without one" with scenarios {
+  in_lab(() => {
+    write_rows(short_trial(marked_label))
+    first = start_with_lead_in(2, "1 open")
+    press(first, "", "Question 1: beat 3 of")
+    quit(first)
+
+    second = start_with_lead_in(3, "0 open, 0 decided")
+    (pairs, counts) = export_now(second)
+    expect pairs == ["4 5 0.000 program", "5 6 0.000 program"]
+    expect counts == "2 pairs, 3 lead_in_beats, 4 lead_in_taps"
+    quit(second)
+    press(start_review(), "", "Question 1: beat 3 of")
+  })
+}
+
+test "a long question starts after the lead-in, and its answer outlasts a longer one"
+    with scenarios {
+  in_lab(() => {
+    write_rows(metronome_rows(20, List.filled_by(20, beat => beat * 500 + 200)))
+    first = start_with_lead_in(4, "1 open")
+    press(first, "", "Question 1: beats 5 to 20")
+    press(first, "a", "0 open, 1 decided")
+    (pairs, counts) = export_now(first)
+    expect pairs.all(pair => pair.ends_with(" 200.000 researcher"))
+    expect counts == "16 pairs, 4 lead_in_beats, 4 lead_in_taps"
+    quit(first)
+
+    decisions = read_file("out/decisions.json") else panic("it was saved")
+    expect export_now(start_with_lead_in(each(6, 1000), "0 open, 1 decided")) == (pairs, counts)
+    expect read_file("out/decisions.json") == decisions
+  })
+}
+
+test "the lead-in can't be corrected, reopened, undone or found" with scenarios {
+  in_lab(() => {
+    write_with_extra_taps([1180])
+    process = start_with_lead_in(3, "0 open")
+    for (keys, expected) in [
+      ("t", "Beat 1 of 8: lead-in"),
+      (enter, "beat 1 is in the lead-in"),
+      ("r", "no decision on this beat"),
+      ("s", "beat 1 is in the lead-in"),
+      ("u", "nothing to undo"),
+      ("x", "beat 1 is in the lead-in"),
+      ("f", "nothing to find"),
+      (right.repeat(3) + up, "Picked: tap 4, -320 ms"),
+      (enter, "tap 4 is in the lead-in"),
+      ("", "0 decided"),
+    ] {
+      press(process, keys, expected)
+    }
+
+    quit(process)
+    expect read_file("out/decisions.json") is none
+    expect_blind(process)
+  })
+}
+
+test "a skip outlasts its session's lead-in, and a lead-in of 0 adds no columns" with scenarios {
+  in_lab(() => {
+    write_with_extra_taps([1180])
+    first = start_with_lead_in(2, "0 open")
+    press(first, "t{right.repeat(5)}s", "Beat 6 of 8: skipped, decided")
+    expect export_now(first).1
+      == "5 pairs, 1 skipped_beats, 2 stray_taps, 2 lead_in_beats, 2 lead_in_taps"
+    quit(first)
+
+    second = start_with_lead_in(0, "1 decided")
+    expect export_now(second).1 == "7 pairs, 1 skipped_beats, 2 stray_taps"
+    counts = read_file("out/left-out.csv") else panic("it was exported")
+    expect counts.ends_with(",excluded_stretches\n{marked_label},8,9,7,1,0,0,2,0,0\n")
+    expect not screen(second).contains("lead-in")
+  })
+}
+
+test "a lead-in may cover a whole trial, even one with no taps" with scenarios {
+  in_lab(() => {
+    write_rows(short_trial("ann,1,drug") + metronome_rows(5, [], "bo,2,placebo"))
+    expect export_now(start_with_lead_in(1000, "0 open")).0 == []
+    counts = read_file("out/left-out.csv") else panic("it was exported")
+    expect counts.lines()[1..]
+      == ["ann,1,drug,5,6,0,0,0,0,0,0,0,5,6", "bo,2,placebo,5,0,0,0,0,0,0,0,0,5,0"]
+  })
+}
+
+test "a bad lead-in is a usage error, and the folder isn't made" with scenarios {
+  in_lab(() => {
+    ended = run_command("taps.csv out --lead-in {each("-1", "1001", "2.5", "two", "")}")
+    expect ended.exit_code == 2 and ended.stderr.lines()[0].contains("--lead-in")
+    expect not main_host().edit_disk((edit disk) => disk.is_folder("out"))
   })
 }
