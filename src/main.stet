@@ -155,6 +155,9 @@ fn carry_out(edit state: App, request: Request, folder: Path, experiment: Study)
     state.review.changes.size != (old state).review.changes.size
   }
 
+  // No request removes the lead-in.
+  claim state.review.lead_in_beats == (old state).review.lead_in_beats
+
   match request {
     :answer(choice) => change_and_save(edit state, folder, (edit next) => next.answer(choice))
     :correct(tool) => change_and_save(edit state, folder, (edit next) => next.correct(tool))

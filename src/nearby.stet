@@ -35,8 +35,20 @@ pub fn taps_nearest_to(recording: Recording, beats: Span) -> Span {
 // The first `count` beats, or all of them if there are fewer, with the taps that are nearest to
 // them.
 pub fn lead_in(recording: Recording, count: Size) -> Stretch {
+  claim is_lead_in(recording, count, result)
+
   beats = Span { start: 0, end: min(count, recording.beats.size) }
   Stretch { taps: taps_nearest_to(recording, beats), beats }
+}
+
+pub spec fn is_lead_in(recording: Recording, count: Int, stretch: Stretch) -> Bool {
+  stretch.taps.start == stretch.beats.start == 0
+    and stretch.beats.end == min(count, recording.beats.size)
+    and every tap in 0..recording.taps.size {
+      every beat in 0..recording.beats.size {
+        if is_nearest_beat(recording, tap, beat) { stretch.taps.has(tap) == (beat < count) }
+      }
+    }
 }
 
 // How many taps are nearest to a beat before this one.

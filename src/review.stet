@@ -4,6 +4,7 @@ import codec
 import sha256
 import ./decision { Decision, honors }
 import ./doubts { Doubt }
+import ./nearby { is_lead_in }
 import ./recording { Milliseconds, Recording, Time, Timing }
 import ./trial { Contradiction, Trial, hold_together, same_decisions_give_same_trial }
 
@@ -27,6 +28,7 @@ pub type Review {
 }
   claim @fingerprints.size == @trials.size
   claim every change in @changes { change.trial < @trials.size }
+  claim every trial in @trials { is_lead_in(trial.recording, @lead_in_beats, trial.lead_in) }
   // The changes, which get saved, leave exactly the decisions that the trials hold.
   claim every at, trial in @trials { is_permutation(trial.decisions, decisions_for(@changes, at)) }
 
@@ -107,6 +109,7 @@ pub fn Review.new(recordings: [Recording], changes: [Change], lead_in_beats: Siz
   claim if succeeds { identical(result.changes, changes) and all_stand(result) }
 
   claim if succeeds { result.fingerprints == fingerprints_of(recordings) }
+  claim if succeeds { result.lead_in_beats == lead_in_beats }
 
   var decisions = List.filled(recordings.size, List<Decision>())
   for done, change in changes {
@@ -175,6 +178,7 @@ pub fn Review.apply(edit self, change: Change) {
   require change.trial < @trials.size
   claim keeps_times(old self, self)
   claim @fingerprints == old @fingerprints
+  claim @lead_in_beats == old @lead_in_beats
   claim if fails { identical(self, old self) }
   claim if succeeds { @changes == old @changes + [change] }
   claim if succeeds {
@@ -207,6 +211,7 @@ pub fn Review.apply(edit self, change: Change) {
 pub fn Review.undo(edit self) -> Change? {
   claim keeps_times(old self, self)
   claim @fingerprints == old @fingerprints
+  claim @lead_in_beats == old @lead_in_beats
   claim result == (old @changes).last()
   claim if result is some(undone) {
     old @changes == @changes + [undone]
@@ -238,9 +243,10 @@ fn standing_after(changes: [Change], trial: Size) -> List<Decision> {
 }
 
 // An undo leaves the history as it was before the change, and a restart keeps it. So both give back
-// exactly the same decisions, pairs and questions.
+// exactly the same decisions, pairs and questions, if the lead-in is the same.
 pub proof fn same_history_gives_same_trials(one: Review, other: Review) {
   require keeps_times(one, other), one.changes == other.changes
+  require one.lead_in_beats == other.lead_in_beats
   claim every at in 0..one.trials.size { one.trials[at].value == other.trials[at].value } by {
     same_decisions_give_same_trial(one.trials[at].value, other.trials[at].value)
   }

@@ -40,6 +40,7 @@ pub fn resume(recordings: [Recording], contents: [u8], lead_in_beats: Size = 0) 
 
   claim if succeeds { all_stand(result) }
   claim if succeeds { result.fingerprints == review.fingerprints_of(recordings) }
+  claim if succeeds { result.lead_in_beats == lead_in_beats }
   claim if succeeds {
     result.trials.size == recordings.size
       and every at, recording in recordings { identical(result.trials[at].recording, recording) }
@@ -75,9 +76,10 @@ spec fn lists_changes(file: Saved, current: Review) -> Bool {
   }
 }
 
-// The next session has the same changes, and they all stand, even if the lab's file has grown.
-pub proof fn changes_outlast_a_session(before: Review, recordings: [Recording]) {
-  claim if encode(before) returns contents and resume(recordings, contents) returns after {
+// The next session has the same changes, and they all stand, even if the lab's file has grown or
+// the lead-in is another.
+pub proof fn changes_outlast_a_session(before: Review, recordings: [Recording], lead_in: Size) {
+  claim if encode(before) returns contents and resume(recordings, contents, lead_in) returns after {
     after.changes.size == before.changes.size
       and all_stand(after)
       and every at, change in before.changes {
@@ -88,17 +90,18 @@ pub proof fn changes_outlast_a_session(before: Review, recordings: [Recording]) 
   }
 }
 
-// With the same recordings, it has the same decisions, pairs and questions too.
-pub proof fn a_restart_changes_no_trial(before: Review, recordings: [Recording]) {
+// With the same recordings and lead-in, it has the same decisions, pairs and questions too.
+pub proof fn a_restart_changes_no_trial(before: Review, recordings: [Recording], lead_in: Size) {
+  require before.lead_in_beats == lead_in
   require before.fingerprints == review.fingerprints_of(recordings)
   require before.trials.size == recordings.size
   require every at, recording in recordings { identical(before.trials[at].recording, recording) }
-  claim if encode(before) returns contents and resume(recordings, contents) returns after {
+  claim if encode(before) returns contents and resume(recordings, contents, lead_in) returns after {
     after.changes == before.changes
       and every at, trial in before.trials { after.trials[at].value == trial.value }
   }
 
-  if encode(before) returns contents and resume(recordings, contents) returns after {
+  if encode(before) returns contents and resume(recordings, contents, lead_in) returns after {
     review.same_history_gives_same_trials(before, after)
   }
 }

@@ -109,7 +109,12 @@ fn fates(
   for position in lead_in.start..lead_in.end { all[position] = :lead_in }
 
   // The lead-in takes nothing from a decision.
-  for span in decided {
+  for done, span in decided {
+    invariant every at, fate in all {
+      is_decided = decided[..done].any(earlier => earlier.has(at))
+      fate == fate_of(false, false, lead_in.has(at) and not is_decided)
+    }
+
     for position in span.start..span.end { all[position] = :unpaired }
   }
 

@@ -19,6 +19,10 @@ pub type Trial {
   claim in_order(@pairs)
   claim every decision in @decisions { honors(@pairs, decision) }
   claim are_consistent(@decisions)
+  claim @lead_in == nearby.lead_in(@recording, @lead_in.beats.end)
+  // The program makes no pair of its own in the lead-in, and asks nothing about it.
+  claim every pair in @pairs { is_past(@lead_in, pair) or is_chosen(@decisions, pair) }
+  claim every doubt in @doubts { asks_past(@lead_in, doubt) }
   // The pairs and the doubts depend on nothing else, such as the order of the researcher's changes.
   claim (@pairs, @doubts) == align(@recording, @lead_in, @decisions)
 
@@ -38,6 +42,7 @@ pub fn Trial.new(
   }
 
   claim if succeeds { is_permutation(result.decisions, decisions) }
+  claim if succeeds { nearby.is_lead_in(recording, lead_in_beats, result.lead_in) }
 
   by_time = in_time_order(decisions)
   if not can_hold(recording, by_time) { fail Contradiction {} }
@@ -49,6 +54,7 @@ pub fn Trial.new(
 // Returns this trial realigned around one more decision.
 pub fn Trial.with_decision(self, decision: Decision) -> Trial {
   claim if succeeds { identical(result.recording, @recording) }
+  claim if succeeds { result.lead_in == @lead_in }
   claim if succeeds { result.decisions.has(decision) }
   claim if succeeds {
     every earlier in @decisions { result.decisions.has(earlier) }
@@ -62,6 +68,7 @@ pub fn Trial.with_decision(self, decision: Decision) -> Trial {
 // Returns this trial realigned without one of its decisions.
 pub fn Trial.without_decision(self, decision: Decision) -> Trial {
   claim if succeeds { identical(result.recording, @recording) }
+  claim if succeeds { result.lead_in == @lead_in }
   claim if succeeds {
     is_permutation(result.decisions, @decisions.filter(made => made != decision))
   }
@@ -90,6 +97,7 @@ fn in_time_order(decisions: [Decision]) -> List<Decision> {
 
 pub proof fn same_decisions_give_same_trial(one: Trial, other: Trial) {
   require identical(one.recording, other.recording), is_permutation(one.decisions, other.decisions)
+  require one.lead_in.beats == other.lead_in.beats
   claim one == other
 
   permutation_sorted(
@@ -105,6 +113,18 @@ spec fn are_consistent(decisions: [Decision]) -> Bool {
       and is_sound(later)
       and every i in 0..j { decisions[i].stretch.precedes(later.stretch) }
   }
+}
+
+spec fn is_chosen(decisions: [Decision], pair: Pair) -> Bool {
+  any made in decisions { made.pairs().has(pair) }
+}
+
+spec fn is_past(lead_in: Stretch, pair: Pair) -> Bool {
+  pair.tap >= lead_in.taps.end and pair.beat >= lead_in.beats.end
+}
+
+spec fn asks_past(lead_in: Stretch, doubt: Doubt) -> Bool {
+  lead_in.precedes(doubt.stretch) and doubts.holds_its_pairs(doubt)
 }
 
 fn can_hold(recording: Recording, decisions: [Decision]) -> Bool {
@@ -131,6 +151,8 @@ fn align(
   proved require are_consistent(decisions)
   claim in_order(result.0)
   claim every decision in decisions { honors(result.0, decision) }
+  claim every pair in result.0 { is_past(lead_in, pair) or is_chosen(decisions, pair) }
+  claim every doubt in result.1 { asks_past(lead_in, doubt) }
 
   scorer = Scorer.new(recording)
   var pairs = List<Pair>(), found = List<Doubt>(), done = 0
