@@ -35,7 +35,7 @@ The trial view draws a trial's present alignment around a cursor. It opens on th
 |-|-|
 | `←`, `→`, Home, End | Moves the cursor by one beat, or to either end |
 | `n`, `p` | Goes to the next or the previous trial |
-| `f` | Finds the next undecided beat, in any trial with taps, that's skipped or is the nearest to a stray tap |
+| `f` | Finds the next undecided beat past the lead-in, in any trial with taps, that's skipped or is the nearest to a stray tap |
 | `↑`, `↓` | Picks the previous or the next of the taps that are strictly between the beat's neighbors. At a trial's ends, the missing neighbor is as far away as the other |
 | Enter | Pairs the picked tap with the beat, however offbeat it is |
 | `s` | Decides that the beat was skipped, and nothing about any tap |
@@ -44,6 +44,14 @@ The trial view draws a trial's present alignment around a cursor. It opens on th
 | `r` | Reopens the whole decision that holds the beat, whether an answer or a correction |
 
 Each correction is one decision, and the rest of the trial is realigned around it, which may raise, split or settle questions. It's refused if it uses a beat or a tap of another decision, or is out of order with one, so reopen that one first. A trial with no taps can't be corrected.
+
+## Leaving out the lead-in
+
+    tmp/main sample.csv tmp/results --lead-in 4
+
+`--lead-in N`, from 0 to 1000, leaves out each trial's first N beats, with every tap whose nearest beat is among them. A tie goes to the earlier beat. The program pairs nothing there and asks nothing about it, and aligns the rest as it does beside an exclusion. The lead-in is drawn with `×`, and a correction that would use one of its beats or taps is refused.
+
+The lead-in isn't a decision and is never saved, so give it each time that you start. You can try another N on the same folder. A decision that you made earlier stands even if it's now in the lead-in, so **its pairs are still exported,** and the rest of it is counted as before. Reopen it with `r` to have the lead-in leave it out.
 
 ## Files
 
@@ -57,7 +65,7 @@ The recordings are one UTF-8 CSV file, with a row for each beat and each tap. Th
 The folder gets:
 
 - **errors.csv**, with a row for each pair: the trial's labels, the beat's and the tap's numbers and times, `error_ms` (negative if the tap was early), and whether the program or the researcher paired them.
-- **left-out.csv**, with a row for each trial, in which `beats` = `pairs` + `skipped_beats` + `excluded_beats`, and `taps` = `pairs` + `bounces` + `stray_taps` + `excluded_taps`.
+- **left-out.csv**, with a row for each trial, in which `beats` = `pairs` + `skipped_beats` + `excluded_beats`, and `taps` = `pairs` + `bounces` + `stray_taps` + `excluded_taps`. With a lead-in above 0, it has two last columns, `lead_in_beats` and `lead_in_taps`, which join those sums.
 - **decisions.json**, with your decisions and reopenings so far, in order.
 
 ## Limits
@@ -78,23 +86,25 @@ A tap may pair with the beat before it or the beat after it. A pairing earns poi
 Proved, for every recording and every series of decisions. None of the proofs rules out a panic.
 
 - In a trial's alignment, each tap matches at most one beat and each beat at most one tap, in order.
-- After an answer, a correction, a reopening, an undo or a resume, every remaining decision stands: each chosen pair is in the alignment, and nothing else in a decided stretch is paired.
+- Each trial's lead-in is just its first N beats and the taps that are nearest to them. No question holds one of those, and no pair does unless you chose it. No answer, correction, reopening or undo changes the lead-in. Reading N from the command line, and that it's never saved, are only tested.
+- After an answer, a correction, a reopening, an undo or a resume with any lead-in, every remaining decision stands: each chosen pair is in the alignment, and nothing else in a decided stretch is paired.
 - Choosing A, B or an exclusion adds just that answer to the current question, and an undo removes just the latest change. Which key makes which choice, and drawing A and B, are only tested.
-- A correction adds just one decision. A pair holds just its tap and its beat, a skip holds no tap, and an exclusion holds just the taps that are nearest to its beats. It's refused only if no tap is picked for a pair, the trial has no taps, or it isn't wholly before or after each other decision. A beat's candidates are just the taps between its neighbors. Moving the cursor, the pick and the mark, the reason that a refusal gives, and that a decision with no tap never gets in a tap's way are only tested.
+- A correction adds just one decision. A pair holds just its tap and its beat, a skip holds no tap, and an exclusion holds just the taps that are nearest to its beats. It's refused if it uses the lead-in, and otherwise only if no tap is picked for a pair, the trial has no taps, or it isn't wholly before or after each other decision. A beat's candidates are just the taps between its neighbors. Moving the cursor, the pick and the mark, the reason that a refusal gives, and that a decision with no tap never gets in a tap's way are only tested.
 - A reopening removes just the decision that holds the cursor's beat, and is refused only if there's none.
-- The same recordings and the same history of changes give the same decisions, pairs and questions. So an undo puts back exactly those that you had, even after a restart.
+- The same recordings, lead-in and history of changes give the same decisions, pairs and questions. So an undo puts back exactly those that you had, even after a restart with the same N.
 - The history that gets saved leaves exactly the decisions that the trials hold, and a change or an undo takes effect only once it has been saved. Looking changes no decision, and a refused change saves nothing. That the event loop changes the review and the folder in no other way, and that the next session opens the same file, are only tested.
 - If saved changes are resumed, they all come back in order, each in the one trial that has its fingerprint. That a good file is accepted, and that a fingerprint follows its trial's times, are only tested.
 - No two trials of an accepted file are copies, and the search for a copy finds the earliest one, and only a real one. The lines that the refusal gives are only tested.
 - Sorting, aligning, deciding, undoing and resuming leave the recorded times as they were. A pair's cells in the export have its two times as they were written, and the error is the tap's microseconds less the beat's. Reading the CSV, rounding to microseconds and putting the rows together are only tested.
-- A trial's pairs and its left-out counts add up to its numbers of taps and beats, and each count is of just the taps or beats that have its reason, with bounces as NOTES.md defines them. Writing the counts out is only tested.
+- A trial's pairs and its left-out counts add up to its numbers of taps and beats, and each count is of just the taps or beats that have its reason, with bounces and the lead-in's share as NOTES.md defines them. Writing the counts out is only tested.
 - The export reads no label while a stretch is open, and its tables are refused only then. Finding the open stretches is only tested.
 
 The compiler lets only the export's two tables take a label from the study. It keeps those tables in the one function that saves them, limits which functions may read a file, and lets the refusal of a bad line carry no text from the CSV. The code that reads and saves files can still fail with a file error, and that this holds no label is only tested. At run time, the program can write only in the results folder, and refuses one that holds the recordings. Decisions are checked against each other on every realignment.
 
 Only tested:
 
-- The alignment has the best score, each question has a close rival or an offbeat tap of its own (or shares one across a stretch that was chosen to have no pairs), and each stretch with a close rival is asked about or waits for the question beside it. These are compared with trying every pairing of small trials, before and after each answer and correction. That comparison uses the program's own scores.
+- The alignment has the best score, each question has a close rival or an offbeat tap of its own (or shares one across a stretch that was chosen to have no pairs), and each stretch with a close rival is asked about or waits for the question beside it. These are compared with trying every pairing of small trials, before and after each answer and correction, with and without a lead-in. That comparison uses the program's own scores.
+- After a lead-in, the pairs and the questions are the same as beside an exclusion.
 - The scores make sense. The weights were set on simulated volunteers, and haven't been tried on real ones.
 - Both exported tables are right from end to end. Generated studies, with shuffled rows and times in several spellings, are reviewed and compared with a plain model.
 - When rows are reordered or a trial is added, a decision stays with its trial, or the program refuses to start. That's tried on pairs of trials that are at most a microsecond apart.
