@@ -83,27 +83,37 @@ A tap may pair with the beat before it or the beat after it. A pairing earns poi
 
 ## What's proved, and what isn't
 
-Proved, for every recording and every series of decisions. None of the proofs rules out a panic.
+Proved, for every recording and every series of decisions. A *change* is an answer, a correction or a reopening. None of the proofs rules out a panic.
 
 - In a trial's alignment, each tap matches at most one beat and each beat at most one tap, in order.
-- Each trial's lead-in is just its first N beats and the taps that are nearest to them. No question holds one of those, and no pair does unless you chose it. No answer, correction, reopening or undo changes the lead-in. Reading N from the command line, and that it's never saved, are only tested.
-- After an answer, a correction, a reopening, an undo or a resume with any lead-in, every remaining decision stands: each chosen pair is in the alignment, and nothing else in a decided stretch is paired.
-- Choosing A, B or an exclusion adds just that answer to the current question, and an undo removes just the latest change. Which key makes which choice, and drawing A and B, are only tested.
-- A correction adds just one decision. A pair holds just its tap and its beat, a skip holds no tap, and an exclusion holds just the taps that are nearest to its beats. It's refused if it uses the lead-in, and otherwise only if no tap is picked for a pair, the trial has no taps, or it isn't wholly before or after each other decision. A beat's candidates are just the taps between its neighbors. Moving the cursor, the pick and the mark, the reason that a refusal gives, and that a decision with no tap never gets in a tap's way are only tested.
+- Each trial's lead-in is just its first N beats and the taps that are nearest to them. No question holds one of those, and no pair does unless you chose it. No change or undo alters the lead-in. That N is the one on your command line, and is never saved, is only tested.
+- After a change, an undo or a restart with any lead-in, every remaining decision stands: each chosen pair is in the alignment, and nothing else in a decided stretch is paired.
+- Choosing A, B or an exclusion adds just that answer to the current question. An undo removes just the latest change.
+- A correction adds just one decision. A pair holds just its tap and its beat, a skip holds no tap, and an exclusion holds just the taps that are nearest to its beats.
+- A correction is refused just when it uses the lead-in, overlaps another decision or is out of order with one, is in a trial with no taps, or is a pair with no tap picked. That a skip leaves the taps around it free for other beats is only tested.
+- The taps that are found for a beat to pick from are just those between its neighbors.
 - A reopening removes just the decision that holds the cursor's beat, and is refused only if there's none.
-- The same recordings, lead-in and history of changes give the same decisions, pairs and questions. So an undo puts back exactly those that you had, even after a restart with the same N.
-- The history that gets saved leaves exactly the decisions that the trials hold, and a change or an undo takes effect only once it has been saved. Looking changes no decision, and a refused change saves nothing. That the event loop changes the review and the folder in no other way, and that the next session opens the same file, are only tested.
-- If saved changes are resumed, they all come back in order, each in the one trial that has its fingerprint. That a good file is accepted, and that a fingerprint follows its trial's times, are only tested.
-- No two trials of an accepted file are copies, and the search for a copy finds the earliest one, and only a real one. The lines that the refusal gives are only tested.
-- Sorting, aligning, deciding, undoing and resuming leave the recorded times as they were. A pair's cells in the export have its two times as they were written, and the error is the tap's microseconds less the beat's. Reading the CSV, rounding to microseconds and putting the rows together are only tested.
-- A trial's pairs and its left-out counts add up to its numbers of taps and beats, and each count is of just the taps or beats that have its reason, with bounces and the lead-in's share as NOTES.md defines them. Writing the counts out is only tested.
-- The export reads no label while a stretch is open, and its tables are refused only then. Finding the open stretches is only tested.
+- The same recordings, lead-in and changes give the same decisions, pairs and questions. So an undo puts back exactly those that you had, even after a restart with the same N.
+- A change or an undo takes effect only once all of your changes so far have been saved. A refused change saves nothing.
+- If decisions.json is accepted at a restart, its changes all come back in order, each in the one trial that has its fingerprint (a hash of the trial's times). That a good file is accepted, and that a trial keeps its fingerprint, are only tested.
+- No two trials of an accepted file are copies, and the search for a copy finds the earliest one, and only a real one.
+- Sorting, aligning, deciding, undoing and restarting leave the recorded times as they were read. A pair is exported with those two times, and its error is the tap's time less the beat's, each rounded to a microsecond.
+- A trial's pairs and its left-out counts add up to its numbers of taps and beats. Each tap or beat that's left out is counted under its own reason, as NOTES.md defines them.
+- The export reads no label while a question is open, and is refused as unfinished only then.
 
-The compiler lets only the export's two tables take a label from the study. It keeps those tables in the one function that saves them, limits which functions may read a file, and lets the refusal of a bad line carry no text from the CSV. The code that reads and saves files can still fail with a file error, and that this holds no label is only tested. At run time, the program can write only in the results folder, and refuses one that holds the recordings. Decisions are checked against each other on every realignment.
+These steps around the proved rules are only tested:
 
-Only tested:
+- **From your keys to a change.** That's which key does what, that looking decides nothing, and that a correction gets the beat, the picked tap or the marked range that you see.
+- **What the screen shows,** including timelines A and B, and the reason or the lines that a refusal gives.
+- **Reading and writing CSV.** That includes rounding the times, and that each exported row has the right labels, numbers, counts and `paired_by`.
+- **Keeping decisions.json.** That's opening the same file next time, and locking out a second session. A save overwrites whatever is there, so don't move or replace the folder or that file during a session.
+
+The compiler lets a label (a participant, a trial's name or a condition) out of the recordings only into the two exported tables, which only the code that saves them can see. The refusal of a bad line can't quote the CSV. That a file error holds no label is only tested. At run time, the program can write only in the results folder, and refuses one that holds the recordings. Decisions are checked against each other on every realignment.
+
+Nothing proves that the program picks the right pairs, or asks the right questions. That and the rest are only tested:
 
 - The alignment has the best score, each question has a close rival or an offbeat tap of its own (or shares one across a stretch that was chosen to have no pairs), and each stretch with a close rival is asked about or waits for the question beside it. These are compared with trying every pairing of small trials, before and after each answer and correction, with and without a lead-in. That comparison uses the program's own scores.
+- Only you can pair a tap that's more than 31% of an interval from where it's expected. REVIEWS.md has a case beside a pause where that fails.
 - After a lead-in, the pairs and the questions are the same as beside an exclusion.
 - The scores make sense. The weights were set on simulated volunteers, and haven't been tried on real ones.
 - Both exported tables are right from end to end. Generated studies, with shuffled rows and times in several spellings, are reviewed and compared with a plain model.
