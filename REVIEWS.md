@@ -44,3 +44,42 @@ All of this was on the built program, in a terminal, and showed no bug.
 - Recordings through a link or a named pipe, or replaced during a session. Links from the folder to the recordings, one folder inside another, a second session, a decisions.json that's cut short, and three signals.
 - Pasted text, modified keys, and a window that's too narrow.
 - 20,000 trials (131 MB), which start in 5 s. One trial with a saved answer of 200,000 pairs, one with about 10,000 questions, and one with 200,000 taps on 100 beats each start in about a second or less.
+
+## 2027-01-08, a second review, at 90c65d4
+
+The code hasn't changed since the review above, so its three bugs stand. T and U are as above, and each case starts with a new folder.
+
+### Bugs, worst first
+
+1. **A trial with no decision left can't be removed or mended without shutting you out of the whole folder.**
+   - Input: T and U. Press `t`, `s` and `r`, which skips a beat of U and reopens it. The screen says 0 decided. Quit, remove U's rows, and start again.
+   - Right answer: it starts, with T's question. NOTES.md refuses only a missing trial "that has decisions", and a reopening removes the decision (rule 10).
+   - What it did: it exits with status 1 and "a trial that has decisions is missing from the recordings, or its times differ".
+   - Also seen: changing U's last tap to 2002 is refused in the same way. Putting the file back reopens the folder. But to drop U, as when a volunteer withdraws, you have to press `u` back past its first change, which also discards every later decision in the other trials.
+
+2. **Exporting again makes a private left-out.csv readable by everyone.** This one is minor.
+   - Input: T, with a umask of 022. Press `a`, `e` and `q`, and run `chmod 600` on both tables. Start again, and press `e`.
+   - Right answer: both stay private, since both name participants and conditions.
+   - What it did: errors.csv stays at 600, but left-out.csv is back at 644, with no warning.
+
+### For the owner to decide
+
+None of these plainly breaks a rule, but each could change your results with no warning.
+
+- **Should taps halfway between beats be asked about even for a volunteer who usually taps early?** Take 60 beats at 0, 500 and so on, each tapped 100 early, except that taps 11 and 12 are at 4750 and 5250. That's much like README.md's own example of a question. There's 0 open, `f` finds nothing, and both are exported as `-250.000,program`. If the others are 90 early, it asks. If they're 120 early, six halfway taps in a row go unasked, and taps at 4730 and 5230 export `-270.000,program`, though each is nearer the beat before. The 31% rule allows this, since it counts from where the volunteer usually taps.
+- **Should a volunteer who follows each beat late raise a question?** Take 24 beats from 0, whose intervals repeat 450, 550, 500, 520 and 470, with a tap exactly 380 after each. There's 0 open. The first 23 taps are each paired with the next beat, with errors from -70 to -170, and the steady +380 is never offered.
+- **Should two performances with the same labels be noticed?** Other columns are ignored, so a `day` column doesn't keep them apart. Give day 1 eight beats at 0, 500 and so on, and day 2 eight at 40, 540 and so on, each tapped 40 early. They become one trial, with 0 open. The export has 8 errors of 0.000, where the volunteer made 16 of -40.
+- **Should keys typed before the first screen be dropped?** A large study takes seconds to start. On T and U, with `less data.txt` typed before the screen appears, both questions are answered A and saved before you could see them.
+- **Should `u` say what it took back?** Take 8 beats at 0, 500 and so on, a tap 20 before each and one at 1180. Press `t`, `f`, `↓`, Enter and `q`. Start again, and press `u`. The screen stays on "Done", and says only "Took back the last decision." It names no trial or beat, `t` doesn't go there, and there's no redo, so a correction that's undone by accident is hard to make again.
+
+### What else was tried
+
+All of this was on the built program, in a terminal, and showed no other bug.
+
+- 2,520 simulated trials with known answers: 12 kinds of beat, among them tempo ramps, steps and uneven rhythms, and 7 kinds of volunteer. Those who tapped cleanly, skipped or drifted got no wrong pair from the program. Bounces and double tapping gave 5, all with intervals of 200 or less. Those who followed the beat by about 240 were often paired with the next beat where the interval was short, as in the second question above.
+- 1,875 random trials with questions, comparing the errors drawn in each chosen timeline with the export. A drawn pair went missing only where a later question asked about it.
+- 150 folders saved by three older versions (170f21e, b17299c and 24b3669). Each opens, and exports the same tables as it did then.
+- 30 studies with every time moved by 1.7e12 or by -3000, with and without a lead-in. The pairs and the counts were the same.
+- 40 kills during bursts of answers, a save that's too large for the disk's limit, a closed terminal, ten kinds of damage to decisions.json, a dangling link in its place, and a second session through a link to the folder. No accepted decision was lost.
+- Latin-1, UTF-16, lone CRs, semicolons, NUL bytes, stray quotes and `NA` in the CSV. Each is refused with no label shown. Also empty, `-`, `..` and non-UTF-8 paths, and resizing from 1 by 1 to 1000 by 300.
+- 3,000 answers in one session, and 2,000 changes in one trial of 5,000 beats. Each took about 4 s in all.
