@@ -780,3 +780,38 @@ test "a bad lead-in is a usage error, and the folder isn't made" with scenarios 
     expect not main_host().edit_disk((edit disk) => disk.is_folder("out"))
   })
 }
+
+fn export_unasked(beats: Str, taps: Str) -> (List<Text>, Text) {
+  write_rows(
+    beats.words().map(beat => "{marked_label},beat,{beat}")
+      + taps.words().map(tap => "{marked_label},tap,{tap}")
+  )
+  process = start_review()
+  press(process, "", "0 open")
+  export_now(process)
+}
+
+test "a tap that's deep in a pause is a stray, wherever the pause lies" with scenarios {
+  in_lab(() => {
+    (beats, taps, counts) = each(
+      ("0 500 1000 11000", "0 500 1000 9000", "3 pairs, 1 skipped_beats, 1 stray_taps"),
+      ("0 500 1000 11000", "0 500 1000 13000", "3 pairs, 1 skipped_beats, 1 stray_taps"),
+      ("0 10000 10500 11000", "2000 10000 10500 11000", "3 pairs, 1 skipped_beats, 1 stray_taps"),
+      ("0 500 1000 3000", "0 500 1000 1500 2000 2500", "3 pairs, 1 skipped_beats, 3 stray_taps"),
+      (
+        "0 500 10500 20500 21000",
+        "0 500 12500 20500 21000",
+        "4 pairs, 1 skipped_beats, 1 stray_taps",
+      ),
+    )
+
+    expect export_unasked(beats, taps).1 == counts
+  })
+}
+
+test "a tap that's near the beat after a last pause is paired" with scenarios {
+  in_lab(() => {
+    (pairs, counts) = export_unasked("0 500 1000 11000", "0 500 1000 10950")
+    expect counts == "4 pairs" and pairs[3] == "4 4 -50.000 program"
+  })
+}
