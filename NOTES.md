@@ -23,8 +23,8 @@
 - A trial is the rows that share a participant, a trial and a condition. Spaces around a cell are ignored.
 - A file is refused if it repeats one of the five columns, or if a trial has fewer than two beats, or two at the same time, since it then has no tempo. A trial may have no taps.
 - A time may be from -4e12 to 4e12 ms. Times are exported as they were written. For everything else, including errors, each is rounded to the nearest microsecond, and a tie to the even one. Taps in the same microsecond keep the order of their rows.
-- A tap that's more than 31% of an interval from where it's expected is never paired unless the researcher chooses that. Beside a pause, an interval counts as at most 1.5 times its neighbor.
-- An unpaired tap counts as a bounce if it follows another by less than 150 ms and less than half an interval, and otherwise as a stray. That's the interval that the tap falls in, or the nearest one if it's outside the beats. In an excluded stretch, it counts only as excluded, and if the lead-in leaves it out, only as lead-in.
+- A tap that's more than 31% of an interval from where it's expected is never paired unless the researcher chooses that. Wherever it lies, an interval counts as at most 1.5 times the recorded length of each one next to it. So does the nearest interval, which stands in for a tap before the first beat or after the last.
+- An unpaired tap counts as a bounce if it follows another by less than 150 ms and less than half an interval, and otherwise as a stray. That's the interval that the tap falls in, or the nearest one if it's outside the beats, with no cap. In an excluded stretch, it counts only as excluded, and if the lead-in leaves it out, only as lead-in.
 - Disputed pairs that are more than three beats apart, with none between them, are separate questions.
 - A decision can raise or settle a question beside it, so the number that are open doesn't always fall by one. Two close rivals with no settled pair between them may be asked about one at a time.
 - A rival that reaches across a stretch that was chosen to have no pairs, or a beat that was skipped by hand, is asked about separately on each side of it.

@@ -79,7 +79,7 @@ The folder gets:
 
 ## How it aligns
 
-A tap may pair with the beat before it or the beat after it. A pairing earns points for taps that are near where this volunteer usually taps, and for errors that change little from one beat to the next. It loses points for using a likely bounce. The program finds the best pairing of the whole trial, and then searches again with a reward for disagreeing. Wherever the two differ, it asks. The weights are in src/score.stet.
+A tap may pair with the beat before it or the beat after it. A pairing earns points for taps that are near where this volunteer usually taps, and for errors that change little from one beat to the next. It loses points for using a likely bounce. Nearness is measured against the tap's interval, which is capped at 1.5 times each interval next to it, so that a tap deep in a pause isn't near any beat. The program finds the best pairing of the whole trial, and then searches again with a reward for disagreeing. Wherever the two differ, it asks. The weights are in src/score.stet.
 
 ## What's proved, and what isn't
 
@@ -113,7 +113,7 @@ The compiler lets a label (a participant, a trial's name or a condition) out of 
 Nothing proves that the program picks the right pairs, or asks the right questions. That and the rest are only tested:
 
 - The alignment has the best score, each question has a close rival or an offbeat tap of its own (or shares one across a stretch that was chosen to have no pairs), and each stretch with a close rival is asked about or waits for the question beside it. These are compared with trying every pairing of small trials, before and after each answer and correction, with and without a lead-in. That comparison uses the program's own scores.
-- Only you can pair a tap that's more than 31% of an interval from where it's expected. REVIEWS.md has a case beside a pause where that fails.
+- Only you can pair a tap that's more than 31% of its capped interval from where it's expected. That's tried with pauses anywhere in a trial.
 - After a lead-in, the pairs and the questions are the same as beside an exclusion.
 - The scores make sense. The weights were set on simulated volunteers, and haven't been tried on real ones.
 - Both exported tables are right from end to end. Generated studies, with shuffled rows and times in several spellings, are reviewed and compared with a plain model.

@@ -93,9 +93,13 @@ pub fn Recording.beat_after(self, tap: Size) -> Size {
   @beats.partition_point(beat => beat.micros <= @taps[tap].micros)
 }
 
-// The microseconds between the beats on either side of this tap. Before the first beat and after
-// the last, the nearest interval stands in.
-pub fn Recording.interval_at(self, tap: Size) -> Int {
-  end = @beat_after(tap).clamp(1, @beats.size - 1)
-  @beats[end].since(@beats[end - 1])
+// The microseconds from this beat to the next.
+pub fn Recording.interval(self, beat: Size) -> Int { @beats[beat + 1].since(@beats[beat]) }
+
+// The beat that starts the interval which this tap falls in. Before the first beat and after the
+// last, the nearest interval stands in.
+pub fn Recording.interval_start(self, tap: Size) -> Size {
+  @beat_after(tap).clamp(1, @beats.size - 1) - 1
 }
+
+pub fn Recording.interval_at(self, tap: Size) -> Int { @interval(@interval_start(tap)) }

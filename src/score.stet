@@ -61,16 +61,18 @@ pub fn candidates(recording: Recording, tap: Size) -> List<Pair> {
 }
 
 fn phase(recording: Recording, pair: Pair) -> Int {
-  recording.error(pair).units * whole_interval / felt_interval(recording, pair)
+  recording.error(pair).units * whole_interval / felt_interval(recording, pair.tap)
 }
 
-// An interval counts for at most one and a half times the one on the beat's other side. Otherwise a
+// A tap's interval counts for at most one and a half times each interval next to it. Otherwise a
 // tap that's well into a long pause would seem close to the beat.
-fn felt_interval(recording: Recording, pair: Pair) -> Int {
-  var interval = recording.interval_at(pair.tap)
-  for side in [-1, 1] {
-    neighbor = recording.beats.get(pair.beat + side) else continue
-    interval = min(interval, neighbor.since(recording.beats[pair.beat]).abs() * 3 / 2)
+fn felt_interval(recording: Recording, tap: Size) -> Int {
+  own = recording.interval_start(tap)
+  var interval = recording.interval(own)
+  for neighbor in [own - 1, own + 1] {
+    if 0 <= neighbor < recording.beats.size - 1 {
+      interval = min(interval, recording.interval(neighbor) * 3 / 2)
+    }
   }
 
   interval
@@ -94,7 +96,7 @@ fn Scorer.distance(self, pair: Pair) -> Int { (phase(@recording, pair) - @lead).
 
 // This doesn't go by the phase, which is rounded.
 pub fn Scorer.is_offbeat(self, pair: Pair) -> Bool {
-  interval = i128(felt_interval(@recording, pair))
+  interval = i128(felt_interval(@recording, pair.tap))
   offset = i128(@recording.error(pair).units) * whole_interval - interval * @lead
   max(offset, -offset) > interval * offbeat_phase
 }

@@ -71,12 +71,9 @@ test "wherever the pauses lie, the program settles no tap that's over 31% from i
 }
 
 // So a trial in which no interval is over 1.5 times one next to it goes by its plain intervals.
-test "an interval is cut no further than those next to it call for" (seed: u64) {
+test "an interval is cut just as far as those next to it call for" (seed: u64) {
   recording = with_pauses(seed)
   for tap in 0..recording.taps.size {
-    next = recording.beat_after(tap)
-    for beat in max(next - 1, 0)..min(next + 1, recording.beats.size) {
-      expect felt_interval(recording, Pair { tap, beat }) >= capped_interval(recording, tap)
-    }
+    expect felt_interval(recording, tap) == capped_interval(recording, tap)
   }
 }
