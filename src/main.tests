@@ -815,3 +815,57 @@ test "a tap that's near the beat after a last pause is paired" with scenarios {
     expect counts == "4 pairs" and pairs[3] == "4 4 -50.000 program"
   })
 }
+
+// Two trials with a question each. The second is trial 1 on the screen.
+fn write_two_trials() {
+  write_rows(short_trial("ann,1,drug") + short_trial(marked_label, "2001"))
+}
+
+// The lock goes with the folder, so another review can then start under the old name.
+fn move_folder_away() { main_host().run_function(() => io.rename("out", "old")) }
+
+// Returns the decisions that it saved.
+fn exclude_both(folder: Str) -> Text {
+  process = start_command("taps.csv {folder}", has_terminal: true)
+  press(process, "xx", "0 open, 2 decided")
+  quit(process)
+  read_file("{folder}/decisions.json") else panic("it was saved")
+}
+
+fn expect_both_excluded() {
+  process = start_review()
+  press(process, "", "0 open, 2 decided")
+  press(process, "e", "2 excluded beats")
+}
+
+const start_again = "quit and start again"
+
+test "a review whose folder was renamed doesn't overwrite the next one's decisions" with scenarios {
+  in_lab(() => {
+    write_two_trials()
+    first = start_review()
+    press(first, "", "2 open")
+    move_folder_away()
+    _ = exclude_both("out")
+    press(first, "a", start_again)
+    press(first, "", "2 open, 0 decided")
+    quit(first)
+    expect_blind(first)
+    expect_both_excluded()
+  })
+}
+
+test "a backup that's restored into an open folder is left alone" with scenarios {
+  in_lab(() => {
+    write_two_trials()
+    backup = exclude_both("backup")
+    process = start_review()
+    press(process, "aa", "2 decided")
+    write_file("out/decisions.json", backup)
+    press(process, each("u", "e"), start_again)
+    quit(process)
+    expect read_file("out/errors.csv") is none and read_file("out/left-out.csv") is none
+    expect read_file("out/decisions.json") == backup
+    expect_both_excluded()
+  })
+}
