@@ -869,3 +869,133 @@ test "a backup that's restored into an open folder is left alone" with scenarios
     expect_both_excluded()
   })
 }
+
+// Both are open, and both save under the same name.
+fn two_reviews() -> List<HostProcess> {
+  first = start_review()
+  press(first, "", "2 open")
+  move_folder_away()
+  second = start_review()
+  press(second, "", "2 open")
+  [first, second]
+}
+
+fn changes_to_disk() -> Int { main_host().edit_disk((edit disk) => disk.changes_tried) }
+
+// Each starts from the questions.
+table Command | keys: Str {
+  choose      | "a"
+  exclude     | "x"
+  skip        | "ts"
+  reopen      | "tr"
+  undo        | "u"
+  export      | "e"
+}
+
+type Turns = List<(Bool, Command)> where it.size <= 8
+
+test "a review is refused, and writes nothing, just when it hasn't seen the saved decisions" (
+  turns: Turns,
+) with scenarios {
+  in_lab(() => {
+    reviews = two_reviews()
+    var seen = List.filled(2, Text(`{"answers":[]}`))
+    for (is_second, command) in turns {
+      at = if is_second { 1 } else { 0 }
+      is_stale = read_file("out/decisions.json") is some(found) and found != seen[at]
+      before = changes_to_disk()
+      reviews[at].type_text(command.keys)
+      scenarios.wait(1s)
+      expect screen(reviews[at]).contains(start_again) == is_stale
+      if is_stale {
+        expect changes_to_disk() == before
+      } else if read_file("out/decisions.json") is some(own) {
+        seen[at] = own
+      }
+
+      if command.keys.starts_with("t") { reviews[at].type_text("t") }
+    }
+  })
+}
+
+test "of two reviews that answer at once, just one is accepted, and it's saved" with scenarios {
+  in_lab(() => {
+    reviews = two_reviews()
+    simulate(only: [], () => {
+      reviews[0].type_text("a")
+      reviews[1].type_text("x")
+      scenarios.wait(1m)
+    })
+
+    winner = reviews.find_where(one => screen(one).contains("1 decided")) else panic("neither won")
+    press(reviews[1 - winner], "", start_again)
+    press(reviews[1 - winner], "", "0 decided")
+    expect read_file("out/decisions.json") is some(file)
+      and file.contains("excluded") == (winner == 1)
+  })
+}
+
+test "whichever calls of a save fail, the next try is accepted and lasts" with scenarios {
+  in_lab(() => {
+    (key, is_repeated) = (each("a", "x"), each(false, true))
+    var passing_calls = 0
+    loop {
+      command = "taps.csv out{passing_calls}"
+      process = start_command(command, has_terminal: true)
+      press(process, "a", "1 decided")
+      faults: List<Int> = if is_repeated { [passing_calls, 0, 0, 0, 0, 0] } else { [passing_calls] }
+      main_host().edit_disk((edit disk) => { disk.failing_calls = faults })
+      process.type_text("a")
+      scenarios.wait(1s)
+      unmet = main_host().edit_disk((edit disk) => replace(edit disk.failing_calls, []))
+      if unmet.size == faults.size { break }
+
+      press(
+        process,
+        if screen(process).contains("couldn't be saved") { key } else { "" },
+        "2 decided",
+      )
+      accepted = read_file("out{passing_calls}/decisions.json")
+      power_loss()
+      expect read_file("out{passing_calls}/decisions.json") == accepted
+      passing_calls += 1
+    }
+
+    expect passing_calls > 0
+  })
+}
+
+test "an answer that couldn't be saved isn't this review's if another then saves it"
+    with scenarios {
+  in_lab(() => {
+    reviews = two_reviews()
+    set_disk_fault(:full)
+    press(reviews[0], "a", "couldn't be saved")
+    set_disk_fault(:ok)
+    press(reviews[1], "a", "1 decided")
+    press(reviews[0], "x", start_again)
+  })
+}
+
+test "a review goes on if its decisions are missing, or only spelled another way" with scenarios {
+  in_lab(() => {
+    process = start_review()
+    press(process, "ab", "2 decided")
+    own = read_file("out/decisions.json") else panic("it was saved")
+    scenarios.remove_file("out/decisions.json")
+    if each(false, true) { write_file("out/decisions.json", own.replace(",", ",\n")) }
+    press(process, "e", "Wrote")
+    press(process, "u", "1 decided")
+    quit(process)
+    press(start_review(), "", "1 open, 1 decided")
+  })
+}
+
+test "a folder in the place of the decisions stops a save, but not an export" with scenarios {
+  in_lab(() => {
+    process = start_with_extra_taps([])
+    write_file("out/decisions.json/inside", "")
+    press(process, "ts", "couldn't be saved")
+    expect export_now(process).1 == "8 pairs"
+  })
+}
