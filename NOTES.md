@@ -18,6 +18,7 @@
 12. Looking, or a refused change, alters nothing that's saved or exported.
 13. The program never makes a pair of its own, or asks a question, with a beat or a tap of the lead-in. A correction that would use one is refused.
 14. The lead-in isn't a decision. It's never saved, it doesn't count as decided or as an excluded stretch, and neither `r` nor `u` removes it.
+15. No save overwrites decisions that this review hasn't seen.
 
 ## Other rules
 - A trial is the rows that share a participant, a trial and a condition. Spaces around a cell are ignored.
@@ -37,8 +38,9 @@
 - Trials may be added to the recordings between sessions, which may change the numbers on the screen. If a trial that has decisions is missing or has other times, the program refuses to start.
 - Saved decisions round a time of over 15 digits by way of a float, so two trials that aren't copies can look alike to them. That refusal can then also come from adding or removing a decided trial's look-alike, or from reordering its taps that share a microsecond. Putting the file back mends it.
 - An old folder is refused, and left alone, if one of its decisions could belong to either of two look-alikes.
-- A decision, a reopening or an undo that can't be saved isn't accepted. If the disk failed only at the save's last step, the next session may still find it made.
-- Only one session can use a folder at a time.
+- A decision, a reopening or an undo that can't be saved isn't accepted. If the disk failed only at the save's last step, the next session may still find it made. This one counts that file as its own, and goes on.
+- A session can't start in a folder that another has locked. The lock goes with the folder if it's renamed, but saves and exports go by the name.
+- The refusal for decisions that were changed elsewhere comes before any other, and lasts only while they're there. A damaged decisions.json counts as changed, and one with the same changes in another spelling doesn't. While that file can't be read, nothing is saved or exported.
 - Where a timeline is crowded, it leaves out some beats' numbers and errors, the settled ones first.
 - An export stays as it is until the next one, so export again after changing a decision.
 - "Nearest" takes the earlier on a tie.

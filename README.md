@@ -68,6 +68,8 @@ The folder gets:
 - **left-out.csv**, with a row for each trial, in which `beats` = `pairs` + `skipped_beats` + `excluded_beats`, and `taps` = `pairs` + `bounces` + `stray_taps` + `excluded_taps`. With a lead-in above 0, it has two last columns, `lead_in_beats` and `lead_in_taps`, which join those sums.
 - **decisions.json**, with your decisions and reopenings so far, in order.
 
+If decisions.json comes to hold anything but what this review last read or saved, as when you restore a backup, every answer, correction, reopening, undo and export is refused. Quit and start again, to go on from that file. If it's simply missing, the next save writes it afresh.
+
 ## Limits
 
 - A file with a copied trial is refused. Two trials are copies if they have at least one tap, and all of their beats and taps are the same once rounded to microseconds, whatever their labels. The refusal gives the lines on which the first copy and its original start. A folder that holds decisions on a later copy can't be opened.
@@ -95,6 +97,7 @@ Proved, for every recording and every series of decisions. A *change* is an answ
 - A reopening removes just the decision that holds the cursor's beat, and is refused only if there's none.
 - The same recordings, lead-in and changes give the same decisions, pairs and questions. So an undo puts back exactly those that you had, even after a restart with the same N.
 - A change or an undo takes effect only once all of your changes so far have been saved. A refused change saves nothing.
+- Nothing is saved or exported if decisions.json, as it's read just before, holds changes that the review doesn't remember. That it remembers just those that it last read or saved, or that a failed save left, is only tested.
 - If decisions.json is accepted at a restart, its changes all come back in order, each in the one trial that has its fingerprint (a hash of the trial's times). That a good file is accepted, and that a trial keeps its fingerprint, are only tested.
 - No two trials of an accepted file are copies, and the search for a copy finds the earliest one, and only a real one.
 - Sorting, aligning, deciding, undoing and restarting leave the recorded times as they were read. A pair is exported with those two times, and its error is the tap's time less the beat's, each rounded to a microsecond.
@@ -106,7 +109,7 @@ These steps around the proved rules are only tested:
 - **From your keys to a change.** That's which key does what, that looking decides nothing, and that a correction gets the beat, the picked tap or the marked range that you see.
 - **What the screen shows,** including timelines A and B, and the reason or the lines that a refusal gives.
 - **Reading and writing CSV.** That includes rounding the times, and that each exported row has the right labels, numbers, counts and `paired_by`.
-- **Keeping decisions.json.** That's opening the same file next time, and locking out a second session. A save overwrites whatever is there, so don't move or replace the folder or that file during a session.
+- **Keeping decisions.json.** That's opening the same file next time, locking out a second session, and taking turns with one that a rename let in. A file that another program puts there in the very instant of a save or an export can still be missed.
 
 The compiler lets a label (a participant, a trial's name or a condition) out of the recordings only into the two exported tables, which only the code that saves them can see. The refusal of a bad line can't quote the CSV. That a file error holds no label is only tested. At run time, the program can write only in the results folder, and refuses one that holds the recordings. Decisions are checked against each other on every realignment.
 

@@ -2,6 +2,7 @@
 //
 // This is the only module that uses files.
 import cli
+import file_changes { Snapshot }
 import io
 import screen_io { ScreenIo }
 import system
@@ -11,7 +12,7 @@ import ./app { App, Notice, Request }
 import ./export
 import ./recording { Recording }
 import ./review { Review }
-import ./saved
+import ./saved { Seen }
 import ./study { BadLine, Study }
 import ./view
 
@@ -44,13 +45,14 @@ claim never uses files except [
   load_study,
   save_tables,
   read_decisions,
-  io.save,
+  Snapshot.replace_if_unchanged,
   io.is_within,
   io.make_folders,
   io.lock,
 ]
 
 type Failure { message: LogLine }
+type Session { state: App, seen: Seen }
 
 fn load_study(path: Path) -> Study fails io.Error | BadLine uses files.read {
   Study.read(io.read_text(path))
@@ -89,21 +91,45 @@ fn take_folder(folder: Path, recordings: Path) -> io.Lock {
 
 fn decisions_file(folder: Path) -> Path { "{folder}/decisions.json" }
 
-fn read_decisions(folder: Path) -> List<u8> { io.read(decisions_file(folder)) }
+fn read_decisions(folder: Path) -> Snapshot { file_changes.snapshot(decisions_file(folder)) }
 
-fn load_review(folder: Path, recordings: [Recording], lead_in: LeadIn) -> Review {
-  contents = read_decisions(folder) catch e {
-    if e.reason is not :missing { fail Failure { message: "{e}" } }
-    return Review.new(recordings, [], lead_in) catch _ { panic("nothing is decided yet") }
-  }
-
-  saved.resume(recordings, contents, lead_in) catch problem {
+fn load_session(folder: Path, recordings: [Recording], lead_in: LeadIn) -> Session {
+  found = read_decisions(folder) catch e { fail Failure { message: "{e}" } }
+  contents = found.bytes else saved.no_changes()
+  resumed = saved.resume(recordings, contents, lead_in) catch problem {
     fail Failure { message: problem.message }
   }
+
+  Session { state: App.new(resumed), seen: Seen.new(contents) }
+}
+
+// The lock doesn't stop anyone from renaming the folder, or from restoring a backup into it.
+fn check_decisions(folder: Path, seen: Seen) -> Snapshot {
+  found = read_decisions(folder) catch io.Error { reason: :is_folder, .. } {
+    Snapshot { bytes: none }
+  }
+
+  if found.bytes is some(contents) and not seen.has(contents) {
+    fail io.error(decisions_file(folder), :changed)
+  }
+
+  found
+}
+
+fn save_decisions(folder: Path, edit seen: Seen, found: Snapshot, contents: [u8]) {
+  found.replace_if_unchanged(decisions_file(folder), contents) catch e {
+    // A save that fails at its last step has replaced the file all the same.
+    may_be_there = (read_decisions(folder).bytes == contents) catch _ { true }
+    if may_be_there and e.reason is not :changed { seen.add(contents) }
+    fail e
+  }
+
+  seen = Seen.new(contents)
 }
 
 // The screen moves on only once the change is on the disk.
-fn change_and_save(edit state: App, folder: Path, change: fn(edit App)) {
+fn change_and_save(edit state: App, edit seen: Seen, folder: Path, change: fn(edit App)) {
+  found = check_decisions(folder, seen)
   var next = state
   change(edit next)
 
@@ -113,10 +139,7 @@ fn change_and_save(edit state: App, folder: Path, change: fn(edit App)) {
     return
   }
 
-  io.save(decisions_file(folder), saved.encode(next.review.value)) catch e {
-    return state.report_problem("That couldn't be saved, so try it again: {e}")
-  }
-
+  save_decisions(folder, edit seen, found, saved.encode(next.review.value))
   state = next
 }
 
@@ -130,12 +153,10 @@ fn save_tables(folder: Path, experiment: Study, finished: Review) fails export.U
   io.save("{folder}/left-out.csv", tables.left_out)
 }
 
-fn write_export(edit state: App, folder: Path, experiment: Study) {
-  save_tables(folder, experiment, state.review.value) catch problem {
-    return state.report_problem(match problem {
-      export.Unfinished(_) => "The export names the conditions, so decide every stretch first."
-      io.Error(e) => "The export is incomplete, so try it again: {e}"
-    })
+fn write_export(edit state: App, seen: Seen, folder: Path, experiment: Study) {
+  _ = check_decisions(folder, seen)
+  save_tables(folder, experiment, state.review.value) catch export.Unfinished(_) {
+    return state.report_problem("The export names the conditions, so decide every stretch first.")
   }
 
   state.notice = Notice {
@@ -143,27 +164,53 @@ fn write_export(edit state: App, folder: Path, experiment: Study) {
   }
 }
 
-fn carry_out(edit state: App, request: Request, folder: Path, experiment: Study) {
+fn carry_out(edit state: App, edit seen: Seen, request: Request, folder: Path, experiment: Study) {
   // No request changes the review unless its whole new history is safely on the disk.
   claim identical(state.review, old state.review)
-    or (last io.save(_, contents, is_durable) returned _
-      and is_durable
+    or (last Snapshot.replace_if_unchanged(_, _, contents, _) returned _
       and saved.holds(contents, state.review.value))
 
   // A change that's refused saves nothing.
-  claim if request is not :export and io.save returned _ {
+  claim if Snapshot.replace_if_unchanged returned _ {
     state.review.changes.size != (old state).review.changes.size
+  }
+
+  // Nothing is saved or exported if the folder holds decisions that this review hasn't seen.
+  claim before Snapshot.replace_if_unchanged(found, _, _, _) { is_known(found, old seen) }
+  claim before save_tables(_, _, _) {
+    (last read_decisions returned found and is_known(found, old seen))
+      or read_decisions failed io.Error { reason: :is_folder, .. }
   }
 
   // No request removes the lead-in.
   claim state.review.lead_in_beats == (old state).review.lead_in_beats
 
-  match request {
-    :answer(choice) => change_and_save(edit state, folder, (edit next) => next.answer(choice))
-    :correct(tool) => change_and_save(edit state, folder, (edit next) => next.correct(tool))
-    :reopen => change_and_save(edit state, folder, (edit next) => next.reopen())
-    :undo => change_and_save(edit state, folder, (edit next) => next.undo())
-    :export => write_export(edit state, folder, experiment)
+  {
+    match request {
+      :answer(choice) =>
+        change_and_save(edit state, edit seen, folder, (edit next) => next.answer(choice))
+      :correct(tool) =>
+        change_and_save(edit state, edit seen, folder, (edit next) => next.correct(tool))
+      :reopen => change_and_save(edit state, edit seen, folder, (edit next) => next.reopen())
+      :undo => change_and_save(edit state, edit seen, folder, (edit next) => next.undo())
+      :export => write_export(edit state, seen, folder, experiment)
+    }
+  } catch e {
+    state.report_problem(failure_notice(request, e))
+  }
+}
+
+spec fn is_known(found: Snapshot, seen: Seen) -> Bool {
+  if found.bytes is some(contents) { seen.has(contents) } else { true }
+}
+
+fn failure_notice(request: Request, e: io.Error) -> Text {
+  if e.reason is :changed {
+    "The folder's decisions were changed elsewhere, so quit and start again."
+  } else if request is :export {
+    "The export is incomplete, so try it again: {e}"
+  } else {
+    "That couldn't be saved, so try it again: {e}"
   }
 }
 
@@ -171,11 +218,11 @@ fn run(options: Options) -> ui.Ending {
   folder = options.folder.path()
   experiment = read_study(options.recordings.path())
   _lock = take_folder(folder, options.recordings.path())
-  var state = App.new(load_review(folder, experiment.recordings, options.lead_in))
+  var session = load_session(folder, experiment.recordings, options.lead_in)
   (ending, received) = terminal.full_screen(time_to_stop, screen => with ScreenIo = screen.io() {
-    ui.run(edit state, (edit draft, edit provider) => with ui.View = edit provider {
-      if view.show(edit draft) is some(request) {
-        carry_out(edit draft, request, folder, experiment)
+    ui.run(edit session, (edit draft, edit provider) => with ui.View = edit provider {
+      if view.show(edit draft.state) is some(request) {
+        carry_out(edit draft.state, edit draft.seen, request, folder, experiment)
       }
     })
   }) catch e {

@@ -19,6 +19,28 @@ pub table Problem | message: LogLine {
   other_times     | "a trial that has decisions is missing from the recordings, or its times differ"
 }
 
+// The contents that a review last read or saved, and any that its failed saves have left since.
+// They're frozen because a session is copied for every key.
+pub type Seen { versions: List<Frozen<List<u8>>> }
+
+pub fn Seen.new(take contents: List<u8>) -> Seen { Seen { versions: [Frozen.of(contents)] } }
+
+pub fn Seen.add(edit self, take contents: List<u8>) { @versions.push(Frozen.of(contents)) }
+
+// The same changes count however they're spelled, as by an older version.
+pub fn Seen.has(self, contents: [u8]) -> Bool {
+  if @versions.any(version => version.value == contents) { return true }
+  changes = entries_in(contents) else return false
+  @versions.any(version => entries_in(version.value) == changes)
+}
+
+fn entries_in(contents: [u8]) -> List<Entry>? {
+  file = json.decode_saved<Saved>(contents) catch _ { return none }
+  file.changes
+}
+
+pub fn no_changes() -> List<u8> { json.encode(Saved { changes: [] }).into_bytes() }
+
 pub fn encode(current: Review) -> Text {
   claim holds(result, current)
 
