@@ -999,3 +999,42 @@ test "a folder in the place of the decisions stops a save, but not an export" wi
     expect export_now(process).1 == "8 pairs"
   })
 }
+
+// Skips beat 3 of trial 1, and then answers trial 2's question.
+fn skip_and_answer() -> HostProcess {
+  write_two_trials()
+  process = start_review()
+  press(process, "tsta", "0 open, 2 decided")
+  process
+}
+
+fn remove_or_mend_trial_1(is_removed: Bool) {
+  mended: List<Text> = if is_removed { [] } else { short_trial(marked_label, "2002") }
+  write_rows(short_trial("ann,1,drug") + mended)
+}
+
+test "a trial with no decision left can be removed, or have its times changed" with scenarios {
+  in_lab(() => {
+    first = skip_and_answer()
+    press(first, "t{right}{right}r", "1 open, 1 decided")
+    quit(first)
+
+    (is_removed, open) = each((true, 0), (false, 1))
+    remove_or_mend_trial_1(is_removed)
+    second = start_review()
+    press(second, "", "{open} open, 1 decided")
+    press(second, "u", "{open + 1} open, 0 decided")
+    press(second, "u", "nothing to undo")
+  })
+}
+
+test "a trial whose skip stands can't be removed, or have its times changed" with scenarios {
+  in_lab(() => {
+    quit(skip_and_answer())
+    decisions = read_file("out/decisions.json") else panic("it was saved")
+    remove_or_mend_trial_1(each(true, false))
+    expect run_command("taps.csv out")
+      == refusal("a trial that has decisions is missing from the recordings, or its times differ")
+    expect read_file("out/decisions.json") == decisions
+  })
+}
