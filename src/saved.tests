@@ -1,4 +1,6 @@
+import random
 import ./app { App, Choice }
+import ./cursor { Cursor, Tool }
 import ./samples { erratic, in_micros, to_metronome, tuples }
 import ./study { Study }
 
@@ -161,4 +163,37 @@ test "answers resume under any other lead-in, which leaves no trace in the file"
 
   while resumed.undo() is not none {}
   expect resumed == Review.new([erratic(seed)], [], lead_in_beats: second % 32)
+}
+
+// Corrects and reopens the first two beats of each trial at random.
+fn after_second_thoughts(edit rng: random.Rng, recordings: [Recording]) -> Review {
+  var state = App.new(Review.new(recordings, []))
+  for _ in 0..30 {
+    state.look_at(Cursor { trial: rng.below(recordings.size), beat: rng.below(2) })
+    if rng.chance(0.7) { state.reopen() } else { state.correct(Tool.all[rng.below(3)]) }
+  }
+
+  state.review.value
+}
+
+test "a trial may go or change just if no decision stands in it, and the rest keep their history" (
+  seed: u64,
+) {
+  var rng = random.new(seed)
+  recordings = [erratic(1), erratic(2), erratic(3)]
+  before = after_second_thoughts(edit rng, recordings)
+  kept = [2, 0, 1].filter(_ => rng.chance(0.6))
+  later = kept.map(at => recordings[at]) + [erratic(4)]
+  if [0, 1, 2].any(at => not kept.has(at) and before.trials[at].decisions.size > 0) {
+    expect resume(later, encode(before)) fails Problem.other_times
+    return
+  }
+
+  var after = resume(later, encode(before))
+  for now, was in kept { expect after.trials[now] == before.trials[was] }
+  for change in reverse before.changes {
+    if kept.find(change.trial) is some(trial) { expect after.undo() == Change { ..change, trial } }
+  }
+
+  expect after == Review.new(later, [])
 }
