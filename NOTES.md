@@ -10,7 +10,7 @@
 4. I can't see a trial's condition while I review.
 5. Every tap and every beat is either in the exported errors or counted as left out.
 6. I'm asked about a stretch outside the lead-in when it has competing explanations, and only then.
-7. A decision or a reopening that the screen has accepted is never lost.
+7. A decision or a reopening that the screen has accepted is never lost, except that if I remove or retime a trial with no standing decision, its reopened decisions and their reopenings are forgotten.
 8. However I reorder my file's rows or add trials, a decision stays with the trial that I made it on, or the program refuses to start.
 9. No screen, notice or refusal shows a participant, a trial's name or a condition, whatever fails.
 10. A correction adds just one decision, and a reopening removes just one. `u` puts back exactly the decisions, questions and pairs that I had before it, even after a restart. With another lead-in, it puts back the same decisions, and the questions and pairs follow from them.
@@ -19,12 +19,14 @@
 13. The program never makes a pair of its own, or asks a question, with a beat or a tap of the lead-in. A correction that would use one is refused.
 14. The lead-in isn't a decision. It's never saved, it doesn't count as decided or as an excluded stretch, and neither `r` nor `u` removes it.
 15. No save overwrites decisions that this review hasn't seen.
+16. Every folder that opened in the previous version still opens, with the same standing decisions.
+17. The program never pairs a tap by itself that's over 31% of its capped interval from where it's expected.
 
 ## Other rules
 - A trial is the rows that share a participant, a trial and a condition. Spaces around a cell are ignored.
 - A file is refused if it repeats one of the five columns, or if a trial has fewer than two beats, or two at the same time, since it then has no tempo. A trial may have no taps.
 - A time may be from -4e12 to 4e12 ms. Times are exported as they were written. For everything else, including errors, each is rounded to the nearest microsecond, and a tie to the even one. Taps in the same microsecond keep the order of their rows.
-- A tap that's more than 31% of an interval from where it's expected is never paired unless the researcher chooses that. Wherever it lies, an interval counts as at most 1.5 times the recorded length of each one next to it. So does the nearest interval, which stands in for a tap before the first beat or after the last.
+- Wherever it lies, an interval is capped at 1.5 times the recorded length of each one next to it. So is the nearest interval, which stands in for a tap before the first beat or after the last.
 - An unpaired tap counts as a bounce if it follows another by less than 150 ms and less than half an interval, and otherwise as a stray. That's the interval that the tap falls in, or the nearest one if it's outside the beats, with no cap. In an excluded stretch, it counts only as excluded, and if the lead-in leaves it out, only as lead-in.
 - Disputed pairs that are more than three beats apart, with none between them, are separate questions.
 - A decision can raise or settle a question beside it, so the number that are open doesn't always fall by one. Two close rivals with no settled pair between them may be asked about one at a time.
@@ -35,9 +37,10 @@
 - A chosen pair that uses a beat or a tap of the lead-in doesn't steady the pairs after it.
 - A question's timelines draw the lead-in as the trial view does.
 - If a correction uses the lead-in, its refusal gives that reason before any other.
-- Trials may be added to the recordings between sessions, which may change the numbers on the screen. If a trial that has decisions is missing or has other times, the program refuses to start.
+- Trials may be added to the recordings between sessions, which may change the numbers on the screen. If a trial with a standing decision is missing or has other times, the program refuses to start.
 - Saved decisions round a time of over 15 digits by way of a float, so two trials that aren't copies can look alike to them. That refusal can then also come from adding or removing a decided trial's look-alike, or from reordering its taps that share a microsecond. Putting the file back mends it.
-- An old folder is refused, and left alone, if one of its decisions could belong to either of two look-alikes.
+- An old folder is refused, and left alone, if one of its standing decisions could belong to either of two look-alikes.
+- Forgotten changes stay in decisions.json until the next save, so they come back if their trial does before then.
 - A decision, a reopening or an undo that can't be saved isn't accepted. If the disk failed only at the save's last step, the next session may still find it made. This one counts that file as its own, and goes on.
 - A session can't start in a folder that another has locked. The lock goes with the folder if it's renamed, but saves and exports go by the name.
 - The refusal for decisions that were changed elsewhere comes before any other, and lasts only while they're there. A damaged decisions.json counts as changed, and one with the same changes in another spelling doesn't. While that file can't be read, nothing is saved or exported.

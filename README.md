@@ -68,12 +68,14 @@ The folder gets:
 - **left-out.csv**, with a row for each trial, in which `beats` = `pairs` + `skipped_beats` + `excluded_beats`, and `taps` = `pairs` + `bounces` + `stray_taps` + `excluded_taps`. With a lead-in above 0, it has two last columns, `lead_in_beats` and `lead_in_taps`, which join those sums.
 - **decisions.json**, with your decisions and reopenings so far, in order.
 
+Between sessions, you can remove a trial or change its times only if no decision stands in it, so reopen any first. Its reopened decisions are then forgotten, and `u` passes over them and their reopenings.
+
 If decisions.json comes to hold anything but what this review last read or saved, as when you restore a backup, every answer, correction, reopening, undo and export is refused. Quit and start again, to go on from that file. If it's simply missing, the next save writes it afresh.
 
 ## Limits
 
-- A file with a copied trial is refused. Two trials are copies if they have at least one tap, and all of their beats and taps are the same once rounded to microseconds, whatever their labels. The refusal gives the lines on which the first copy and its original start. A folder that holds decisions on a later copy can't be opened.
-- An old folder is refused if one of its decisions could belong to either of two trials, as when all that differs between them is 2000 and 2000.00050000000000000001.
+- A file with a copied trial is refused. Two trials are copies if they have at least one tap, and all of their beats and taps are the same once rounded to microseconds, whatever their labels. The refusal gives the lines on which the first copy and its original start. A folder that holds standing decisions on a later copy can't be opened.
+- An old folder is refused if one of its standing decisions could belong to either of two trials, as when all that differs between them is 2000 and 2000.00050000000000000001.
 - Folders from before the trial view still open. Once you've saved a decision in one, those older versions call it damaged.
 - You can change a decision after an export. The screen stays blind, but errors.csv and left-out.csv name the conditions, so **don't open them until your review is final.**
 - If a condition is a tempo, a timeline may hint at it, since it shows how the beats are spaced.
@@ -98,7 +100,7 @@ Proved, for every recording and every series of decisions. A *change* is an answ
 - The same recordings, lead-in and changes give the same decisions, pairs and questions. So an undo puts back exactly those that you had, even after a restart with the same N.
 - A change or an undo takes effect only once all of your changes so far have been saved. A refused change saves nothing.
 - Nothing is saved or exported if decisions.json, as it's read just before, holds changes that the review doesn't remember. That it remembers just those that it last read or saved, or that a failed save left, is only tested.
-- If decisions.json is accepted at a restart, its changes all come back in order, each in the one trial that has its fingerprint (a hash of the trial's times). That a good file is accepted, and that a trial keeps its fingerprint, are only tested.
+- If decisions.json is accepted at a restart, its changes come back in order, each in the one trial that has its fingerprint (a hash of the trial's times). Only those whose fingerprint no trial has are forgotten, and none of them is a standing decision. That a good file is accepted, and that a trial keeps its fingerprint, are only tested.
 - No two trials of an accepted file are copies, and the search for a copy finds the earliest one, and only a real one.
 - Sorting, aligning, deciding, undoing and restarting leave the recorded times as they were read. A pair is exported with those two times, and its error is the tap's time less the beat's, each rounded to a microsecond.
 - A trial's pairs and its left-out counts add up to its numbers of taps and beats. Each tap or beat that's left out is counted under its own reason, as NOTES.md defines them.

@@ -27,6 +27,9 @@ pub type Review {
   blind_order: List<Size>,
 }
   claim @fingerprints.size == @trials.size
+  claim every j in 0..@fingerprints.size {
+    every i in 0..j { @fingerprints[i] != @fingerprints[j] }
+  }
   claim every change in @changes { change.trial < @trials.size }
   claim every trial in @trials { is_lead_in(trial.recording, @lead_in_beats, trial.lead_in) }
   // The changes, which get saved, leave exactly the decisions that the trials hold.
@@ -249,6 +252,20 @@ pub proof fn same_history_gives_same_trials(one: Review, other: Review) {
   require one.lead_in_beats == other.lead_in_beats
   claim every at in 0..one.trials.size { one.trials[at].value == other.trials[at].value } by {
     same_decisions_give_same_trial(one.trials[at].value, other.trials[at].value)
+  }
+}
+
+pub proof fn standing_was_never_reopened(changes: [Change], trial: Size) {
+  claim every decision in decisions_for(changes, trial) {
+    any at, made in changes {
+      made == Change { trial, decision } and every later in at..changes.size {
+        changes[later] != Change { trial, decision, is_reopening: true }
+      }
+    }
+  }
+
+  if changes.size > 0 {
+    standing_was_never_reopened(changes[..changes.size - 1], trial)
   }
 }
 

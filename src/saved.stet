@@ -57,7 +57,12 @@ pub fn encode(current: Review) -> Text {
 
 pub fn resume(recordings: [Recording], contents: [u8], lead_in_beats: Size = 0) -> Review {
   claim every written: Saved {
-    if succeeds and json.spells(contents, written) { lists_changes(written, result) }
+    if succeeds and json.spells(contents, written) {
+      history(result) == in_trials(written.changes, result.fingerprints)
+        and every at, entry in written.changes {
+          result.fingerprints.has(entry.trial) or not stands(written.changes, at)
+        }
+    }
   }
 
   claim if succeeds { all_stand(result) }
@@ -73,42 +78,97 @@ pub fn resume(recordings: [Recording], contents: [u8], lead_in_beats: Size = 0) 
   var trials = Map<Text, Size>()
   for trial, fingerprint in fingerprints {
     invariant every name, at in trials { at < fingerprints.size and fingerprints[at] == name }
+    invariant every at in 0..trial { trials.has(fingerprints[at]) }
 
     trials[fingerprint] = trial
   }
 
-  changes = file.changes.map(entry => {
-    trial = trials.get(entry.trial) else fail Problem.other_times
-    Change { trial, decision: entry.decision, is_reopening: entry.is_reopening }
+  check_missing_trials(file.changes, trials)
+  proof filter_same(
+    file.changes,
+    entry => trials.has(entry.trial),
+    entry => fingerprints.has(entry.trial),
+  )
+  changes = file.changes.filter(entry => trials.has(entry.trial)).map(entry => {
+    Change {
+      trial: trials[entry.trial],
+      decision: entry.decision,
+      is_reopening: entry.is_reopening,
+    }
   })
 
   Review.new(recordings, changes, lead_in_beats) catch _ { fail Problem.damaged }
 }
 
-pub spec fn holds(contents: [u8], current: Review) -> Bool {
-  any file: Saved { json.spells(contents, file) and lists_changes(file, current) }
+// The changes of a trial that's gone may be forgotten only if all of its decisions were reopened.
+fn check_missing_trials(entries: [Entry], present: Map<Text, Size>) {
+  claim if succeeds {
+    every at, entry in entries { present.has(entry.trial) or not stands(entries, at) }
+  }
+
+  var standing = Set<(Text, Decision)>()
+  for done, entry in entries {
+    invariant every at in 0..done {
+      present.has(entries[at].trial)
+        or standing.has((entries[at].trial, entries[at].decision))
+        or not stands(entries, at)
+    }
+
+    if present.has(entry.trial) { continue }
+    made = (entry.trial, entry.decision)
+    if standing.has(made) != entry.is_reopening { fail Problem.damaged }
+    if entry.is_reopening { standing.swap_remove(made) } else { standing.add(made) }
+  }
+
+  if not standing.is_empty() { fail Problem.other_times }
 }
 
-// The file has each of the review's changes, in order, under its trial's fingerprint, and no other.
-spec fn lists_changes(file: Saved, current: Review) -> Bool {
-  file.changes.size == current.changes.size and every at, change in current.changes {
-    file.changes[at].decision == change.decision
-      and file.changes[at].is_reopening == change.is_reopening
-      and file.changes[at].trial == current.fingerprints[change.trial]
+// This entry is a decision, and no later one reopens it.
+spec fn stands(entries: [Entry], at: Int) -> Bool {
+  0 <= at < entries.size and every later in at..entries.size {
+    entries[later] != Entry { ..entries[at], is_reopening: true }
   }
 }
 
-// The next session has the same changes, and they all stand, even if the lab's file has grown or
-// the lead-in is another.
+pub spec fn holds(contents: [u8], current: Review) -> Bool {
+  any file: Saved {
+    json.spells(contents, file) and file.changes == history(current)
+  }
+}
+
+// Each of the review's changes, in order, under its trial's fingerprint.
+spec fn history(current: Review) -> [Entry] {
+  current.changes.map(change => {
+    Entry {
+      trial: current.fingerprints[change.trial],
+      decision: change.decision,
+      is_reopening: change.is_reopening,
+    }
+  })
+}
+
+spec fn in_trials(entries: [Entry], fingerprints: [Text]) -> [Entry] {
+  entries.filter(entry => fingerprints.has(entry.trial))
+}
+
+// The next session has every trial in which a decision stands, and the same changes in the trials
+// that it has. They all stand, even if the lab's file has grown or the lead-in is another.
 pub proof fn changes_outlast_a_session(before: Review, recordings: [Recording], lead_in: Size) {
   claim if encode(before) returns contents and resume(recordings, contents, lead_in) returns after {
-    after.changes.size == before.changes.size
-      and all_stand(after)
-      and every at, change in before.changes {
-        after.changes[at].decision == change.decision
-          and after.changes[at].is_reopening == change.is_reopening
-          and after.fingerprints[after.changes[at].trial] == before.fingerprints[change.trial]
-      }
+    every at, trial in before.trials {
+      trial.decisions.is_empty() or after.fingerprints.has(before.fingerprints[at])
+    }
+  }
+
+  claim if encode(before) returns contents and resume(recordings, contents, lead_in) returns after {
+    history(after) == in_trials(history(before), after.fingerprints) and all_stand(after)
+  }
+
+  prove every at, trial in before.trials {
+    trial.decisions.is_empty()
+      or any i, change in before.changes { change.trial == at and stands(history(before), i) }
+  } by {
+    review.standing_was_never_reopened(before.changes, at)
   }
 }
 
@@ -124,6 +184,8 @@ pub proof fn a_restart_changes_no_trial(before: Review, recordings: [Recording],
   }
 
   if encode(before) returns contents and resume(recordings, contents, lead_in) returns after {
+    filter_all(history(before), entry => after.fingerprints.has(entry.trial))
+    prove history(after) == history(before)
     review.same_history_gives_same_trials(before, after)
   }
 }

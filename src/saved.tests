@@ -91,6 +91,12 @@ test "a history that couldn't have happened is refused, even if it ends well" {
   }
 }
 
+test "a reopening in a missing trial is forgotten only with its decision" {
+  made = json.decode_saved<Saved>(encode(after_answers([erratic(1)], 1))).changes[0]
+  changes: List<Entry> = [made, Entry { ..made, trial: "another", is_reopening: true }]
+  expect resume([erratic(1)], json.encode(Saved { changes })) fails Problem.damaged
+}
+
 type Action = answer(position: u8, Choice) | undo
 type Actions = List<Action> where it.size <= 12
 
