@@ -1038,3 +1038,40 @@ test "a trial whose skip stands can't be removed, or have its times changed" wit
     expect read_file("out/decisions.json") == decisions
   })
 }
+
+test "the export's notice counts an answer's pairs that are now in the lead-in" with scenarios {
+  in_lab(() => {
+    write_rows(metronome_rows(20, List.filled_by(20, beat => beat * 500 + 200)))
+    first = start_review()
+    press(first, "a", "1 decided")
+    quit(first)
+
+    second = start_with_lead_in(4, "0 open, 1 decided")
+    second.resize(80, 22)
+    press(second, each("", "t"), "1 decided")
+    expect export_now(second).1 == "20 pairs"
+    expect screen(second)
+      .words()
+      .list()
+      .join(" ")
+      .contains(
+        "Wrote errors.csv and left-out.csv. Kept 20 timing errors. Left out 0 skipped beats, "
+          + "0 excluded beats, 0 bounces, 0 stray taps, 0 excluded taps, 0 lead-in beats, "
+          + "0 lead-in taps. 4 kept pairs use the lead-in. "
+          + "In the trial view, r reopens their decisions."
+      )
+    expect screen(second).lines()[21].contains("q quit")
+  })
+}
+
+test "the export's notice counts a pair that has only its tap in the lead-in" with scenarios {
+  in_lab(() => {
+    first = start_with_extra_taps([1180])
+    press(first, "t{right.repeat(3)}{up}{enter}", "Paired beat 4 with tap 4.")
+    quit(first)
+
+    second = start_with_lead_in(3, "0 open, 1 decided")
+    expect export_now(second).0.size == 5
+    press(second, "", "1 kept pair uses the lead-in. In the trial view, r reopens its decision.")
+  })
+}
