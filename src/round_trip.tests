@@ -174,27 +174,31 @@ test "the tables have the times as they were written, with the right errors and 
     if rng.chance(0.2) { state.undo() } else { state.answer(Choice.all[rng.below(3)]) }
   }
 
-  var errors = List<List<Text>>(), counts = List<List<Text>>()
+  var errors = List<List<Text>>(), counts = List<List<Text>>(), lead_in_pairs = 0
   for at, one in originals.sorted_by(
     one => (one.beats + one.taps).map(event => event.rank).sorted()
   ) {
     errors.append(error_rows(one, state.review.trials[at].value))
     counts.push(count_row(one, state.review.trials[at].value, lead_in))
+    lead_in_pairs += state.review.trials[at].pairs.count(pair => {
+      pair.beat < lead_in or is_lead_in_tap(one, pair.tap, lead_in)
+    })
   }
 
   tables = export.tables(experiment, state.review.value)
   expect csv.rows(tables.errors, ',')[1..] == errors
   expect csv.rows(tables.left_out, ',')[1..] == counts
 
-  // The screen shows the totals of these columns.
+  // The screen shows the totals of these columns, and then of any pairs that use the lead-in.
   header = csv.rows(tables.left_out, ',')[0]
   last_names = if has_lead_in { "lead_in_beats lead_in_taps" } else { "" }
-  totals =
+  var totals =
     "pairs skipped_beats excluded_beats bounces stray_taps excluded_taps {last_names}".words()
       .map(name => {
         column = header.find(name) else panic("that's a column")
         counts.sum(row => row[column].to_int() else panic("that's a count"))
       })
 
+  if lead_in_pairs > 0 { totals.push(lead_in_pairs) }
   expect export.summary(state.review.value).words().filter_map(word => word.to_int()) == totals
 }
