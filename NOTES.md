@@ -1,7 +1,7 @@
 # Notes
 
 ## Open questions about the spec
-- Should a pair that you chose earlier be exported if it's now in the lead-in? The ticket doesn't say, but a folder can be opened with another N, and rules 2 and 7 keep every decision. So for now the decision stands, and **its pairs are in errors.csv**, as the researcher's. To drop them, reopen it with `r`.
+None.
 
 ## Rules that must always hold
 1. Each tap matches at most one beat and each beat at most one tap, always in order.
@@ -34,7 +34,7 @@
 - An exclusion splits a trial's scoring: the pairs on one side no longer steady those on the other. So excluding one or two beats can raise a question beside them, settle one unseen, or rarely leave out a pair that was drawn as settled.
 - Excluded and lead-in taps count toward where a volunteer usually taps, so that leaving them out has no effect far away.
 - The lead-in leaves out only the beats and taps that no decision holds. Those of a decision are counted, drawn and described as they are without a lead-in, and `r` and `u` work on it as usual.
-- A chosen pair that uses a beat or a tap of the lead-in doesn't steady the pairs after it.
+- A chosen pair that uses a beat or a tap of the lead-in is exported as the researcher's, but doesn't steady the pairs after it.
 - A question's timelines draw the lead-in as the trial view does.
 - If a correction uses the lead-in, its refusal gives that reason before any other.
 - Trials may be added to the recordings between sessions, which may change the numbers on the screen. If a trial with a standing decision is missing or has other times, the program refuses to start.

@@ -51,7 +51,7 @@ Each correction is one decision, and the rest of the trial is realigned around i
 
 `--lead-in N`, from 0 to 1000, leaves out each trial's first N beats, with every tap whose nearest beat is among them. A tie goes to the earlier beat. The program pairs nothing there and asks nothing about it, and aligns the rest as it does beside an exclusion. The lead-in is drawn with `×`, and a correction that would use one of its beats or taps is refused.
 
-The lead-in isn't a decision and is never saved, so give it each time that you start. You can try another N on the same folder. A decision that you made earlier stands even if it's now in the lead-in, so **its pairs are still exported,** and the rest of it is counted as before. Reopen it with `r` to have the lead-in leave it out.
+The lead-in isn't a decision and is never saved, so give it each time that you start. You can try another N on the same folder. A decision that you made earlier stands even if it's now in the lead-in, so **its pairs are still exported,** and the rest of it is counted as before. The export's notice says how many kept pairs use a beat or a tap of the lead-in, if any do. Reopen the decision with `r` to have the lead-in leave it out.
 
 ## Files
 

@@ -91,8 +91,25 @@ fn count_cells(trial: Trial, left_out: Tally, has_lead_in: Bool) -> List<Text> {
   counts.map(count => "{count}")
 }
 
-// The totals over all trials, for the screen. They say nothing about any one condition.
+// What the screen says after an export. It says nothing about any one condition.
 pub fn summary(review: Review) -> Text {
+  wrote = "Wrote errors.csv and left-out.csv."
+  warning = lead_in_warning(review) else return "{wrote}\n{totals(review)}"
+
+  // The trial view may have only four rows for this, which leaves no room for a line break.
+  "{wrote} {totals(review)} {warning}"
+}
+
+fn lead_in_warning(review: Review) -> Text? {
+  kept = review.trials.sum(trial => trial.pairs.count(pair => not trial.lead_in.is_clear_of(pair)))
+  match kept {
+    0 => none
+    1 => "1 kept pair uses the lead-in, and r reopens its decision."
+    else => "{kept.with_commas()} kept pairs use the lead-in, and r reopens their decisions."
+  }
+}
+
+fn totals(review: Review) -> Text {
   pairs = review.trials.sum(trial => trial.pairs.size)
   all = review.trials.map(trial => tally.left_out(trial.value))
   var counts: List<Text> = [

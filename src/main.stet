@@ -159,9 +159,7 @@ fn write_export(edit state: App, seen: Seen, folder: Path, experiment: Study) {
     return state.report_problem("The export names the conditions, so decide every stretch first.")
   }
 
-  state.notice = Notice {
-    text: "Wrote errors.csv and left-out.csv.\n{export.summary(state.review.value)}",
-  }
+  state.notice = Notice { text: export.summary(state.review.value) }
 }
 
 fn carry_out(edit state: App, edit seen: Seen, request: Request, folder: Path, experiment: Study) {

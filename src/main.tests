@@ -30,6 +30,8 @@ fn screen(process: HostProcess) -> Text {
   pane.frame(0).text()
 }
 
+fn unwrapped(process: HostProcess) -> Text { screen(process).words().list().join(" ") }
+
 fn press(process: HostProcess, keys: Str, expected: Str) {
   process.type_text(keys)
   _ = becomes_true(5s, () => screen(process).contains(expected))
@@ -666,7 +668,7 @@ test "a lead-in is counted in two last columns, and in the notice" with scenario
     write_with_extra_taps([1180])
     process = start_with_lead_in(2, "0 open, 0 decided")
     expect export_now(process).0[0] == "3 3 -20.000 program"
-    expect screen(process).words().list().join(" ").contains("2 lead-in beats, 2 lead-in taps.")
+    expect unwrapped(process).contains("2 lead-in beats, 2 lead-in taps.")
     counts = read_file("out/left-out.csv") else panic("it was exported")
     expect counts.lines() == [
       "participant,trial,condition,beats,taps,pairs,skipped_beats,excluded_beats,bounces,stray_taps,excluded_taps,excluded_stretches,lead_in_beats,lead_in_taps",
@@ -1050,16 +1052,11 @@ test "the export's notice counts an answer's pairs that are now in the lead-in" 
     second.resize(80, 22)
     press(second, each("", "t"), "1 decided")
     expect export_now(second).1 == "20 pairs"
-    expect screen(second)
-      .words()
-      .list()
-      .join(" ")
-      .contains(
-        "Wrote errors.csv and left-out.csv. Kept 20 timing errors. Left out 0 skipped beats, "
-          + "0 excluded beats, 0 bounces, 0 stray taps, 0 excluded taps, 0 lead-in beats, "
-          + "0 lead-in taps. 4 kept pairs use the lead-in. "
-          + "In the trial view, r reopens their decisions."
-      )
+    expect unwrapped(second).contains(
+      "Wrote errors.csv and left-out.csv. Kept 20 timing errors. Left out 0 skipped beats, "
+        + "0 excluded beats, 0 bounces, 0 stray taps, 0 excluded taps, 0 lead-in beats, "
+        + "0 lead-in taps. 4 kept pairs use the lead-in, and r reopens their decisions."
+    )
     expect screen(second).lines()[21].contains("q quit")
   })
 }
@@ -1072,6 +1069,6 @@ test "the export's notice counts a pair that has only its tap in the lead-in" wi
 
     second = start_with_lead_in(3, "0 open, 1 decided")
     expect export_now(second).0.size == 5
-    press(second, "", "1 kept pair uses the lead-in. In the trial view, r reopens its decision.")
+    expect unwrapped(second).contains("1 kept pair uses the lead-in, and r reopens its decision.")
   })
 }

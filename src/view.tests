@@ -1,5 +1,8 @@
+import ./decision { Decision }
+import ./export
 import ./keyboard { left, press, right }
-import ./review { Review }
+import ./pairing { Pair, Stretch }
+import ./review { Change, Review }
 import ./samples { to_metronome, tuples }
 
 fn double_taps() -> App {
@@ -63,4 +66,20 @@ test "a key keeps the error that's drawn under its letter" {
   trial = state.review.trials[0]
   expect errors.contains("{trial.recording.error(trial.pairs[2]).to_int(:half_even)}")
   expect trial.pairs[2].beat == 2
+}
+
+test "a large export's notice, with its warning, fits in the smallest window in both views" {
+  // Every other beat has a tap, a bounce and a stray.
+  taps = List.filled_by(2000, at => at * 1000).flat_map(beat => [beat, beat + 20, beat + 250])
+  first = Stretch { taps: Span { start: 0, end: 6 }, beats: Span { start: 0, end: 4 } }
+  pairs: List<Pair> = [Pair { tap: 0, beat: 0 }, Pair { tap: 3, beat: 2 }]
+  chosen = Change { trial: 0, decision: Decision { stretch: first, verdict: :chosen(pairs) } }
+  var state = App.new(Review.new([to_metronome(4000, taps)], [chosen], lead_in_beats: 1000))
+  _ = press(edit state, each("", "t"))
+
+  state.notice.text = export.summary(state.review.value)
+  screen = press(edit state, "")
+  expect state.notice.text.size > 3 * 80 and state.notice.text.contains("2 kept pairs use")
+  expect screen.words().list().join(" ").contains(state.notice.text)
+  expect screen.contains("q quit") and not screen.contains("…")
 }
