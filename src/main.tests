@@ -1,5 +1,6 @@
 // These tests run the real main on a simulated machine.
 import csv
+import file_details
 import extra/tui
 import server/scenarios {
   CommandResult, HostProcess, becomes_true, main_host, power_loss, read_file, read_file_bytes,
@@ -1070,5 +1071,31 @@ test "the export's notice counts a pair that has only its tap in the lead-in" wi
     second = start_with_lead_in(3, "0 open, 1 decided")
     expect export_now(second).0.size == 5
     expect unwrapped(second).contains("1 kept pair uses the lead-in, and r reopens its decision.")
+  })
+}
+
+fn restrict_tables() {
+  main_host().run_function(() => {
+    file_details.chmod("out/errors.csv", 0o640)
+    file_details.chmod("out/left-out.csv", 0o600)
+  })
+}
+
+fn modes_in_folder() -> List<Text> {
+  main_host().run_function(() => io.list_names("out").map(name => {
+    details = file_details.metadata("out/{name}", follow: false) else panic("it was listed")
+    "{name} {details.mode.to_radix(8, 3)}"
+  }))
+}
+
+const restricted_modes: List<Text> = ["decisions.json 644", "errors.csv 640", "left-out.csv 600"]
+
+test "each table keeps its permissions in the next export" with scenarios {
+  in_lab(() => {
+    write_rows(short_trial(marked_label))
+    before = exported_rows("1 open", "a")
+    restrict_tables()
+    expect exported_rows("0 open", "") == before
+    expect modes_in_folder() == restricted_modes
   })
 }
