@@ -1099,3 +1099,43 @@ test "each table keeps its permissions in the next export" with scenarios {
     expect modes_in_folder() == restricted_modes
   })
 }
+
+// Exports a changed decision through `disturb`, and then once more in the next session.
+fn check_disturbed_export(disturb: fn(HostProcess)) {
+  process = start_review()
+  press(process, "aae", "Wrote")
+  restrict_tables()
+  (old_errors, old_counts) = (read_file("out/errors.csv"), read_file("out/left-out.csv"))
+  press(process, "ux", "Excluded")
+  disturb(process)
+  if read_file("out/left-out.csv") is some(counts) {
+    expect (counts == old_counts) == (read_file("out/errors.csv") == old_errors)
+  }
+
+  expect exported_rows("0 open", "").last() == "ann,1,drug,9,12,7,1,1,1,2,2,1"
+  expect modes_in_folder() == restricted_modes
+}
+
+test "whichever call of an export fails, the tables agree and keep their permissions"
+    with scenarios {
+  in_lab(() => check_disturbed_export(process => {
+    passing_calls = each(0..=120)
+    main_host().edit_disk((edit disk) => { disk.failing_calls = [passing_calls] })
+    process.type_text("e")
+    quit(process)
+    unmet = main_host().edit_disk((edit disk) => replace(edit disk.failing_calls, []))
+    if passing_calls == 120 { expect unmet.size == 1 }  // So no call was left out.
+  }))
+}
+
+test "wherever a power cut stops an export, the tables agree and keep their permissions"
+    with scenarios {
+  in_lab(() => check_disturbed_export(process => {
+    (passing_changes, before) = (each(0..=40), changes_to_disk())
+    main_host().edit_disk((edit disk) => { disk.power_loss_after = passing_changes })
+    process.type_text("e")
+    scenarios.wait(1s)
+    if passing_changes == 40 { expect changes_to_disk() - before < 40 }
+    power_loss()
+  }))
+}
