@@ -46,6 +46,8 @@ None.
 - The refusal for decisions that were changed elsewhere comes before any other, and lasts only while they're there. A damaged decisions.json counts as changed, and one with the same changes in another spelling doesn't. While that file can't be read, nothing is saved or exported.
 - Where a timeline is crowded, it leaves out some beats' numbers and errors, the settled ones first.
 - An export stays as it is until the next one, so export again after changing a decision.
+- An export fails if either table is read-only, a folder, or a link that leaves the folder.
+- If the disk fails just as a table's permissions are copied, only its owner may read the new one.
 - "Nearest" takes the earlier on a tie.
 - In a stretch that's in doubt, the trial view and `f` go by timeline A. `f` passes over bounces, goes through the trials by their numbers, and comes to the cursor's own beat last.
 - The screen rounds errors to whole milliseconds.

@@ -68,6 +68,8 @@ The folder gets:
 - **left-out.csv**, with a row for each trial, in which `beats` = `pairs` + `skipped_beats` + `excluded_beats`, and `taps` = `pairs` + `bounces` + `stray_taps` + `excluded_taps`. With a lead-in above 0, it has two last columns, `lead_in_beats` and `lead_in_taps`, which join those sums.
 - **decisions.json**, with your decisions and reopenings so far, in order.
 
+Each table keeps its permissions when you export again. Old counts never sit beside new errors, so an export that fails may leave no left-out.csv. A hidden file, .left-out.waiting, then holds counts and their permissions until the next export.
+
 Between sessions, you can remove a trial or change its times only if no decision stands in it, so reopen any first. Its reopened decisions are then forgotten, and `u` passes over them and their reopenings.
 
 If decisions.json comes to hold anything but what this review last read or saved, as when you restore a backup, every answer, correction, reopening, undo and export is refused. Quit and start again, to go on from that file. If it's simply missing, the next save writes it afresh.

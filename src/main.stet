@@ -147,10 +147,18 @@ fn save_tables(folder: Path, experiment: Study, finished: Review) fails export.U
     uses files {
   tables = export.tables(experiment, finished)
 
-  // The counts go first and come back last, so that old ones never sit beside new errors.
-  io.remove("{folder}/left-out.csv")
+  // The counts go first and come back last, so that old ones never sit beside new errors. They wait
+  // under another name, which keeps their permissions even if this export fails.
+  counts: Path = "{folder}/left-out.csv"
+  waiting: Path = "{folder}/.left-out.waiting"
+  if io.exists(counts) {
+    _ = io.open_to_write(counts)  // What can't be saved over, such as a folder, mustn't be moved.
+    io.rename(counts, waiting)
+  }
+
+  io.save(waiting, tables.left_out)
   io.save("{folder}/errors.csv", tables.errors)
-  io.save("{folder}/left-out.csv", tables.left_out)
+  io.rename(waiting, counts)
 }
 
 fn write_export(edit state: App, seen: Seen, folder: Path, experiment: Study) {

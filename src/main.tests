@@ -353,9 +353,11 @@ fn expect_blind(process: HostProcess) {
 test "an export that's blocked by a folder shows no label" with scenarios {
   in_lab(() => {
     write_rows(short_trial(marked_label))
-    write_file("out/{each("errors", "left-out")}.csv/inside", "")
+    inside = "out/{each("errors", "left-out")}.csv/inside"
+    write_file(inside, "")
     process = start_review()
     press(process, "ae", "The export is incomplete")
+    expect read_file(inside) == ""
     quit(process)
     expect_blind(process)
   })
@@ -1078,6 +1080,7 @@ fn restrict_tables() {
   main_host().run_function(() => {
     file_details.chmod("out/errors.csv", 0o640)
     file_details.chmod("out/left-out.csv", 0o600)
+    io.sync_tree("out")
   })
 }
 
@@ -1113,29 +1116,37 @@ fn check_disturbed_export(disturb: fn(HostProcess)) {
   }
 
   expect exported_rows("0 open", "").last() == "ann,1,drug,9,12,7,1,1,1,2,2,1"
-  expect modes_in_folder() == restricted_modes
 }
 
-test "whichever call of an export fails, the tables agree and keep their permissions"
-    with scenarios {
-  in_lab(() => check_disturbed_export(process => {
-    passing_calls = each(0..=120)
-    main_host().edit_disk((edit disk) => { disk.failing_calls = [passing_calls] })
-    process.type_text("e")
-    quit(process)
-    unmet = main_host().edit_disk((edit disk) => replace(edit disk.failing_calls, []))
-    if passing_calls == 120 { expect unmet.size == 1 }  // So no call was left out.
-  }))
+test "whichever call of an export fails, the tables agree and stay private" with scenarios {
+  in_lab(() => {
+    check_disturbed_export(process => {
+      passing_calls = each(0..=120)
+      main_host().edit_disk((edit disk) => { disk.failing_calls = [passing_calls] })
+      process.type_text("e")
+      quit(process)
+      unmet = main_host().edit_disk((edit disk) => replace(edit disk.failing_calls, []))
+      if passing_calls == 120 { expect unmet.size == 1 }  // So no call was left out.
+    })
+
+    // If the disk fails just as `io.save` copies a file's permissions, it lets only the owner in.
+    expect modes_in_folder()
+      is ["decisions.json 644", "errors.csv 640" | "errors.csv 600", "left-out.csv 600"]
+  })
 }
 
 test "wherever a power cut stops an export, the tables agree and keep their permissions"
     with scenarios {
-  in_lab(() => check_disturbed_export(process => {
-    (passing_changes, before) = (each(0..=40), changes_to_disk())
-    main_host().edit_disk((edit disk) => { disk.power_loss_after = passing_changes })
-    process.type_text("e")
-    scenarios.wait(1s)
-    if passing_changes == 40 { expect changes_to_disk() - before < 40 }
-    power_loss()
-  }))
+  in_lab(() => {
+    check_disturbed_export(process => {
+      (passing_changes, before) = (each(0..=40), changes_to_disk())
+      main_host().edit_disk((edit disk) => { disk.power_loss_after = passing_changes })
+      process.type_text("e")
+      scenarios.wait(1s)
+      if passing_changes == 40 { expect changes_to_disk() - before < 40 }
+      power_loss()
+    })
+
+    expect modes_in_folder() == restricted_modes
+  })
 }
