@@ -54,4 +54,4 @@ None.
 - The picked tap starts afresh when the cursor moves or the decisions change. A change that's refused, or can't be saved, leaves the pick and the mark as they were.
 - `f`, `n` and `p` keep the mark if they end in the same trial.
 - The trial view opens zoomed out, and keeps its zoom until it's left.
-- `t` returns to the question that it left. If a change settled or split it meanwhile, the first question from there on takes its place.
+- `t` returns to the question that it left. If a change settled or split it meanwhile, the first question from there on takes its place, even if that change is then undone.

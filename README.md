@@ -82,6 +82,11 @@ If decisions.json comes to hold anything but what this review last read or saved
 - You can change a decision after an export. The screen stays blind, but errors.csv and left-out.csv name the conditions, so **don't open them until your review is final.**
 - If a condition is a tempo, a timeline may hint at it, since it shows how the beats are spaced.
 - A file error repeats the path that you gave, so keep labels out of the names of the recordings and the folder.
+- Long intervals in a row may not count as pauses, and zoom can't spread one or two beats beside a long pause.
+- An early tapper's halfway taps, or a very late follower's, may be paired with the next beat unasked.
+- A lead-in or an exclusion can settle a question beside it, and its taps count toward where a volunteer usually taps.
+- Two performances with the same labels become one trial, and a file that's cut inside its last time is accepted.
+- The screen doesn't show the lead-in's N, or that an export is out of date. Keys typed during the start count, and an undo has no redo.
 
 ## How it aligns
 
@@ -129,3 +134,4 @@ Nothing proves that the program picks the right pairs, or asks the right questio
 - The screens, including that they're the same whatever the labels are, and the marks and numbers on generated timelines with pauses.
 - No label reaches the terminal with any of the notices and refusals, or when any one of a session's calls to the disk fails.
 - An accepted decision survives a crash, a power cut and a full disk.
+- The tables stay private, and old counts never sit beside new errors, wherever an export fails or loses power.

@@ -1,5 +1,7 @@
 # Reviews
 
+The bugs below have since been fixed, except for `t` after an undo, and the export now warns of pairs in the lead-in. The owner chose to leave the rest as they are.
+
 ## 2027-01-08, at 0ccb666
 
 Times are in ms. T has beats 0, 500, 1000, 1500 and 2000, and taps 0, 500, 925, 1085, 1500 and 2000. U is T with its last tap at 2001. Each case starts with a new folder.
