@@ -184,7 +184,6 @@ pub proof fn a_restart_changes_no_trial(before: Review, recordings: [Recording],
   }
 
   if encode(before) returns contents and resume(recordings, contents, lead_in) returns after {
-    filter_all(history(before), entry => after.fingerprints.has(entry.trial))
     prove history(after) == history(before)
     review.same_history_gives_same_trials(before, after)
   }
