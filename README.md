@@ -106,7 +106,7 @@ Proved, for every recording and every series of decisions. A *change* is an answ
 - A reopening removes just the decision that holds the cursor's beat, and is refused only if there's none.
 - The same recordings, lead-in and changes give the same decisions, pairs and questions. So an undo puts back exactly those that you had, even after a restart with the same N.
 - A change or an undo takes effect only once all of your changes so far have been saved. A refused change saves nothing.
-- Nothing is saved or exported if decisions.json, as it's read just before, holds changes that the review doesn't remember. That it remembers just those that it last read or saved, or that a failed save left, is only tested.
+- Nothing is saved or exported if decisions.json, as it's read just before, holds changes that the review doesn't remember. The comparison itself is only tested, as is remembering just what was last read or saved, or left by a failed save.
 - If decisions.json is accepted at a restart, its changes come back in order, each in the one trial that has its fingerprint (a hash of the trial's times). Only those whose fingerprint no trial has are forgotten, and none of them is a standing decision. That a good file is accepted, and that a trial keeps its fingerprint, are only tested.
 - No two trials of an accepted file are copies, and the search for a copy finds the earliest one, and only a real one.
 - Sorting, aligning, deciding, undoing and restarting leave the recorded times as they were read. A pair is exported with those two times, and its error is the tap's time less the beat's, each rounded to a microsecond.
