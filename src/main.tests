@@ -902,6 +902,7 @@ type Turns = List<(Bool, Command)> where it.size <= 8
 test "a review is refused, and writes nothing, just when it hasn't seen the saved decisions" (
   turns: Turns,
 ) with scenarios {
+  set_time_limit(120s)
   in_lab(() => {
     reviews = two_reviews()
     var seen = List.filled(2, Text(`{"answers":[]}`))
@@ -1119,6 +1120,7 @@ fn check_disturbed_export(disturb: fn(HostProcess)) {
 }
 
 test "whichever call of an export fails, the tables agree and stay private" with scenarios {
+  set_time_limit(120s)
   in_lab(() => {
     check_disturbed_export(process => {
       passing_calls = each(0..=120)
