@@ -49,7 +49,7 @@ Each correction is one decision, and the rest of the trial is realigned around i
 
     tmp/main sample.csv tmp/results --lead-in 4
 
-`--lead-in N`, from 0 to 1000, leaves out each trial's first N beats, with every tap whose nearest beat is among them. A tie goes to the earlier beat. The program pairs nothing there and asks nothing about it, and aligns the rest as it does beside an exclusion. The lead-in is drawn with `×`, and a correction that would use one of its beats or taps is refused.
+`--lead-in N`, from 0 to 1000, leaves out each trial's first N beats, with every tap whose nearest beat is among them. A tie goes to the earlier beat. The program pairs nothing there and asks nothing about it, and aligns the rest as it does beside an exclusion. Every timeline draws the lead-in with `×`, and a correction that would use one of its beats or taps is refused.
 
 The lead-in isn't a decision and is never saved, so give it each time that you start. You can try another N on the same folder. A decision that you made earlier stands even if it's now in the lead-in, so **its pairs are still exported,** and the rest of it is counted as before. The export's notice says how many kept pairs use a beat or a tap of the lead-in, if any do. Reopen the decision with `r` to have the lead-in leave it out.
 
@@ -70,7 +70,7 @@ The folder gets:
 
 Each table keeps its permissions when you export again. Old counts never sit beside new errors, so an export that fails may leave no left-out.csv. A hidden file, .left-out.waiting, then holds counts and their permissions until the next export.
 
-Between sessions, you can remove a trial or change its times only if no decision stands in it, so reopen any first. Its reopened decisions are then forgotten, and `u` passes over them and their reopenings.
+Between sessions, you can remove a trial or change its times only if no decision stands in it, so reopen any first, or the program refuses to start. Its reopened decisions are then forgotten, and `u` passes over them and their reopenings.
 
 If decisions.json comes to hold anything but what this review last read or saved, as when you restore a backup, every answer, correction, reopening, undo and export is refused. Quit and start again, to go on from that file. If it's simply missing, the next save writes it afresh.
 
