@@ -7,20 +7,16 @@ import server/scenarios {
   run_command, set_disk_fault, start_command, write_file,
 }
 import ./keyboard { down, enter, left, right, up }
-
-// A trial with two questions, at beats 3 and 5. It also has a bounce, a stray tap and a skip.
-fn recordings(label: Str = "ann,1,drug") -> Text {
-  var text = "participant,trial,condition,event,time_ms\n"
-  for beat in 0..9 { text.add("{label},beat,{beat * 500}\n") }
-  for tap in "-10.2500 20 500 925 1085 1500 1925 2085 2500 2750 3000 4000".words() {
-    text.add("{label},tap,{tap}\n")
-  }
-
-  text
+import ./rows {
+  always_late, lab_file, marked_label, one_question, steady_with, trial_rows, two_questions,
+  untapped,
 }
 
+// What taps.csv holds until a test writes its own rows.
+fn first_recordings() -> Text { lab_file(two_questions("ann,1,drug")) }
+
 fn in_lab(scene: fn()) {
-  scenarios.run(main, autostart: false, files: [("taps.csv", recordings())], scene)
+  scenarios.run(main, autostart: false, files: [("taps.csv", first_recordings())], scene)
 }
 
 fn start_review() -> HostProcess { start_command("taps.csv out", has_terminal: true) }
@@ -72,7 +68,7 @@ test "the export has each error, with its times as written, and counts the rest"
       "participant,trial,condition,beats,taps,pairs,skipped_beats,excluded_beats,bounces,stray_taps,excluded_taps,excluded_stretches",
       "ann,1,drug,9,12,7,1,1,1,2,2,1",
     ]
-    expect read_file("taps.csv") == recordings()
+    expect read_file("taps.csv") == first_recordings()
   })
 }
 
@@ -96,7 +92,7 @@ test "an export that fails says so, and leaves no old counts" with scenarios {
 
 test "the screens and the saved decisions are the same whatever the labels" with scenarios {
   in_lab(() => {
-    write_file("other.csv", recordings("bo,7,placebo"))
+    write_file("other.csv", lab_file(two_questions("bo,7,placebo")))
     first = start_review()
     second = start_command("other.csv other", has_terminal: true)
     for (keys, expected) in [
@@ -130,7 +126,7 @@ test "decisions outlast Ctrl-C, and can be undone in the next session" with scen
     press(second, "u", "Question 1: beat 5")
     quit(second)
     press(start_review(), "", "1 open, 1 decided")
-    expect read_file("taps.csv") == recordings()
+    expect read_file("taps.csv") == first_recordings()
   })
 }
 
@@ -194,7 +190,7 @@ test "decisions that don't suit the recordings are left alone" with scenarios {
     process = start_review()
     press(process, "a", "1 decided")
     quit(process)
-    write_file("taps.csv", recordings().replace("925", "926"))
+    write_file("taps.csv", first_recordings().replace("925", "926"))
     expect run_command("taps.csv out")
       == refusal("a trial that has decisions is missing from the recordings, or its times differ")
     write_file("out/decisions.json", "notes")
@@ -214,15 +210,7 @@ test "it says why it can't start" with scenarios {
   })
 }
 
-// The 11 rows of a trial that has one question, at beat 3.
-fn short_trial(label: Str, last_tap: Str = "2000") -> List<Text> {
-  List.filled_by(5, beat => "{label},beat,{beat * 500}")
-    + "0 500 925 1085 1500 {last_tap}".words().map(tap => "{label},tap,{tap}")
-}
-
-fn write_rows(rows: [Text]) {
-  write_file("taps.csv", "participant,trial,condition,event,time_ms\n{rows.join("\n")}\n")
-}
+fn write_rows(all: [Text]) { write_file("taps.csv", lab_file(all)) }
 
 fn copy_refusal(line: Int, original: Int) -> CommandResult {
   refusal(
@@ -232,7 +220,7 @@ fn copy_refusal(line: Int, original: Int) -> CommandResult {
 
 test "a copied trial is refused before the folder is made" with scenarios {
   in_lab(() => {
-    write_rows(short_trial("ann,1,drug") + short_trial("bo,2,placebo"))
+    write_rows(one_question("ann,1,drug") + one_question("bo,2,placebo"))
     expect run_command("taps.csv out") == copy_refusal(13, 2)
     expect not main_host().edit_disk((edit disk) => disk.is_folder("out"))
   })
@@ -240,8 +228,8 @@ test "a copied trial is refused before the folder is made" with scenarios {
 
 test "a copy is found among its original's rows, and in another spelling" with scenarios {
   in_lab(() => {
-    first = short_trial("ann,1,drug")
-    second = short_trial("bo,2,placebo").map(row => row.replace("925", "925.0004"))
+    first = one_question("ann,1,drug")
+    second = one_question("bo,2,placebo").map(row => row.replace("925", "925.0004"))
     write_rows(List.filled_by(first.size, at => "{first[at]}\n{second[at]}"))
     expect run_command("taps.csv out") == copy_refusal(3, 2)
   })
@@ -250,10 +238,10 @@ test "a copy is found among its original's rows, and in another spelling" with s
 test "of several copies, the one that starts first is reported" with scenarios {
   in_lab(() => {
     write_rows(
-      short_trial("ann,1,drug")
-        + short_trial("bo,2,placebo", "2000.001")
-        + short_trial("cy,3,quiet", "2000.001")
-        + short_trial("di,4,loud")
+      one_question("ann,1,drug")
+        + one_question("bo,2,placebo", "2000.001")
+        + one_question("cy,3,quiet", "2000.001")
+        + one_question("di,4,loud")
     )
     expect run_command("taps.csv out") == copy_refusal(24, 13)
   })
@@ -261,17 +249,17 @@ test "of several copies, the one that starts first is reported" with scenarios {
 
 test "a copy that's added ahead of a decided trial doesn't take its decision" with scenarios {
   in_lab(() => {
-    write_rows(short_trial("ann,1,drug"))
+    write_rows(one_question("ann,1,drug"))
     process = start_review()
     press(process, "b", "1 decided")
     quit(process)
     decisions = read_file("out/decisions.json") else panic("it was saved")
 
-    write_rows(short_trial("bo,2,placebo") + short_trial("ann,1,drug"))
+    write_rows(one_question("bo,2,placebo") + one_question("ann,1,drug"))
     expect run_command("taps.csv out") == copy_refusal(13, 2)
     expect read_file("out/decisions.json") == decisions
 
-    write_rows(short_trial("ann,1,drug"))
+    write_rows(one_question("ann,1,drug"))
     press(start_review(), "", "0 open, 1 decided")
   })
 }
@@ -290,8 +278,8 @@ fn exported_rows(opening: Str, keys: Str) -> List<Text> {
 
 test "trials a microsecond apart keep their decisions when the rows are reversed" with scenarios {
   in_lab(() => {
-    rows = short_trial("ann,1,drug") + short_trial("bo,2,placebo", "2000.001")
-    write_rows(rows)
+    both = one_question("ann,1,drug") + one_question("bo,2,placebo", "2000.001")
+    write_rows(both)
     before = exported_rows("2 open", "bx")
     expect [("ann,1,drug", "bo,2,placebo"), ("bo,2,placebo", "ann,1,drug")].any(
       ((chosen, excluded)) => {
@@ -301,17 +289,17 @@ test "trials a microsecond apart keep their decisions when the rows are reversed
       }
     )
 
-    write_rows(rows.reversed())
+    write_rows(both.reversed())
     expect exported_rows("0 open, 2 decided", "").sorted() == before.sorted()
   })
 }
 
 test "trials with no taps aren't copies" with scenarios {
   in_lab(() => {
-    untapped = short_trial("ann,1,drug") + short_trial("bo,2,placebo")
-    write_rows(untapped.filter(row => row.contains("beat")) + short_trial("cy,3,quiet"))
-    rows = exported_rows("1 open", "b")
-    expect rows.has("ann,1,drug,5,0,0,5,0,0,0,0,0") and rows.has("bo,2,placebo,5,0,0,5,0,0,0,0,0")
+    write_rows(untapped("ann,1,drug") + untapped("bo,2,placebo") + one_question("cy,3,quiet"))
+    exported = exported_rows("1 open", "b")
+    expect exported.has("ann,1,drug,5,0,0,5,0,0,0,0,0")
+      and exported.has("bo,2,placebo,5,0,0,5,0,0,0,0,0")
   })
 }
 
@@ -321,28 +309,25 @@ const just_over_a_tie = "2000.00050000000000000001"
 test "trials that a float can't tell apart keep their decisions when the rows are reversed"
     with scenarios {
   in_lab(() => {
-    rows = short_trial("ann,1,drug") + short_trial("bo,2,placebo", just_over_a_tie)
-    write_rows(rows)
+    both = one_question("ann,1,drug") + one_question("bo,2,placebo", just_over_a_tie)
+    write_rows(both)
     before = exported_rows("2 open", "bx")
-    write_rows(rows.reversed())
+    write_rows(both.reversed())
     expect exported_rows("0 open, 2 decided", "").sorted() == before.sorted()
   })
 }
 
 test "a saved decision that would fit two trials is given to neither" with scenarios {
   in_lab(() => {
-    write_rows(short_trial("ann,1,drug"))
+    write_rows(one_question("ann,1,drug"))
     before = exported_rows("1 open", "b")
-    write_rows(short_trial("bo,2,placebo", just_over_a_tie) + short_trial("ann,1,drug"))
+    write_rows(one_question("bo,2,placebo", just_over_a_tie) + one_question("ann,1,drug"))
     expect run_command("taps.csv out")
       == refusal("a trial that has decisions is missing from the recordings, or its times differ")
-    write_rows(short_trial("ann,1,drug"))
+    write_rows(one_question("ann,1,drug"))
     expect exported_rows("0 open, 1 decided", "") == before
   })
 }
-
-// Each label is one letter that the program never uses, so no wrapping or redrawing can split it.
-const marked_label = "Ж,Ψ,Ω"
 
 // This looks at all that was ever written, and not just at what's on the screen now.
 fn expect_blind(process: HostProcess) {
@@ -352,7 +337,7 @@ fn expect_blind(process: HostProcess) {
 
 test "an export that's blocked by a folder shows no label" with scenarios {
   in_lab(() => {
-    write_rows(short_trial(marked_label))
+    write_rows(one_question())
     inside = "out/{each("errors", "left-out")}.csv/inside"
     write_file(inside, "")
     process = start_review()
@@ -365,7 +350,7 @@ test "an export that's blocked by a folder shows no label" with scenarios {
 
 test "no screen or notice shows a label" with scenarios {
   in_lab(() => {
-    write_rows(short_trial(marked_label))
+    write_rows(one_question())
     process = start_review()
     for (keys, expected) in [
       ("u", "nothing to undo"),
@@ -406,7 +391,7 @@ fn expect_blind_refusal(arguments: Str, reason: Str) {
 
 test "no refusal of the recordings shows a label, even one in the wrong place" with scenarios {
   in_lab(() => {
-    good = recordings(marked_label)
+    good = lab_file(two_questions(marked_label))
     for (file, reason) in [
       (good.replace("time_ms", marked_label), "no column named"),
       (good.replace("time_ms", "time_ms,{marked_label},time_ms"), "two columns"),
@@ -417,7 +402,7 @@ test "no refusal of the recordings shows a label, even one in the wrong place" w
       (good + "\"{marked_label},tap,0", "line 23"),
       (good + "{marked_label},beat,0", "two beats at the same time"),
       (good + "{marked_label}2,beat,0", "fewer than two beats"),
-      (good + recordings("{marked_label}2").lines()[1..].join("\n"), "the same times"),
+      (good + two_questions("{marked_label}2").join("\n"), "the same times"),
     ] {
       write_file("taps.csv", file)
       expect_blind_refusal("taps.csv out", reason)
@@ -430,14 +415,14 @@ test "no refusal of the recordings shows a label, even one in the wrong place" w
 
 test "no refusal of the folder or the terminal shows a label" with scenarios {
   in_lab(() => {
-    write_rows(short_trial(marked_label))
+    write_rows(one_question())
     expect_blind_refusal("taps.csv .", "doesn't hold the recordings")
     process = start_review()
     press(process, "ae", "Wrote")
     expect_blind_refusal("taps.csv out", "another review is open")
     quit(process)
     expect_blind_refusal("taps.csv out", "can't use the terminal")
-    write_rows(short_trial(marked_label, "2001"))
+    write_rows(one_question(last_tap: "2001"))
     expect_blind_refusal("taps.csv out", "its times differ")
     write_file("out/decisions.json", marked_label)
     expect_blind_refusal("taps.csv out", "damaged")
@@ -446,7 +431,7 @@ test "no refusal of the folder or the terminal shows a label" with scenarios {
 
 test "whichever call to the disk fails, no label is shown" with scenarios {
   in_lab(() => {
-    write_rows(short_trial(marked_label))
+    write_rows(one_question())
     var passing_calls = 0
     loop {
       main_host().edit_disk((edit disk) => { disk.failing_calls = [passing_calls] })
@@ -467,19 +452,8 @@ test "whichever call to the disk fails, no label is shown" with scenarios {
   })
 }
 
-// A trial whose beats are at 0 ms, 500 ms and so on.
-fn metronome_rows(beat_count: Size, taps: [Int], label: Str = marked_label) -> List<Text> {
-  List.filled_by(beat_count, beat => "{label},beat,{beat * 500}")
-    + taps.map(tap => "{label},tap,{tap}")
-}
-
-// Eight beats with a tap 20 ms before each, and these taps too.
-fn write_with_extra_taps(extra: [Int]) {
-  write_rows(metronome_rows(8, List.filled_by(8, beat => beat * 500 - 20) + extra))
-}
-
-fn start_with_extra_taps(extra: [Int]) -> HostProcess {
-  write_with_extra_taps(extra)
+fn start_with_extra_taps(extra: Str) -> HostProcess {
+  write_rows(steady_with(extra))
   process = start_review()
   press(process, "", "0 open, 0 decided")
   process
@@ -501,7 +475,7 @@ fn export_now(process: HostProcess) -> (List<Text>, Text) {
 
 test "a pair made by hand is the researcher's, and outlasts a kill or a power cut" with scenarios {
   in_lab(() => {
-    var process = start_with_extra_taps([1180])
+    var process = start_with_extra_taps("1180")
     press(process, "tf", "Beat 3 of 8: tap 3, -20 ms, settled by the program")
     press(process, down, "Picked: tap 4, +180 ms")
     expect read_file("out/decisions.json") is none
@@ -520,7 +494,7 @@ test "a pair made by hand is the researcher's, and outlasts a kill or a power cu
 
 test "a skipped beat's tap becomes a stray, and f passes over it" with scenarios {
   in_lab(() => {
-    process = start_with_extra_taps([1180])
+    process = start_with_extra_taps("1180")
     press(process, "t{right.repeat(5)}s", "Beat 6 of 8: skipped, decided")
     expect export_now(process).1 == "7 pairs, 1 skipped_beats, 2 stray_taps"
     press(process, "{left}{left}f", "Beat 3 of")
@@ -532,7 +506,7 @@ test "a skipped beat's tap becomes a stray, and f passes over it" with scenarios
 
 test "a marked range is excluded with its taps, and can't then be corrected" with scenarios {
   in_lab(() => {
-    process = start_with_extra_taps([1180])
+    process = start_with_extra_taps("1180")
     press(process, "t{right.repeat(3)}m{left}{left}x", "Beat 2 of 8: excluded, decided")
     press(process, right + each(enter, "s", "x"), "beat 3 is already decided")
     expect export_now(process).1
@@ -543,7 +517,7 @@ test "a marked range is excluded with its taps, and can't then be corrected" wit
 test "a tap that's halfway between two beats is excluded with the earlier" with scenarios {
   in_lab(() => {
     (beat, taps) = each((3, 2), (4, 1))
-    process = start_with_extra_taps([1250])
+    process = start_with_extra_taps("1250")
     press(process, "t{right.repeat(beat - 1)}x", "Excluded beat {beat}.")
     expect export_now(process).1.contains(", {taps} excluded_taps")
   })
@@ -551,7 +525,7 @@ test "a tap that's halfway between two beats is excluded with the earlier" with 
 
 test "a correction that takes a decided tap, or crosses it, is refused" with scenarios {
   in_lab(() => {
-    process = start_with_extra_taps([1150, 1300])
+    process = start_with_extra_taps("1150 1300")
     press(process, "t{right}{right}{down}{down}{enter}", "Paired beat 3 with tap 5.")
     decisions = read_file("out/decisions.json") else panic("it was saved")
     press(process, right + up + enter, "tap 5 is already taken")
@@ -567,7 +541,7 @@ test "a correction that takes a decided tap, or crosses it, is refused" with sce
 
 test "a reopening leaves later decisions alone, and is undone in the next session" with scenarios {
   in_lab(() => {
-    first = start_with_extra_taps([1180])
+    first = start_with_extra_taps("1180")
     press(first, "tf{down}{enter}{right.repeat(3)}s", "2 decided")
     press(first, "{left.repeat(3)}r", "Beat 3 of 8: tap 3, -20 ms, settled by the program")
     press(first, right.repeat(3), "Beat 6 of 8: skipped, decided")
@@ -593,7 +567,7 @@ const chose_b: [u8] = embed "golden/chose_b.json"
 
 test "an answer in an old folder can be reopened, and corrected" with scenarios {
   in_lab(() => {
-    write_rows(short_trial(marked_label))
+    write_rows(one_question())
     write_file("out/decisions.json", chose_b)
     process = start_review()
     press(process, "", "0 open, 1 decided")
@@ -610,7 +584,7 @@ test "an answer in an old folder can be reopened, and corrected" with scenarios 
 
 test "excluding part of a long stretch splits its question" with scenarios {
   in_lab(() => {
-    write_rows(metronome_rows(20, List.filled_by(20, beat => beat * 500 + 200)))
+    write_rows(always_late())
     process = start_review()
     press(process, "", "Question 1: beats 1 to 20")
     press(process, "t{right.repeat(8)}m{right.repeat(3)}x", "2 open, 1 decided")
@@ -628,7 +602,7 @@ test "excluding part of a long stretch splits its question" with scenarios {
 
 test "a trial with no taps can be looked at, but not corrected" with scenarios {
   in_lab(() => {
-    write_rows(metronome_rows(5, []) + metronome_rows(5, [], "{marked_label}2"))
+    write_rows(untapped() + untapped("{marked_label}2"))
     process = start_review()
     press(process, "tp", "Trial 2 of 2")
     press(process, "n", "Trial 1 of 2")
@@ -645,7 +619,7 @@ test "a trial with no taps can be looked at, but not corrected" with scenarios {
 
 test "a correction or a reopening that can't be saved isn't accepted" with scenarios {
   in_lab(() => {
-    process = start_with_extra_taps([1180])
+    process = start_with_extra_taps("1180")
     press(process, "tm{right}", "Marked: beats 1 to 2")
     for (key, before, after) in [
       ("x", "0 decided", "Excluded beats 1 to 2"),
@@ -668,7 +642,7 @@ fn start_with_lead_in(beats: Int, opening: Str) -> HostProcess {
 
 test "a lead-in is counted in two last columns, and in the notice" with scenarios {
   in_lab(() => {
-    write_with_extra_taps([1180])
+    write_rows(steady_with("1180"))
     process = start_with_lead_in(2, "0 open, 0 decided")
     expect export_now(process).0[0] == "3 3 -20.000 program"
     expect unwrapped(process).contains("2 lead-in beats, 2 lead-in taps.")
@@ -683,18 +657,18 @@ test "a lead-in is counted in two last columns, and in the notice" with scenario
 test "a tap that's halfway past the lead-in's last beat is in it" with scenarios {
   in_lab(() => {
     (tap, counts) = each(
-      (1250, "5 pairs, 3 lead_in_beats, 4 lead_in_taps"),
-      (1251, "5 pairs, 1 stray_taps, 3 lead_in_beats, 3 lead_in_taps"),
+      ("1250", "5 pairs, 3 lead_in_beats, 4 lead_in_taps"),
+      ("1251", "5 pairs, 1 stray_taps, 3 lead_in_beats, 3 lead_in_taps"),
     )
 
-    write_with_extra_taps([tap])
+    write_rows(steady_with(tap))
     expect export_now(start_with_lead_in(3, "0 open")).1 == counts
   })
 }
 
 test "a question goes while the lead-in covers it, and comes back without one" with scenarios {
   in_lab(() => {
-    write_rows(short_trial(marked_label))
+    write_rows(one_question())
     first = start_with_lead_in(2, "1 open")
     press(first, "", "Question 1: beat 3 of")
     quit(first)
@@ -711,7 +685,7 @@ test "a question goes while the lead-in covers it, and comes back without one" w
 test "a long question starts after the lead-in, and its answer outlasts a longer one"
     with scenarios {
   in_lab(() => {
-    write_rows(metronome_rows(20, List.filled_by(20, beat => beat * 500 + 200)))
+    write_rows(always_late())
     first = start_with_lead_in(4, "1 open")
     press(first, "", "Question 1: beats 5 to 20")
     press(first, "a", "0 open, 1 decided")
@@ -728,7 +702,7 @@ test "a long question starts after the lead-in, and its answer outlasts a longer
 
 test "the lead-in can't be corrected, reopened, undone or found" with scenarios {
   in_lab(() => {
-    write_with_extra_taps([1180])
+    write_rows(steady_with("1180"))
     process = start_with_lead_in(3, "0 open")
     for (keys, expected) in [
       ("t", "Beat 1 of 8: lead-in"),
@@ -753,7 +727,7 @@ test "the lead-in can't be corrected, reopened, undone or found" with scenarios 
 
 test "a skip outlasts its session's lead-in, and a lead-in of 0 adds no columns" with scenarios {
   in_lab(() => {
-    write_with_extra_taps([1180])
+    write_rows(steady_with("1180"))
     first = start_with_lead_in(2, "0 open")
     press(first, "t{right.repeat(5)}s", "Beat 6 of 8: skipped, decided")
     expect export_now(first).1
@@ -770,7 +744,7 @@ test "a skip outlasts its session's lead-in, and a lead-in of 0 adds no columns"
 
 test "a lead-in may cover a whole trial, even one with no taps" with scenarios {
   in_lab(() => {
-    write_rows(short_trial("ann,1,drug") + metronome_rows(5, [], "bo,2,placebo"))
+    write_rows(one_question("ann,1,drug") + untapped("bo,2,placebo"))
     expect export_now(start_with_lead_in(1000, "0 open")).0 == []
     counts = read_file("out/left-out.csv") else panic("it was exported")
     expect counts.lines()[1..]
@@ -787,10 +761,7 @@ test "a bad lead-in is a usage error, and the folder isn't made" with scenarios 
 }
 
 fn export_unasked(beats: Str, taps: Str) -> (List<Text>, Text) {
-  write_rows(
-    beats.words().map(beat => "{marked_label},beat,{beat}")
-      + taps.words().map(tap => "{marked_label},tap,{tap}")
-  )
+  write_rows(trial_rows(beats, taps))
   process = start_review()
   press(process, "", "0 open")
   export_now(process)
@@ -823,7 +794,7 @@ test "a tap that's near the beat after a last pause is paired" with scenarios {
 
 // Two trials with a question each. The second is trial 1 on the screen.
 fn write_two_trials() {
-  write_rows(short_trial("ann,1,drug") + short_trial(marked_label, "2001"))
+  write_rows(one_question("ann,1,drug") + one_question(last_tap: "2001"))
 }
 
 // The lock goes with the folder, so another review can then start under the old name.
@@ -999,7 +970,7 @@ test "a review goes on if its decisions are missing, or only spelled another way
 
 test "a folder in the place of the decisions stops a save, but not an export" with scenarios {
   in_lab(() => {
-    process = start_with_extra_taps([])
+    process = start_with_extra_taps("")
     write_file("out/decisions.json/inside", "")
     press(process, "ts", "couldn't be saved")
     expect export_now(process).1 == "8 pairs"
@@ -1015,8 +986,8 @@ fn skip_and_answer() -> HostProcess {
 }
 
 fn remove_or_mend_trial_1(is_removed: Bool) {
-  mended: List<Text> = if is_removed { [] } else { short_trial(marked_label, "2002") }
-  write_rows(short_trial("ann,1,drug") + mended)
+  mended: List<Text> = if is_removed { [] } else { one_question(last_tap: "2002") }
+  write_rows(one_question("ann,1,drug") + mended)
 }
 
 test "a trial with no decision left can be removed, or have its times changed" with scenarios {
@@ -1047,7 +1018,7 @@ test "a trial whose skip stands can't be removed, or have its times changed" wit
 
 test "the export's notice counts an answer's pairs that are now in the lead-in" with scenarios {
   in_lab(() => {
-    write_rows(metronome_rows(20, List.filled_by(20, beat => beat * 500 + 200)))
+    write_rows(always_late())
     first = start_review()
     press(first, "a", "1 decided")
     quit(first)
@@ -1067,7 +1038,7 @@ test "the export's notice counts an answer's pairs that are now in the lead-in" 
 
 test "the export's notice counts a pair that has only its tap in the lead-in" with scenarios {
   in_lab(() => {
-    first = start_with_extra_taps([1180])
+    first = start_with_extra_taps("1180")
     press(first, "t{right.repeat(3)}{up}{enter}", "Paired beat 4 with tap 4.")
     quit(first)
 
@@ -1096,7 +1067,7 @@ const restricted_modes: List<Text> = ["decisions.json 644", "errors.csv 640", "l
 
 test "each table keeps its permissions in the next export" with scenarios {
   in_lab(() => {
-    write_rows(short_trial(marked_label))
+    write_rows(one_question())
     before = exported_rows("1 open", "a")
     restrict_tables()
     expect exported_rows("0 open", "") == before

@@ -1,6 +1,7 @@
 import random
 import ./app { App, Choice }
 import ./cursor { Cursor, Tool }
+import ./rows { lab_file, trial_rows }
 import ./samples { erratic, in_micros, to_metronome, tuples }
 import ./study { Study }
 
@@ -124,14 +125,14 @@ const close_times = ["2000", "2000.001", "2000.00050000000000000001"]
 
 // The rows of a trial with one question. Its last beat and its last two taps are the closing times.
 fn closing_with(participant: Str, closing: [Str]) -> List<Text> {
-  beats = "0 500 1000 1500 {closing[0]}".words().map(time => "{participant},1,x,beat,{time}")
-  beats + "0 500 925 1085 1500 {closing[1]} {closing[2]}".words()
-    .map(time => "{participant},1,x,tap,{time}")
+  trial_rows(
+    "0 500 1000 1500 {closing[0]}",
+    "0 500 925 1085 1500 {closing[1]} {closing[2]}",
+    "{participant},1,x",
+  )
 }
 
-fn study_of(rows: [Text]) -> Study {
-  Study.read("participant,trial,condition,event,time_ms\n{rows.join("\n")}")
-}
+fn study_of(all: [Text]) -> Study { Study.read(lab_file(all)) }
 
 test "however alike two trials are, a decision never moves from one to the other" {
   closing = List.filled_by(6, _ => close_times[each(0..3)])
