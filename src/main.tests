@@ -44,15 +44,51 @@ fn quit(process: HostProcess) {
   expect process.wait_for_exit(1s) == 0
 }
 
+// The text of the two tables.
+data Exported { errors: Text, left_out: Text }
+
+fn export_now(process: HostProcess) -> Exported {
+  press(process, "e", "Wrote")
+  Exported {
+    errors: read_file("out/errors.csv") else panic("it was exported"),
+    left_out: read_file("out/left-out.csv") else panic("it was exported"),
+  }
+}
+
+// Runs a whole session, which opens as expected, and exports after these keys.
+fn review_and_export(opening: Str, keys: Str = "") -> Exported {
+  process = start_review()
+  press(process, "", opening)
+  process.type_text(keys)
+  exported = export_now(process)
+  quit(process)
+  exported
+}
+
+// Both tables' rows, without their headers.
+fn Exported.rows(self) -> List<Text> {
+  (@errors.lines()[1..] + @left_out.lines()[1..]).map(row => "{row}")
+}
+
+// Each pair is "beat tap error_ms paired_by".
+fn Exported.pairs(self) -> List<Text> {
+  csv.rows(@errors, ',')[1..].map(row => "{row[3]} {row[4]} {row[7]} {row[8]}")
+}
+
+// The first trial's counts that aren't zero, such as "8 pairs, 1 stray_taps".
+fn Exported.counts(self) -> Text {
+  cells = csv.rows(@left_out, ',')
+  named = List.filled_by(cells[0].size, at => "{cells[1][at]} {cells[0][at]}")
+  named[5..].filter(count => not count.starts_with("0")).join(", ")
+}
+
 test "the export has each error, with its times as written, and counts the rest" with scenarios {
   in_lab(() => {
     process = start_review()
-    press(
-      process,
-      "bxe",
-      "Kept 7 timing errors. Left out 1 skipped beat, 1 excluded beat, 1 bounce",
-    )
-    expect read_file("out/errors.csv") == """
+    process.type_text("bx")
+    exported = export_now(process)
+    press(process, "", "Kept 7 timing errors. Left out 1 skipped beat, 1 excluded beat, 1 bounce")
+    expect exported.errors == """
       participant,trial,condition,beat,tap,beat_ms,tap_ms,error_ms,paired_by
       ann,1,drug,1,1,0,-10.2500,-10.250,program
       ann,1,drug,2,3,500,500,0.000,program
@@ -63,8 +99,7 @@ test "the export has each error, with its times as written, and counts the rest"
       ann,1,drug,9,12,4000,4000,0.000,program
 
       """
-    counts = read_file("out/left-out.csv") else panic("it was exported")
-    expect counts.lines() == [
+    expect exported.left_out.lines() == [
       "participant,trial,condition,beats,taps,pairs,skipped_beats,excluded_beats,bounces,stray_taps,excluded_taps,excluded_stretches",
       "ann,1,drug,9,12,7,1,1,1,2,2,1",
     ]
@@ -264,23 +299,11 @@ test "a copy that's added ahead of a decided trial doesn't take its decision" wi
   })
 }
 
-// Runs a session that opens as expected, and exports after these keys. Returns both tables' rows.
-fn exported_rows(opening: Str, keys: Str) -> List<Text> {
-  process = start_review()
-  press(process, "", opening)
-  press(process, "{keys}e", "Wrote")
-  quit(process)
-  ["errors", "left-out"].flat_map(name => {
-    table = read_file("out/{name}.csv") else panic("it was exported")
-    table.lines()[1..].map(row => "{row}")
-  })
-}
-
 test "trials a microsecond apart keep their decisions when the rows are reversed" with scenarios {
   in_lab(() => {
     both = one_question("ann,1,drug") + one_question("bo,2,placebo", "2000.001")
     write_rows(both)
-    before = exported_rows("2 open", "bx")
+    before = review_and_export("2 open", "bx").rows()
     expect [("ann,1,drug", "bo,2,placebo"), ("bo,2,placebo", "ann,1,drug")].any(
       ((chosen, excluded)) => {
         before.has("{chosen},3,4,1000,1085,85.000,researcher")
@@ -290,14 +313,14 @@ test "trials a microsecond apart keep their decisions when the rows are reversed
     )
 
     write_rows(both.reversed())
-    expect exported_rows("0 open, 2 decided", "").sorted() == before.sorted()
+    expect review_and_export("0 open, 2 decided").rows().sorted() == before.sorted()
   })
 }
 
 test "trials with no taps aren't copies" with scenarios {
   in_lab(() => {
     write_rows(untapped("ann,1,drug") + untapped("bo,2,placebo") + one_question("cy,3,quiet"))
-    exported = exported_rows("1 open", "b")
+    exported = review_and_export("1 open", "b").rows()
     expect exported.has("ann,1,drug,5,0,0,5,0,0,0,0,0")
       and exported.has("bo,2,placebo,5,0,0,5,0,0,0,0,0")
   })
@@ -311,21 +334,21 @@ test "trials that a float can't tell apart keep their decisions when the rows ar
   in_lab(() => {
     both = one_question("ann,1,drug") + one_question("bo,2,placebo", just_over_a_tie)
     write_rows(both)
-    before = exported_rows("2 open", "bx")
+    before = review_and_export("2 open", "bx").rows()
     write_rows(both.reversed())
-    expect exported_rows("0 open, 2 decided", "").sorted() == before.sorted()
+    expect review_and_export("0 open, 2 decided").rows().sorted() == before.sorted()
   })
 }
 
 test "a saved decision that would fit two trials is given to neither" with scenarios {
   in_lab(() => {
     write_rows(one_question("ann,1,drug"))
-    before = exported_rows("1 open", "b")
+    before = review_and_export("1 open", "b").rows()
     write_rows(one_question("bo,2,placebo", just_over_a_tie) + one_question("ann,1,drug"))
     expect run_command("taps.csv out")
       == refusal("a trial that has decisions is missing from the recordings, or its times differ")
     write_rows(one_question("ann,1,drug"))
-    expect exported_rows("0 open, 1 decided", "") == before
+    expect review_and_export("0 open, 1 decided").rows() == before
   })
 }
 
@@ -459,20 +482,6 @@ fn start_with_extra_taps(extra: Str) -> HostProcess {
   process
 }
 
-// Exports one trial. Each pair is "beat tap error_ms paired_by", and counts of zero are left out.
-fn export_now(process: HostProcess) -> (List<Text>, Text) {
-  press(process, "e", "Wrote")
-  [errors, counts] = ["errors", "left-out"].map(name => {
-    csv.rows(read_file("out/{name}.csv") else panic("it was exported"), ',')
-  }) else panic("there are two")
-
-  named = List.filled_by(counts[0].size, at => "{counts[1][at]} {counts[0][at]}")
-  (
-    errors[1..].map(row => "{row[3]} {row[4]} {row[7]} {row[8]}"),
-    named[5..].filter(count => not count.starts_with("0")).join(", "),
-  )
-}
-
 test "a pair made by hand is the researcher's, and outlasts a kill or a power cut" with scenarios {
   in_lab(() => {
     var process = start_with_extra_taps("1180")
@@ -486,9 +495,10 @@ test "a pair made by hand is the researcher's, and outlasts a kill or a power cu
       process = start_review()
     }
 
-    (pairs, counts) = export_now(process)
-    expect pairs[2] == "3 4 180.000 researcher" and counts == "8 pairs, 1 stray_taps"
-    expect pairs.count(pair => pair.ends_with(" -20.000 program")) == 7
+    exported = export_now(process)
+    expect exported.pairs()[2] == "3 4 180.000 researcher"
+    expect exported.counts() == "8 pairs, 1 stray_taps"
+    expect exported.pairs().count(pair => pair.ends_with(" -20.000 program")) == 7
   })
 }
 
@@ -496,11 +506,11 @@ test "a skipped beat's tap becomes a stray, and f passes over it" with scenarios
   in_lab(() => {
     process = start_with_extra_taps("1180")
     press(process, "t{right.repeat(5)}s", "Beat 6 of 8: skipped, decided")
-    expect export_now(process).1 == "7 pairs, 1 skipped_beats, 2 stray_taps"
+    expect export_now(process).counts() == "7 pairs, 1 skipped_beats, 2 stray_taps"
     press(process, "{left}{left}f", "Beat 3 of")
     press(process, "r", "There's no decision on this beat")
     press(process, "u", "Beat 6 of")
-    expect export_now(process).1 == "8 pairs, 1 stray_taps"
+    expect export_now(process).counts() == "8 pairs, 1 stray_taps"
   })
 }
 
@@ -509,7 +519,7 @@ test "a marked range is excluded with its taps, and can't then be corrected" wit
     process = start_with_extra_taps("1180")
     press(process, "t{right.repeat(3)}m{left}{left}x", "Beat 2 of 8: excluded, decided")
     press(process, right + each(enter, "s", "x"), "beat 3 is already decided")
-    expect export_now(process).1
+    expect export_now(process).counts()
       == "5 pairs, 3 excluded_beats, 4 excluded_taps, 1 excluded_stretches"
   })
 }
@@ -519,7 +529,7 @@ test "a tap that's halfway between two beats is excluded with the earlier" with 
     (beat, taps) = each((3, 2), (4, 1))
     process = start_with_extra_taps("1250")
     press(process, "t{right.repeat(beat - 1)}x", "Excluded beat {beat}.")
-    expect export_now(process).1.contains(", {taps} excluded_taps")
+    expect export_now(process).counts().contains(", {taps} excluded_taps")
   })
 }
 
@@ -533,9 +543,9 @@ test "a correction that takes a decided tap, or crosses it, is refused" with sce
     press(process, "x", "tap 5 is already taken")
     expect read_file("out/decisions.json") == decisions
 
-    (pairs, counts) = export_now(process)
-    expect pairs[2..4] == ["3 5 300.000 researcher", "4 6 -20.000 program"]
-    expect counts == "8 pairs, 2 stray_taps"
+    exported = export_now(process)
+    expect exported.pairs()[2..4] == ["3 5 300.000 researcher", "4 6 -20.000 program"]
+    expect exported.counts() == "8 pairs, 2 stray_taps"
   })
 }
 
@@ -578,7 +588,7 @@ test "an answer in an old folder can be reopened, and corrected" with scenarios 
     press(process, "", "Beat 3 of 5: tap 3, -75 ms, in doubt")
     press(process, "e", "decide every stretch first")
     press(process, down + enter, "0 open, 1 decided")
-    expect export_now(process).0[2] == "3 4 85.000 researcher"
+    expect export_now(process).pairs()[2] == "3 4 85.000 researcher"
   })
 }
 
@@ -592,9 +602,9 @@ test "excluding part of a long stretch splits its question" with scenarios {
     press(process, "a", "Question 1: beats 13 to 20")
     press(process, "a", "0 open, 3 decided")
 
-    (pairs, counts) = export_now(process)
-    expect pairs.all(pair => pair.ends_with(" 200.000 researcher"))
-    expect counts == "16 pairs, 4 excluded_beats, 4 excluded_taps, 1 excluded_stretches"
+    exported = export_now(process)
+    expect exported.pairs().all(pair => pair.ends_with(" 200.000 researcher"))
+    expect exported.counts() == "16 pairs, 4 excluded_beats, 4 excluded_taps, 1 excluded_stretches"
     press(process, "t{right.repeat(4)}r", "1 open, 2 decided")
     press(process, "t", "Question 1: beats 1 to 8")
   })
@@ -644,10 +654,10 @@ test "a lead-in is counted in two last columns, and in the notice" with scenario
   in_lab(() => {
     write_rows(steady_with("1180"))
     process = start_with_lead_in(2, "0 open, 0 decided")
-    expect export_now(process).0[0] == "3 3 -20.000 program"
+    exported = export_now(process)
+    expect exported.pairs()[0] == "3 3 -20.000 program"
     expect unwrapped(process).contains("2 lead-in beats, 2 lead-in taps.")
-    counts = read_file("out/left-out.csv") else panic("it was exported")
-    expect counts.lines() == [
+    expect exported.left_out.lines() == [
       "participant,trial,condition,beats,taps,pairs,skipped_beats,excluded_beats,bounces,stray_taps,excluded_taps,excluded_stretches,lead_in_beats,lead_in_taps",
       "{marked_label},8,9,6,0,0,0,1,0,0,2,2",
     ]
@@ -662,7 +672,7 @@ test "a tap that's halfway past the lead-in's last beat is in it" with scenarios
     )
 
     write_rows(steady_with(tap))
-    expect export_now(start_with_lead_in(3, "0 open")).1 == counts
+    expect export_now(start_with_lead_in(3, "0 open")).counts() == counts
   })
 }
 
@@ -674,9 +684,9 @@ test "a question goes while the lead-in covers it, and comes back without one" w
     quit(first)
 
     second = start_with_lead_in(3, "0 open, 0 decided")
-    (pairs, counts) = export_now(second)
-    expect pairs == ["4 5 0.000 program", "5 6 0.000 program"]
-    expect counts == "2 pairs, 3 lead_in_beats, 4 lead_in_taps"
+    exported = export_now(second)
+    expect exported.pairs() == ["4 5 0.000 program", "5 6 0.000 program"]
+    expect exported.counts() == "2 pairs, 3 lead_in_beats, 4 lead_in_taps"
     quit(second)
     press(start_review(), "", "Question 1: beat 3 of")
   })
@@ -689,13 +699,13 @@ test "a long question starts after the lead-in, and its answer outlasts a longer
     first = start_with_lead_in(4, "1 open")
     press(first, "", "Question 1: beats 5 to 20")
     press(first, "a", "0 open, 1 decided")
-    (pairs, counts) = export_now(first)
-    expect pairs.all(pair => pair.ends_with(" 200.000 researcher"))
-    expect counts == "16 pairs, 4 lead_in_beats, 4 lead_in_taps"
+    exported = export_now(first)
+    expect exported.pairs().all(pair => pair.ends_with(" 200.000 researcher"))
+    expect exported.counts() == "16 pairs, 4 lead_in_beats, 4 lead_in_taps"
     quit(first)
 
     decisions = read_file("out/decisions.json") else panic("it was saved")
-    expect export_now(start_with_lead_in(each(6, 1000), "0 open, 1 decided")) == (pairs, counts)
+    expect export_now(start_with_lead_in(each(6, 1000), "0 open, 1 decided")) == exported
     expect read_file("out/decisions.json") == decisions
   })
 }
@@ -730,14 +740,14 @@ test "a skip outlasts its session's lead-in, and a lead-in of 0 adds no columns"
     write_rows(steady_with("1180"))
     first = start_with_lead_in(2, "0 open")
     press(first, "t{right.repeat(5)}s", "Beat 6 of 8: skipped, decided")
-    expect export_now(first).1
+    expect export_now(first).counts()
       == "5 pairs, 1 skipped_beats, 2 stray_taps, 2 lead_in_beats, 2 lead_in_taps"
     quit(first)
 
     second = start_with_lead_in(0, "1 decided")
-    expect export_now(second).1 == "7 pairs, 1 skipped_beats, 2 stray_taps"
-    counts = read_file("out/left-out.csv") else panic("it was exported")
-    expect counts.ends_with(",excluded_stretches\n{marked_label},8,9,7,1,0,0,2,0,0\n")
+    exported = export_now(second)
+    expect exported.counts() == "7 pairs, 1 skipped_beats, 2 stray_taps"
+    expect exported.left_out.ends_with(",excluded_stretches\n{marked_label},8,9,7,1,0,0,2,0,0\n")
     expect not screen(second).contains("lead-in")
   })
 }
@@ -745,9 +755,9 @@ test "a skip outlasts its session's lead-in, and a lead-in of 0 adds no columns"
 test "a lead-in may cover a whole trial, even one with no taps" with scenarios {
   in_lab(() => {
     write_rows(one_question("ann,1,drug") + untapped("bo,2,placebo"))
-    expect export_now(start_with_lead_in(1000, "0 open")).0 == []
-    counts = read_file("out/left-out.csv") else panic("it was exported")
-    expect counts.lines()[1..]
+    exported = export_now(start_with_lead_in(1000, "0 open"))
+    expect exported.pairs() == []
+    expect exported.left_out.lines()[1..]
       == ["ann,1,drug,5,6,0,0,0,0,0,0,0,5,6", "bo,2,placebo,5,0,0,0,0,0,0,0,0,5,0"]
   })
 }
@@ -758,13 +768,6 @@ test "a bad lead-in is a usage error, and the folder isn't made" with scenarios 
     expect ended.exit_code == 2 and ended.stderr.lines()[0].contains("--lead-in")
     expect not main_host().edit_disk((edit disk) => disk.is_folder("out"))
   })
-}
-
-fn export_unasked(beats: Str, taps: Str) -> (List<Text>, Text) {
-  write_rows(trial_rows(beats, taps))
-  process = start_review()
-  press(process, "", "0 open")
-  export_now(process)
 }
 
 test "a tap that's deep in a pause is a stray, wherever the pause lies" with scenarios {
@@ -781,14 +784,16 @@ test "a tap that's deep in a pause is a stray, wherever the pause lies" with sce
       ),
     )
 
-    expect export_unasked(beats, taps).1 == counts
+    write_rows(trial_rows(beats, taps))
+    expect review_and_export("0 open").counts() == counts
   })
 }
 
 test "a tap that's near the beat after a last pause is paired" with scenarios {
   in_lab(() => {
-    (pairs, counts) = export_unasked("0 500 1000 11000", "0 500 1000 10950")
-    expect counts == "4 pairs" and pairs[3] == "4 4 -50.000 program"
+    write_rows(trial_rows("0 500 1000 11000", "0 500 1000 10950"))
+    exported = review_and_export("0 open")
+    expect exported.counts() == "4 pairs" and exported.pairs()[3] == "4 4 -50.000 program"
   })
 }
 
@@ -973,7 +978,7 @@ test "a folder in the place of the decisions stops a save, but not an export" wi
     process = start_with_extra_taps("")
     write_file("out/decisions.json/inside", "")
     press(process, "ts", "couldn't be saved")
-    expect export_now(process).1 == "8 pairs"
+    expect export_now(process).counts() == "8 pairs"
   })
 }
 
@@ -1026,7 +1031,7 @@ test "the export's notice counts an answer's pairs that are now in the lead-in" 
     second = start_with_lead_in(4, "0 open, 1 decided")
     second.resize(80, 22)
     press(second, each("", "t"), "1 decided")
-    expect export_now(second).1 == "20 pairs"
+    expect export_now(second).counts() == "20 pairs"
     expect unwrapped(second).contains(
       "Wrote errors.csv and left-out.csv. Kept 20 timing errors. Left out 0 skipped beats, "
         + "0 excluded beats, 0 bounces, 0 stray taps, 0 excluded taps, 0 lead-in beats, "
@@ -1043,7 +1048,7 @@ test "the export's notice counts a pair that has only its tap in the lead-in" wi
     quit(first)
 
     second = start_with_lead_in(3, "0 open, 1 decided")
-    expect export_now(second).0.size == 5
+    expect export_now(second).pairs().size == 5
     expect unwrapped(second).contains("1 kept pair uses the lead-in, and r reopens its decision.")
   })
 }
@@ -1068,9 +1073,9 @@ const restricted_modes: List<Text> = ["decisions.json 644", "errors.csv 640", "l
 test "each table keeps its permissions in the next export" with scenarios {
   in_lab(() => {
     write_rows(one_question())
-    before = exported_rows("1 open", "a")
+    before = review_and_export("1 open", "a").rows()
     restrict_tables()
-    expect exported_rows("0 open", "") == before
+    expect review_and_export("0 open").rows() == before
     expect modes_in_folder() == restricted_modes
   })
 }
@@ -1087,7 +1092,7 @@ fn check_disturbed_export(disturb: fn(HostProcess)) {
     expect (counts == old_counts) == (read_file("out/errors.csv") == old_errors)
   }
 
-  expect exported_rows("0 open", "").last() == "ann,1,drug,9,12,7,1,1,1,2,2,1"
+  expect review_and_export("0 open").rows().last() == "ann,1,drug,9,12,7,1,1,1,2,2,1"
 }
 
 test "whichever call of an export fails, the tables agree and stay private" with scenarios {
