@@ -6,6 +6,7 @@ import server/scenarios {
   CommandResult, HostProcess, becomes_true, main_host, power_loss, read_file, read_file_bytes,
   run_command, set_disk_fault, start_command, write_file,
 }
+import ./disk_faults { changes_to_disk, for_each_failing_call }
 import ./keyboard { down, enter, left, right, up }
 import ./rows {
   always_late, lab_file, marked_label, one_question, steady_with, trial_rows, two_questions,
@@ -455,23 +456,17 @@ test "no refusal of the folder or the terminal shows a label" with scenarios {
 test "whichever call to the disk fails, no label is shown" with scenarios {
   in_lab(() => {
     write_rows(one_question())
-    var passing_calls = 0
-    loop {
-      main_host().edit_disk((edit disk) => { disk.failing_calls = [passing_calls] })
-      process = start_command("taps.csv out{passing_calls}", has_terminal: true)
+    for_each_failing_call((edit fault) => fault.during(() => {
+      process = start_review()
       for key in "aetsruq".chars {
         if process.wait_for_exit(1s) is none { process.type_text("{key}") }
       }
 
       expect process.wait_for_exit(1s) is some(0 | 1)
       expect_blind(process)
+    }))
 
-      // Once a session ends before its fault, each of its calls has been tried.
-      if main_host().edit_disk((edit disk) => disk.failing_calls.size > 0) { break }
-      passing_calls += 1
-    }
-
-    expect passing_calls > 0 and read_file("out{passing_calls}/left-out.csv") is not none
+    expect read_file("out/left-out.csv") is not none
   })
 }
 
@@ -861,8 +856,6 @@ fn two_reviews() -> List<HostProcess> {
   [first, second]
 }
 
-fn changes_to_disk() -> Int { main_host().edit_disk((edit disk) => disk.changes_tried) }
-
 // Each starts from the questions.
 table Command | keys: Str {
   choose      | "a"
@@ -919,31 +912,21 @@ test "of two reviews that answer at once, just one is accepted, and it's saved" 
 
 test "whichever calls of a save fail, the next try is accepted and lasts" with scenarios {
   in_lab(() => {
-    (key, is_repeated) = (each("a", "x"), each(false, true))
-    var passing_calls = 0
-    loop {
-      command = "taps.csv out{passing_calls}"
-      process = start_command(command, has_terminal: true)
+    (key, calls_in_a_row) = (each("a", "x"), each(1, 6))
+    for_each_failing_call(calls_in_a_row, (edit fault) => {
+      process = start_review()
       press(process, "a", "1 decided")
-      faults: List<Int> = if is_repeated { [passing_calls, 0, 0, 0, 0, 0] } else { [passing_calls] }
-      main_host().edit_disk((edit disk) => { disk.failing_calls = faults })
-      process.type_text("a")
-      scenarios.wait(1s)
-      unmet = main_host().edit_disk((edit disk) => replace(edit disk.failing_calls, []))
-      if unmet.size == faults.size { break }
+      fault.during(() => {
+        process.type_text("a")
+        scenarios.wait(1s)
+      })
 
-      press(
-        process,
-        if screen(process).contains("couldn't be saved") { key } else { "" },
-        "2 decided",
-      )
-      accepted = read_file("out{passing_calls}/decisions.json")
+      was_refused = screen(process).contains("couldn't be saved")
+      press(process, if was_refused { key } else { "" }, "2 decided")
+      accepted = read_file("out/decisions.json")
       power_loss()
-      expect read_file("out{passing_calls}/decisions.json") == accepted
-      passing_calls += 1
-    }
-
-    expect passing_calls > 0
+      expect read_file("out/decisions.json") == accepted
+    })
   })
 }
 
@@ -1097,31 +1080,33 @@ fn check_disturbed_export(disturb: fn(HostProcess)) {
 
 test "whichever call of an export fails, the tables agree and stay private" with scenarios {
   set_time_limit(120s)
-  in_lab(() => {
-    check_disturbed_export(process => {
-      passing_calls = each(0..=120)
-      main_host().edit_disk((edit disk) => { disk.failing_calls = [passing_calls] })
+  in_lab(() => for_each_failing_call((edit fault) => {
+    check_disturbed_export(process => fault.during(() => {
       process.type_text("e")
       quit(process)
-      unmet = main_host().edit_disk((edit disk) => replace(edit disk.failing_calls, []))
-      if passing_calls == 120 { expect unmet.size == 1 }  // So no call was left out.
-    })
+    }))
 
     // If the disk fails just as `io.save` copies a file's permissions, it lets only the owner in.
     expect modes_in_folder()
       is ["decisions.json 644", "errors.csv 640" | "errors.csv 600", "left-out.csv 600"]
-  })
+  }))
 }
+
+// An export makes fewer changes to the disk than this, as the test below checks.
+const export_change_limit = 40
 
 test "wherever a power cut stops an export, the tables agree and keep their permissions"
     with scenarios {
   in_lab(() => {
     check_disturbed_export(process => {
-      (passing_changes, before) = (each(0..=40), changes_to_disk())
+      (passing_changes, before) = (each(0..=export_change_limit), changes_to_disk())
       main_host().edit_disk((edit disk) => { disk.power_loss_after = passing_changes })
       process.type_text("e")
       scenarios.wait(1s)
-      if passing_changes == 40 { expect changes_to_disk() - before < 40 }
+      if passing_changes == export_change_limit {
+        expect changes_to_disk() - before < export_change_limit
+      }
+
       power_loss()
     })
 
