@@ -1,86 +1,25 @@
 // These tests run the real main on a simulated machine.
-import csv
 import file_details
-import extra/tui
 import server/scenarios {
-  CommandResult, HostProcess, becomes_true, main_host, power_loss, read_file, read_file_bytes,
-  run_command, set_disk_fault, start_command, write_file,
+  HostProcess, becomes_true, main_host, power_loss, read_file, read_file_bytes, run_command,
+  set_disk_fault, start_command, write_file,
 }
-import ./disk_faults { changes_to_disk, for_each_failing_call }
 import ./keyboard { down, enter, left, right, up }
 import ./rows {
   always_late, lab_file, marked_label, one_question, steady_with, trial_rows, two_questions,
   untapped,
 }
+import ./end_to_end/disk_faults { changes_to_disk, for_each_failing_call }
+import ./end_to_end/lab {
+  copy_refusal, expect_blind, export_now, press, quit, refusal, review_and_export, screen,
+  start_review, start_with_extra_taps, start_with_lead_in, unwrapped, write_rows, write_two_trials,
+}
 
 // What taps.csv holds until a test writes its own rows.
-fn first_recordings() -> Text { lab_file(two_questions("ann,1,drug")) }
+pub fn first_recordings() -> Text { lab_file(two_questions("ann,1,drug")) }
 
-fn in_lab(scene: fn()) {
+pub fn in_lab(scene: fn()) {
   scenarios.run(main, autostart: false, files: [("taps.csv", first_recordings())], scene)
-}
-
-fn start_review() -> HostProcess { start_command("taps.csv out", has_terminal: true) }
-
-fn screen(process: HostProcess) -> Text {
-  var pane = tui.Pane.new(80, 24, 0)
-  _ = pane.push(process.terminal_output().bytes)
-  pane.frame(0).text()
-}
-
-fn unwrapped(process: HostProcess) -> Text { screen(process).words().list().join(" ") }
-
-fn press(process: HostProcess, keys: Str, expected: Str) {
-  process.type_text(keys)
-  _ = becomes_true(5s, () => screen(process).contains(expected))
-  expect screen(process).contains(expected)
-}
-
-fn refusal(message: Str) -> CommandResult {
-  CommandResult { exit_code: 1, stderr: "whichbeat: {message}\n" }
-}
-
-fn quit(process: HostProcess) {
-  process.type_text("q")
-  expect process.wait_for_exit(1s) == 0
-}
-
-// The text of the two tables.
-data Exported { errors: Text, left_out: Text }
-
-fn export_now(process: HostProcess) -> Exported {
-  press(process, "e", "Wrote")
-  Exported {
-    errors: read_file("out/errors.csv") else panic("it was exported"),
-    left_out: read_file("out/left-out.csv") else panic("it was exported"),
-  }
-}
-
-// Runs a whole session, which opens as expected, and exports after these keys.
-fn review_and_export(opening: Str, keys: Str = "") -> Exported {
-  process = start_review()
-  press(process, "", opening)
-  process.type_text(keys)
-  exported = export_now(process)
-  quit(process)
-  exported
-}
-
-// Both tables' rows, without their headers.
-fn Exported.rows(self) -> List<Text> {
-  (@errors.lines()[1..] + @left_out.lines()[1..]).map(row => "{row}")
-}
-
-// Each pair is "beat tap error_ms paired_by".
-fn Exported.pairs(self) -> List<Text> {
-  csv.rows(@errors, ',')[1..].map(row => "{row[3]} {row[4]} {row[7]} {row[8]}")
-}
-
-// The first trial's counts that aren't zero, such as "8 pairs, 1 stray_taps".
-fn Exported.counts(self) -> Text {
-  cells = csv.rows(@left_out, ',')
-  named = List.filled_by(cells[0].size, at => "{cells[1][at]} {cells[0][at]}")
-  named[5..].filter(count => not count.starts_with("0")).join(", ")
 }
 
 test "the export has each error, with its times as written, and counts the rest" with scenarios {
@@ -246,14 +185,6 @@ test "it says why it can't start" with scenarios {
   })
 }
 
-fn write_rows(all: [Text]) { write_file("taps.csv", lab_file(all)) }
-
-fn copy_refusal(line: Int, original: Int) -> CommandResult {
-  refusal(
-    "line {line} of the recordings: the trial that starts here has the same times as the one that starts on line {original}"
-  )
-}
-
 test "a copied trial is refused before the folder is made" with scenarios {
   in_lab(() => {
     write_rows(one_question("ann,1,drug") + one_question("bo,2,placebo"))
@@ -351,12 +282,6 @@ test "a saved decision that would fit two trials is given to neither" with scena
     write_rows(one_question("ann,1,drug"))
     expect review_and_export("0 open, 1 decided").rows() == before
   })
-}
-
-// This looks at all that was ever written, and not just at what's on the screen now.
-fn expect_blind(process: HostProcess) {
-  output = process.terminal_output() + process.stdout() + process.stderr()
-  expect marked_label.split(',').filter(mark => output.contains(mark)) == []
 }
 
 test "an export that's blocked by a folder shows no label" with scenarios {
@@ -468,13 +393,6 @@ test "whichever call to the disk fails, no label is shown" with scenarios {
 
     expect read_file("out/left-out.csv") is not none
   })
-}
-
-fn start_with_extra_taps(extra: Str) -> HostProcess {
-  write_rows(steady_with(extra))
-  process = start_review()
-  press(process, "", "0 open, 0 decided")
-  process
 }
 
 test "a pair made by hand is the researcher's, and outlasts a kill or a power cut" with scenarios {
@@ -639,12 +557,6 @@ test "a correction or a reopening that can't be saved isn't accepted" with scena
   })
 }
 
-fn start_with_lead_in(beats: Int, opening: Str) -> HostProcess {
-  process = start_command("taps.csv out --lead-in {beats}", has_terminal: true)
-  press(process, "", opening)
-  process
-}
-
 test "a lead-in is counted in two last columns, and in the notice" with scenarios {
   in_lab(() => {
     write_rows(steady_with("1180"))
@@ -790,11 +702,6 @@ test "a tap that's near the beat after a last pause is paired" with scenarios {
     exported = review_and_export("0 open")
     expect exported.counts() == "4 pairs" and exported.pairs()[3] == "4 4 -50.000 program"
   })
-}
-
-// Two trials with a question each. The second is trial 1 on the screen.
-fn write_two_trials() {
-  write_rows(one_question("ann,1,drug") + one_question(last_tap: "2001"))
 }
 
 // The lock goes with the folder, so another review can then start under the old name.
