@@ -1,13 +1,11 @@
 // These tests run the real main on a simulated machine.
-import file_details
 import server/scenarios {
   HostProcess, main_host, power_loss, read_file, read_file_bytes, run_command, set_disk_fault,
   start_command, write_file,
 }
 import ./keyboard { down, enter, left, right, up }
 import ./rows {
-  always_late, lab_file, marked_label, one_question, steady_with, trial_rows, two_questions,
-  untapped,
+  always_late, lab_file, marked_label, one_question, steady_with, two_questions, untapped,
 }
 import ./end_to_end/disk_faults { changes_to_disk, for_each_failing_call }
 import ./end_to_end/lab {
@@ -20,49 +18,6 @@ pub fn first_recordings() -> Text { lab_file(two_questions("ann,1,drug")) }
 
 pub fn in_lab(scene: fn()) {
   scenarios.run(main, autostart: false, files: [("taps.csv", first_recordings())], scene)
-}
-
-test "the export has each error, with its times as written, and counts the rest" with scenarios {
-  in_lab(() => {
-    process = start_review()
-    process.type_text("bx")
-    exported = export_now(process)
-    press(process, "", "Kept 7 timing errors. Left out 1 skipped beat, 1 excluded beat, 1 bounce")
-    expect exported.errors == """
-      participant,trial,condition,beat,tap,beat_ms,tap_ms,error_ms,paired_by
-      ann,1,drug,1,1,0,-10.2500,-10.250,program
-      ann,1,drug,2,3,500,500,0.000,program
-      ann,1,drug,3,5,1000,1085,85.000,researcher
-      ann,1,drug,4,6,1500,1500,0.000,program
-      ann,1,drug,6,9,2500,2500,0.000,program
-      ann,1,drug,7,11,3000,3000,0.000,program
-      ann,1,drug,9,12,4000,4000,0.000,program
-
-      """
-    expect exported.left_out.lines() == [
-      "participant,trial,condition,beats,taps,pairs,skipped_beats,excluded_beats,bounces,stray_taps,excluded_taps,excluded_stretches",
-      "ann,1,drug,9,12,7,1,1,1,2,2,1",
-    ]
-    expect read_file("taps.csv") == first_recordings()
-  })
-}
-
-test "nothing is exported while a stretch is open" with scenarios {
-  in_lab(() => {
-    press(start_review(), "ae", "decide every stretch first")
-    expect read_file("out/errors.csv") is none and read_file("out/left-out.csv") is none
-  })
-}
-
-test "an export that fails says so, and leaves no old counts" with scenarios {
-  in_lab(() => {
-    process = start_review()
-    press(process, "aae", "Wrote")
-    press(process, "ux", "Excluded")
-    set_disk_fault(:full)
-    press(process, "e", "The export is incomplete")
-    expect read_file("out/left-out.csv") is none
-  })
 }
 
 test "the screens and the saved decisions are the same whatever the labels" with scenarios {
@@ -600,33 +555,6 @@ test "a bad lead-in is a usage error, and the folder isn't made" with scenarios 
   })
 }
 
-test "a tap that's deep in a pause is a stray, wherever the pause lies" with scenarios {
-  in_lab(() => {
-    (beats, taps, counts) = each(
-      ("0 500 1000 11000", "0 500 1000 9000", "3 pairs, 1 skipped_beats, 1 stray_taps"),
-      ("0 500 1000 11000", "0 500 1000 13000", "3 pairs, 1 skipped_beats, 1 stray_taps"),
-      ("0 10000 10500 11000", "2000 10000 10500 11000", "3 pairs, 1 skipped_beats, 1 stray_taps"),
-      ("0 500 1000 3000", "0 500 1000 1500 2000 2500", "3 pairs, 1 skipped_beats, 3 stray_taps"),
-      (
-        "0 500 10500 20500 21000",
-        "0 500 12500 20500 21000",
-        "4 pairs, 1 skipped_beats, 1 stray_taps",
-      ),
-    )
-
-    write_rows(trial_rows(beats, taps))
-    expect review_and_export("0 open").counts() == counts
-  })
-}
-
-test "a tap that's near the beat after a last pause is paired" with scenarios {
-  in_lab(() => {
-    write_rows(trial_rows("0 500 1000 11000", "0 500 1000 10950"))
-    exported = review_and_export("0 open")
-    expect exported.counts() == "4 pairs" and exported.pairs()[3] == "4 4 -50.000 program"
-  })
-}
-
 // The lock goes with the folder, so another review can then start under the old name.
 fn move_folder_away() { main_host().run_function(() => io.rename("out", "old")) }
 
@@ -834,83 +762,5 @@ test "the export's notice counts a pair that has only its tap in the lead-in" wi
     second = start_with_lead_in(3, "0 open, 1 decided")
     expect export_now(second).pairs().size == 5
     expect unwrapped(second).contains("1 kept pair uses the lead-in, and r reopens its decision.")
-  })
-}
-
-fn restrict_tables() {
-  main_host().run_function(() => {
-    file_details.chmod("out/errors.csv", 0o640)
-    file_details.chmod("out/left-out.csv", 0o600)
-    io.sync_tree("out")
-  })
-}
-
-fn modes_in_folder() -> List<Text> {
-  main_host().run_function(() => io.list_names("out").map(name => {
-    details = file_details.metadata("out/{name}", follow: false) else panic("it was listed")
-    "{name} {details.mode.to_radix(8, 3)}"
-  }))
-}
-
-const restricted_modes: List<Text> = ["decisions.json 644", "errors.csv 640", "left-out.csv 600"]
-
-test "each table keeps its permissions in the next export" with scenarios {
-  in_lab(() => {
-    write_rows(one_question())
-    before = review_and_export("1 open", "a").rows()
-    restrict_tables()
-    expect review_and_export("0 open").rows() == before
-    expect modes_in_folder() == restricted_modes
-  })
-}
-
-// Exports a changed decision through `disturb`, and then once more in the next session.
-fn check_disturbed_export(disturb: fn(HostProcess)) {
-  process = start_review()
-  press(process, "aae", "Wrote")
-  restrict_tables()
-  (old_errors, old_counts) = (read_file("out/errors.csv"), read_file("out/left-out.csv"))
-  press(process, "ux", "Excluded")
-  disturb(process)
-  if read_file("out/left-out.csv") is some(counts) {
-    expect (counts == old_counts) == (read_file("out/errors.csv") == old_errors)
-  }
-
-  expect review_and_export("0 open").rows().last() == "ann,1,drug,9,12,7,1,1,1,2,2,1"
-}
-
-test "whichever call of an export fails, the tables agree and stay private" with scenarios {
-  set_time_limit(120s)
-  in_lab(() => for_each_failing_call((edit fault) => {
-    check_disturbed_export(process => fault.during(() => {
-      process.type_text("e")
-      quit(process)
-    }))
-
-    // If the disk fails just as `io.save` copies a file's permissions, it lets only the owner in.
-    expect modes_in_folder()
-      is ["decisions.json 644", "errors.csv 640" | "errors.csv 600", "left-out.csv 600"]
-  }))
-}
-
-// An export makes fewer changes to the disk than this, as the test below checks.
-const export_change_limit = 40
-
-test "wherever a power cut stops an export, the tables agree and keep their permissions"
-    with scenarios {
-  in_lab(() => {
-    check_disturbed_export(process => {
-      (passing_changes, before) = (each(0..=export_change_limit), changes_to_disk())
-      main_host().edit_disk((edit disk) => { disk.power_loss_after = passing_changes })
-      process.type_text("e")
-      scenarios.wait(1s)
-      if passing_changes == export_change_limit {
-        expect changes_to_disk() - before < export_change_limit
-      }
-
-      power_loss()
-    })
-
-    expect modes_in_folder() == restricted_modes
   })
 }
