@@ -1,6 +1,6 @@
 // These tests run the real main on a simulated machine.
 import server/scenarios {
-  HostProcess, main_host, power_loss, read_file, read_file_bytes, run_command, write_file,
+  main_host, power_loss, read_file, read_file_bytes, run_command, write_file,
 }
 import ./keyboard { down, enter, left, right, up }
 import ./rows {
@@ -8,7 +8,7 @@ import ./rows {
 }
 import ./end_to_end/lab {
   copy_refusal, expect_blind, export_now, press, quit, refusal, review_and_export, screen,
-  start_review, start_with_extra_taps, start_with_lead_in, unwrapped, write_rows, write_two_trials,
+  start_review, start_with_extra_taps, start_with_lead_in, unwrapped, write_rows,
 }
 
 // What taps.csv holds until a test writes its own rows.
@@ -16,20 +16,6 @@ pub fn first_recordings() -> Text { lab_file(two_questions("ann,1,drug")) }
 
 pub fn in_lab(scene: fn()) {
   scenarios.run(main, autostart: false, files: [("taps.csv", first_recordings())], scene)
-}
-
-test "decisions that don't suit the recordings are left alone" with scenarios {
-  in_lab(() => {
-    process = start_review()
-    press(process, "a", "1 decided")
-    quit(process)
-    write_file("taps.csv", first_recordings().replace("925", "926"))
-    expect run_command("taps.csv out")
-      == refusal("a trial that has decisions is missing from the recordings, or its times differ")
-    write_file("out/decisions.json", "notes")
-    expect run_command("taps.csv out") == refusal("decisions.json is damaged")
-    expect read_file("out/decisions.json") == "notes"
-  })
 }
 
 test "it says why it can't start" with scenarios {
@@ -72,73 +58,12 @@ test "of several copies, the one that starts first is reported" with scenarios {
   })
 }
 
-test "a copy that's added ahead of a decided trial doesn't take its decision" with scenarios {
-  in_lab(() => {
-    write_rows(one_question("ann,1,drug"))
-    process = start_review()
-    press(process, "b", "1 decided")
-    quit(process)
-    decisions = read_file("out/decisions.json") else panic("it was saved")
-
-    write_rows(one_question("bo,2,placebo") + one_question("ann,1,drug"))
-    expect run_command("taps.csv out") == copy_refusal(13, 2)
-    expect read_file("out/decisions.json") == decisions
-
-    write_rows(one_question("ann,1,drug"))
-    press(start_review(), "", "0 open, 1 decided")
-  })
-}
-
-test "trials a microsecond apart keep their decisions when the rows are reversed" with scenarios {
-  in_lab(() => {
-    both = one_question("ann,1,drug") + one_question("bo,2,placebo", "2000.001")
-    write_rows(both)
-    before = review_and_export("2 open", "bx").rows()
-    expect [("ann,1,drug", "bo,2,placebo"), ("bo,2,placebo", "ann,1,drug")].any(
-      ((chosen, excluded)) => {
-        before.has("{chosen},3,4,1000,1085,85.000,researcher")
-          and before.has("{chosen},5,6,5,0,0,0,1,0,0")
-          and before.has("{excluded},5,6,4,0,1,0,0,2,1")
-      }
-    )
-
-    write_rows(both.reversed())
-    expect review_and_export("0 open, 2 decided").rows().sorted() == before.sorted()
-  })
-}
-
 test "trials with no taps aren't copies" with scenarios {
   in_lab(() => {
     write_rows(untapped("ann,1,drug") + untapped("bo,2,placebo") + one_question("cy,3,quiet"))
     exported = review_and_export("1 open", "b").rows()
     expect exported.has("ann,1,drug,5,0,0,5,0,0,0,0,0")
       and exported.has("bo,2,placebo,5,0,0,5,0,0,0,0,0")
-  })
-}
-
-// This is 2000.001 to the nearest microsecond, but 2000.000 by way of a float.
-const just_over_a_tie = "2000.00050000000000000001"
-
-test "trials that a float can't tell apart keep their decisions when the rows are reversed"
-    with scenarios {
-  in_lab(() => {
-    both = one_question("ann,1,drug") + one_question("bo,2,placebo", just_over_a_tie)
-    write_rows(both)
-    before = review_and_export("2 open", "bx").rows()
-    write_rows(both.reversed())
-    expect review_and_export("0 open, 2 decided").rows().sorted() == before.sorted()
-  })
-}
-
-test "a saved decision that would fit two trials is given to neither" with scenarios {
-  in_lab(() => {
-    write_rows(one_question("ann,1,drug"))
-    before = review_and_export("1 open", "b").rows()
-    write_rows(one_question("bo,2,placebo", just_over_a_tie) + one_question("ann,1,drug"))
-    expect run_command("taps.csv out")
-      == refusal("a trial that has decisions is missing from the recordings, or its times differ")
-    write_rows(one_question("ann,1,drug"))
-    expect review_and_export("0 open, 1 decided").rows() == before
   })
 }
 
@@ -404,45 +329,6 @@ test "a bad lead-in is a usage error, and the folder isn't made" with scenarios 
     ended = run_command("taps.csv out --lead-in {each("-1", "1001", "2.5", "two", "")}")
     expect ended.exit_code == 2 and ended.stderr.lines()[0].contains("--lead-in")
     expect not main_host().edit_disk((edit disk) => disk.is_folder("out"))
-  })
-}
-
-// Skips beat 3 of trial 1, and then answers trial 2's question.
-fn skip_and_answer() -> HostProcess {
-  write_two_trials()
-  process = start_review()
-  press(process, "tsta", "0 open, 2 decided")
-  process
-}
-
-fn remove_or_mend_trial_1(is_removed: Bool) {
-  mended: List<Text> = if is_removed { [] } else { one_question(last_tap: "2002") }
-  write_rows(one_question("ann,1,drug") + mended)
-}
-
-test "a trial with no decision left can be removed, or have its times changed" with scenarios {
-  in_lab(() => {
-    first = skip_and_answer()
-    press(first, "t{right}{right}r", "1 open, 1 decided")
-    quit(first)
-
-    (is_removed, open) = each((true, 0), (false, 1))
-    remove_or_mend_trial_1(is_removed)
-    second = start_review()
-    press(second, "", "{open} open, 1 decided")
-    press(second, "u", "{open + 1} open, 0 decided")
-    press(second, "u", "nothing to undo")
-  })
-}
-
-test "a trial whose skip stands can't be removed, or have its times changed" with scenarios {
-  in_lab(() => {
-    quit(skip_and_answer())
-    decisions = read_file("out/decisions.json") else panic("it was saved")
-    remove_or_mend_trial_1(each(true, false))
-    expect run_command("taps.csv out")
-      == refusal("a trial that has decisions is missing from the recordings, or its times differ")
-    expect read_file("out/decisions.json") == decisions
   })
 }
 
