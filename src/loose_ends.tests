@@ -1,6 +1,7 @@
 import random
 import ./correction
-import ./pairing { Span }
+import ./decision { Decision }
+import ./pairing { Span, Stretch }
 import ./samples { to_metronome, with_extra_taps }
 import ./tally
 
@@ -46,4 +47,11 @@ test "the lead-in is passed over, with its skips and strays" {
   taps = [0, 30, 500, 1500, 2000, 2250, 2500, 3000, 9000]
   expect by_beat(Trial.new(to_metronome(7, taps), [], lead_in_beats: 4)).find(true) == 4
   expect by_beat(Trial.new(to_metronome(7, taps), [], lead_in_beats: 5)).find(true) == 6
+}
+
+test "a lead-in beat is passed over even if it's the nearest to a decision's stray" {
+  stretch = Stretch { taps: Span.only(3), beats: Span.only(3) }
+  blank = Decision { stretch, verdict: :chosen([]) }
+  trial = Trial.new(with_extra_taps([1180]), [blank], lead_in_beats: 3)
+  expect strays(trial)[3] and not by_beat(trial).has(true)
 }

@@ -121,3 +121,25 @@ test "a trial whose skip stands can't be removed, or have its times changed" wit
     expect read_file("out/decisions.json") == decisions
   })
 }
+
+test "forgotten changes come back with their trial, unless there was a save meanwhile"
+    with scenarios {
+  in_lab(() => {
+    write_two_trials()
+    first = start_review()
+    press(first, "tsr", "Reopened")
+    quit(first)
+
+    remove_or_mend_trial_1(is_removed: true)
+    second = start_review()
+    press(second, "u", "nothing to undo")
+    is_saved = each(false, true)
+    if is_saved { press(second, "au", "Took back") }
+    quit(second)
+
+    write_two_trials()
+    third = start_review()
+    press(third, "", "2 open, 0 decided")
+    press(third, "u", if is_saved { "nothing to undo" } else { "1 open, 1 decided" })
+  })
+}

@@ -2,6 +2,7 @@
 import file_details
 import io
 import server/scenarios { HostProcess, main_host, power_loss, read_file, set_disk_fault }
+import ../keyboard { right }
 import ../main { first_recordings, in_lab }
 import ../rows { one_question, trial_rows }
 import ./disk_faults { changes_to_disk, for_each_failing_call }
@@ -91,6 +92,40 @@ test "a tap that's near the beat after a last pause is paired" with scenarios {
     write_rows(trial_rows("0 500 1000 11000", "0 500 1000 10950"))
     exported = review_and_export("0 open")
     expect exported.counts() == "4 pairs" and exported.pairs()[3] == "4 4 -50.000 program"
+  })
+}
+
+test "a bounce goes by the interval with no cap" with scenarios {
+  in_lab(() => {
+    write_rows(trial_rows("0 100 200 5200", "0 100 200 2000 2100"))
+    expect review_and_export("0 open").counts()
+      == "3 pairs, 1 skipped_beats, 1 bounces, 1 stray_taps"
+  })
+}
+
+test "the screen rounds an error to the even millisecond, and the export doesn't" with scenarios {
+  in_lab(() => {
+    write_rows(trial_rows("0 500 1000", "0.5 501.5 997.5"))
+    process = start_review()
+    press(process, "t", "Beat 1 of 3: tap 1, 0 ms")
+    press(process, right, "Beat 2 of 3: tap 2, +2 ms")
+    press(process, right, "Beat 3 of 3: tap 3, -2 ms")
+    expect export_now(process).pairs()
+      == ["1 1 0.500 program", "2 2 1.500 program", "3 3 -2.500 program"]
+  })
+}
+
+test "an export stays as it is until the next one" with scenarios {
+  in_lab(() => {
+    write_rows(one_question())
+    process = start_review()
+    press(process, "a", "Chose A")
+    first = export_now(process)
+    press(process, "ub", "Chose B")
+    quit(process)
+    expect first.pairs()[2] == "3 3 -75.000 researcher"
+    expect read_file("out/errors.csv") == first.errors
+    expect review_and_export("0 open").pairs()[2] == "3 4 85.000 researcher"
   })
 }
 

@@ -1,11 +1,18 @@
 // What --lead-in leaves out, and how it meets the decisions of earlier sessions.
-import server/scenarios { read_file }
-import ../keyboard { enter, right, up }
+import server/scenarios { HostProcess, read_file }
+import ../keyboard { enter, home_key, right, up }
 import ../main { in_lab }
 import ../rows { always_late, marked_label, one_question, steady_with, untapped }
 import ./lab {
   expect_blind, export_now, press, quit, screen, start_review, start_with_extra_taps,
   start_with_lead_in, unwrapped, write_rows,
+}
+
+// What the trial view draws along this row of its timeline.
+fn dots(process: HostProcess, row: Str) -> Text {
+  shown = screen(process)
+  line = shown.lines().first_where(one => one.starts_with("│{row} ")) else panic("it's drawn")
+  line.trim_prefix("│{row}").trim_suffix("│").trim().replace("┈", "")
 }
 
 test "a lead-in is counted in two last columns, and in the notice" with scenarios {
@@ -100,6 +107,22 @@ test "a long question starts after the lead-in, and its answer outlasts a longer
     decisions = read_file("out/decisions.json") else panic("it was saved")
     expect export_now(start_with_lead_in(each(6, 1000), "0 open, 1 decided")) == exported
     expect read_file("out/decisions.json") == decisions
+  })
+}
+
+test "an earlier skip in the lead-in is described, drawn and counted as a skip" with scenarios {
+  in_lab(() => {
+    write_rows(one_question())
+    first = start_review()
+    press(first, "t{home_key}s", "1 decided")
+    quit(first)
+
+    second = start_with_lead_in(3, "0 open, 1 decided")
+    press(second, "t", "Beat 1 of 5: skipped, decided")
+    expect dots(second, "beat") == "○××●●" and dots(second, "tap") == "××××●●"
+    press(second, "f", "nothing to find")
+    expect export_now(second).counts()
+      == "2 pairs, 1 skipped_beats, 2 lead_in_beats, 4 lead_in_taps"
   })
 }
 

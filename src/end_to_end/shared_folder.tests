@@ -4,8 +4,11 @@ import server/scenarios {
   HostProcess, main_host, read_file, run_command, set_disk_fault, start_command, write_file,
 }
 import ../main { in_lab }
+import ../rows { one_question }
 import ./disk_faults { changes_to_disk }
-import ./lab { expect_blind, press, quit, refusal, screen, start_review, write_two_trials }
+import ./lab {
+  expect_blind, press, quit, refusal, screen, start_review, write_rows, write_two_trials,
+}
 
 const start_again = "quit and start again"
 
@@ -85,6 +88,22 @@ test "a backup that's restored into an open folder is left alone" with scenarios
     expect read_file("out/errors.csv") is none and read_file("out/left-out.csv") is none
     expect read_file("out/decisions.json") == backup
     expect_both_excluded()
+  })
+}
+
+test "damaged decisions stop a review only until they're put back" with scenarios {
+  in_lab(() => {
+    write_rows(one_question())
+    process = start_review()
+    press(process, "a", "1 decided")
+    own = read_file("out/decisions.json") else panic("it was saved")
+    write_file("out/decisions.json", "notes")
+    before = changes_to_disk()
+    press(process, each("u", "e"), start_again)
+    expect changes_to_disk() == before
+
+    write_file("out/decisions.json", own)
+    press(process, "u", "1 open, 0 decided")
   })
 }
 
