@@ -1,5 +1,4 @@
 import random
-import ./decision { Verdict }
 import ./samples { to_metronome, tuples, with_extra_taps }
 
 fn corrected(recording: Recording, corrections: [Correction]) -> Trial {
@@ -72,9 +71,7 @@ fn check_refusals(seed: u64, lead_in_beats: Size = 0) {
   var rng = random.new(seed), current = Trial.new(samples.tiny(seed), [], lead_in_beats)
   for _ in 0..20 {
     if rng.chance(0.3) and rng.choice(current.doubts) is some(doubt) {
-      verdicts: List<Verdict> = [:chosen(doubt.best), :chosen(doubt.rival), :excluded]
-      answer = Decision { stretch: doubt.stretch, verdict: verdicts[rng.below(3)] }
-      current = current.with_decision(answer)
+      current = current.with_decision(samples.any_answer(edit rng, doubt))
     }
 
     correction = samples.any_correction(edit rng, current.recording)

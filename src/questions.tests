@@ -1,7 +1,7 @@
 // Compares a trial's questions with trying every pairing, before and after each decision.
 import random
 import ./correction
-import ./decision { Decision, Verdict }
+import ./decision { Decision }
 import ./doubts { Doubt }
 import ./exhaustive
 import ./pairing { Pair, Stretch }
@@ -15,9 +15,7 @@ fn stages(seed: u64) -> List<Trial> {
   var rng = random.new(seed), current = Trial.new(samples.tiny(seed), [])
   var all: List<Trial> = [current]
   while rng.choice(current.doubts) is some(doubt) {
-    verdicts: List<Verdict> = [:chosen(doubt.best), :chosen(doubt.rival), :excluded]
-    current =
-      current.with_decision(Decision { stretch: doubt.stretch, verdict: verdicts[rng.below(3)] })
+    current = current.with_decision(samples.any_answer(edit rng, doubt))
     all.push(current)
   }
 

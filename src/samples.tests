@@ -1,6 +1,8 @@
-// Recordings for the other tests.
+// Recordings, answers and corrections for the other tests.
 import random
 import ./correction { Correction }
+import ./decision { Decision, Verdict }
+import ./doubts { Doubt }
 import ./nearby
 import ./pairing { Pair, Span }
 import ./recording { Milliseconds, Recording, Time }
@@ -26,6 +28,11 @@ pub fn to_metronome(beat_count: Size, taps: [Int]) -> Recording {
 // Eight beats with a tap 20 ms before each, and these taps too.
 pub fn with_extra_taps(extra: [Int]) -> Recording {
   to_metronome(8, List.filled_by(8, beat => beat * 500 - 20) + extra)
+}
+
+// There's a question at beat 3, and another at beat 5.
+pub fn double_taps() -> Recording {
+  to_metronome(7, [0, 500, 925, 1085, 1500, 1925, 2085, 2500, 3000])
 }
 
 // A trial that's short enough to try every pairing of, with taps anywhere around an uneven beat.
@@ -56,6 +63,12 @@ pub fn paused(seed: u64) -> Recording {
   }
 
   recorded(beats, taps)
+}
+
+// Chooses A, B or an exclusion.
+pub fn any_answer(edit rng: random.Rng, doubt: Doubt) -> Decision {
+  verdicts: List<Verdict> = [:chosen(doubt.best), :chosen(doubt.rival), :excluded]
+  Decision { stretch: doubt.stretch, verdict: verdicts[rng.below(3)] }
 }
 
 // Any correction that the trial view could ask for. It may well be refused.

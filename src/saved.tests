@@ -65,8 +65,7 @@ test "a microsecond's change in any one time is noticed" {
 const first_version: [u8] = embed "golden/decisions.json"
 
 test "a file that the first version saved is still read" {
-  recording = to_metronome(7, [0, 500, 925, 1085, 1500, 1925, 2085, 2500, 3000])
-  resumed = resume([recording], first_version)
+  resumed = resume([samples.double_taps()], first_version)
   expect tuples(resumed.trials[0].pairs) == [(0, 0), (1, 1), (3, 2), (4, 3), (7, 5), (8, 6)]
   expect resumed.open_count() == 0
 }

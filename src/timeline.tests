@@ -44,7 +44,7 @@ test "each explanation has its own lines and errors, among the settled pairs" {
 }
 
 test "a neighboring stretch is marked as open, and then as excluded" {
-  open = Trial.new(to_metronome(7, [0, 500, 925, 1085, 1500, 1925, 2085, 2500, 3000]), [])
+  open = Trial.new(samples.double_taps(), [])
   [first, second] = open.doubts else panic("there are two double taps")
   expect picture(open, second, second.best).count("?") == 3
   decided = open.with_decision(Decision { stretch: first.stretch, verdict: :excluded })

@@ -76,8 +76,7 @@ test "any answers, in any order, are accepted and kept, and empty the queue" (se
   var rng = random.new(seed), trial = Trial.new(samples.erratic(seed), [])
   var answers = List<Decision>()
   while rng.choice(trial.doubts) is some(doubt) {
-    verdicts: List<Verdict> = [:chosen(doubt.best), :chosen(doubt.rival), :excluded]
-    answer = Decision { stretch: doubt.stretch, verdict: verdicts[rng.below(3)] }
+    answer = samples.any_answer(edit rng, doubt)
     trial = trial.with_decision(answer)
     answers.push(answer)
     expect answers.size <= trial.recording.taps.size

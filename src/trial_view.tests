@@ -2,17 +2,12 @@ import random
 import ./app { Notice }
 import ./keyboard { down, end_key, enter, home_key, left, press, right, up }
 import ./recording { Recording }
-import ./samples { to_metronome, with_extra_taps }
+import ./samples { double_taps, to_metronome, with_extra_taps }
 import ./saved
 import ./nearby
 
 fn opened(recordings: [Recording], lead_in_beats: Size = 0) -> App {
   App.new(Review.new(recordings, [], lead_in_beats))
-}
-
-// There's a question at beat 3, and another at beat 5.
-fn double_taps() -> Recording {
-  to_metronome(7, [0, 500, 925, 1085, 1500, 1925, 2085, 2500, 3000])
 }
 
 test "t opens on the current question, and goes back to it" {
@@ -155,7 +150,7 @@ test "r reopens the whole decision, and u goes to its first beat from any trial"
 
 test "the words, every key and the longest notice fit in the smallest window" {
   var state = marked()
-  state.notice = Notice { text: "An export\nhas three rows,\nand a file error\nmay have more." }
+  state.notice = Notice { text: "An export's notice\ncan take\nas many as\nfour rows." }
   screen = press(edit state, "")
   expect screen.contains(state.notice.text) and screen.contains("Picked")
   keys = screen.lines().last_items(3).join(" ")

@@ -5,12 +5,10 @@ import ./pairing { Pair, Stretch }
 import ./review { Change, Review }
 import ./samples { to_metronome, tuples }
 
-fn double_taps() -> App {
-  App.new(Review.new([to_metronome(7, [0, 500, 925, 1085, 1500, 1925, 2085, 2500, 3000])], []))
-}
+fn two_questions() -> App { App.new(Review.new([samples.double_taps()], [])) }
 
 test "both timelines, the legend and every key fit in the smallest window" {
-  var state = double_taps()
+  var state = two_questions()
   screen = press(edit state, "")
   expect screen.contains("Question 1: beat 3 of trial 1")
   expect screen.contains("B: 1 pair, leaving out 1 tap and 0 beats")
@@ -20,14 +18,14 @@ test "both timelines, the legend and every key fit in the smallest window" {
 
 test "a, b and x each settle the stretch, and go on to the next" {
   (key, tap) = each(("a", 2), ("b", 3), ("x", 4))
-  var state = double_taps()
+  var state = two_questions()
   screen = press(edit state, key)
   expect screen.contains("1 open, 1 decided") and screen.contains("Question 1: beat 5")
   expect state.review.trials[0].pairs[2].tap == tap
 }
 
 test "a question that's passed over comes back, and undo returns to its stretch" {
-  var state = double_taps()
+  var state = two_questions()
   expect press(edit state, each("n", "p")).contains("Question 2: beat 5")
   expect press(edit state, "a").contains("Question 1: beat 3")
   expect press(edit state, "x").contains("No stretch is left")
@@ -51,14 +49,14 @@ test "zooming separates a bounce from its tap" {
 }
 
 test "no answer is taken unless both timelines can be seen" (columns: u8, rows: u8) {
-  var state = double_taps()
+  var state = two_questions()
   _ = press(edit state, "a", (columns, rows % 40))
   expect state.review.changes.is_empty() == (columns < 80 or rows % 40 < 22)
 }
 
 test "a key keeps the error that's drawn under its letter" {
   (key, title) = each(("a", "A: "), ("b", "B: "))
-  var state = double_taps()
+  var state = two_questions()
   lines = press(edit state, "").lines()
   top = lines.find_where(line => line.contains(title)) else panic("both timelines are drawn")
   errors = lines[top..].first_where(line => line.contains("ms ")) else panic("each has errors")
