@@ -1,9 +1,8 @@
 // The queue of questions across all trials, and the changes so far. It's built from Recordings
 // alone, so nothing here can depend on a participant or a condition.
-import codec
-import sha256
 import ./decision { Decision, honors }
 import ./doubts { Doubt }
+import ./fingerprint { fingerprints_of }
 import ./nearby { is_lead_in }
 import ./recording { Milliseconds, Recording, Time, Timing }
 import ./trial { Contradiction, Trial, hold_together, same_decisions_give_same_trial }
@@ -38,71 +37,6 @@ pub type Review {
 // `alias` is the number by which the researcher knows the trial.
 pub data Question { trial: Size, alias: Int, doubt: Doubt }
 
-// Identifies each recording by its times alone. Any that have the same hash are numbered in order.
-// In a study those have no taps, and so no decisions.
-pub fn fingerprints_of(recordings: [Recording]) -> List<Text> {
-  claim result.size == recordings.size
-  claim every j in 0..result.size {
-    every i in 0..j { result[i] != result[j] }
-  }
-
-  var seen = Map<Text, Int>(), numbered = List<(Text, Int)>()
-  for hash in hashes_of(recordings) {
-    invariant every one in numbered { one.0.size == 64 and one.1 <= (seen.get(one.0) else 0) }
-    invariant every j in 0..numbered.size {
-      every i in 0..j { numbered[i] != numbered[j] }
-    }
-
-    seen.increment(hash)
-    numbered.push((hash, seen[hash]))
-  }
-
-  numbered.map(((hash, number)) => "{hash}-{number}")
-}
-
-// Trials that aren't copies can have the same rough timing, or swap theirs when the file is sorted,
-// since taps in one microsecond keep the order of their rows. Such trials go by their exact times,
-// so an answer that was saved under the rough ones, and could be either's, fits neither.
-fn hashes_of(recordings: [Recording]) -> List<Text> {
-  claim result.size == recordings.size and every hash in result { hash.size == 64 }
-
-  var hashes = List<Text>(), alike = Map<Timing, List<Size>>()
-  for at, recording in recordings {
-    rough = rough_timing(recording)
-    hashes.push(hash_of(rough))
-    if rough.taps.is_empty() { continue }
-    alike.get_or_insert(Timing { ..rough, taps: rough.taps.sorted() }, []).push(at)
-  }
-
-  for _, group in alike {
-    if group.size == 1 { continue }
-    for at in group {
-      hashes[at] = hash_of(recordings[at].timing(), prefix: "exact;")
-    }
-  }
-
-  hashes
-}
-
-fn hash_of(timing: Timing, prefix: Str = "") -> Text {
-  claim result.size == 64
-
-  times = "{prefix}{timing.beats.map(beat => "{beat}").join(",")};"
-    + timing.taps.map(tap => "{tap}").join(",")
-  codec.hex(sha256.sha256(times))
-}
-
-fn rough_timing(recording: Recording) -> Timing {
-  Timing { beats: recording.beats.map(hashed_micros), taps: recording.taps.map(hashed_micros) }
-}
-
-// Saved fingerprints round each time as a float, which may differ from `micros` past 15 digits.
-fn hashed_micros(time: Time) -> Int {
-  if time.written.size <= 15 { return time.micros }
-  float = time.written.to_float() else panic("a time is a number")
-  Milliseconds.from_float(float, :half_even)?.units else panic("a time is in range")
-}
-
 pub fn Review.new(recordings: [Recording], changes: [Change], lead_in_beats: Size = 0) -> Review {
   claim if succeeds {
     result.trials.size == recordings.size
@@ -112,6 +46,7 @@ pub fn Review.new(recordings: [Recording], changes: [Change], lead_in_beats: Siz
   claim if succeeds { identical(result.changes, changes) and all_stand(result) }
 
   claim if succeeds { result.fingerprints == fingerprints_of(recordings) }
+
   claim if succeeds { result.lead_in_beats == lead_in_beats }
 
   var decisions = List.filled(recordings.size, List<Decision>())

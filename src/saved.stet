@@ -1,6 +1,7 @@
 // The file that keeps the changes between sessions. It holds no label and no time.
 import json { Json }
 import ./decision { Decision }
+import ./fingerprint { fingerprints_of }
 import ./recording { Recording }
 import ./review { Change, Review, all_stand }
 
@@ -66,7 +67,7 @@ pub fn resume(recordings: [Recording], contents: [u8], lead_in_beats: Size = 0) 
   }
 
   claim if succeeds { all_stand(result) }
-  claim if succeeds { result.fingerprints == review.fingerprints_of(recordings) }
+  claim if succeeds { result.fingerprints == fingerprints_of(recordings) }
   claim if succeeds { result.lead_in_beats == lead_in_beats }
   claim if succeeds {
     result.trials.size == recordings.size
@@ -74,7 +75,7 @@ pub fn resume(recordings: [Recording], contents: [u8], lead_in_beats: Size = 0) 
   }
 
   file = json.decode_saved<Saved>(contents) catch _ { fail Problem.damaged }
-  fingerprints = review.fingerprints_of(recordings)
+  fingerprints = fingerprints_of(recordings)
   var trials = Map<Text, Size>()
   for trial, fingerprint in fingerprints {
     invariant every name, at in trials { at < fingerprints.size and fingerprints[at] == name }
@@ -175,7 +176,7 @@ pub proof fn changes_outlast_a_session(before: Review, recordings: [Recording], 
 // With the same recordings and lead-in, it has the same decisions, pairs and questions too.
 pub proof fn a_restart_changes_no_trial(before: Review, recordings: [Recording], lead_in: Size) {
   require before.lead_in_beats == lead_in
-  require before.fingerprints == review.fingerprints_of(recordings)
+  require before.fingerprints == fingerprints_of(recordings)
   require before.trials.size == recordings.size
   require every at, recording in recordings { identical(before.trials[at].recording, recording) }
   claim if encode(before) returns contents and resume(recordings, contents, lead_in) returns after {
