@@ -7,7 +7,7 @@ import ./search { Gap }
 pub fn pairings(scorer: Scorer, gap: Gap, by_hand: [Pair] = []) -> List<List<Pair>> {
   var found: List<List<Pair>> = [[]]
   for tap in 0..scorer.recording.taps.size {
-    possible = Set.of(score.candidates(scorer.recording, tap) + by_hand)
+    possible = Set.of(score.possible_pairs(scorer.recording, tap) + by_hand)
     for pair in possible.filter(pair => pair.tap == tap and gap.stretch.has(pair)) {
       open = found.filter(pairs => pairs.all(other => other.tap < tap and other.beat < pair.beat))
       found.append(open.map(pairs => pairs + [pair]))

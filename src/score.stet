@@ -32,14 +32,14 @@ const worst_bounce_penalty = 2000
 // share. One that loses exactly this much may or may not be asked about.
 pub const doubt_margin = 200
 
-// `lead` is the phase at which this volunteer tends to tap. Most people are a little early.
-pub type Scorer { pub readonly recording: read Recording, lead: Int }
+// `usual_phase` is where this volunteer tends to tap. Most people are a little early.
+pub type Scorer { pub readonly recording: read Recording, usual_phase: Int }
 
 pub fn Scorer.new(recording: Recording) -> Scorer {
   // Taps that are far from any beat count as zero, so that offbeat tapping never becomes the norm.
   var total = 0
   for tap in 0..recording.taps.size {
-    for pair in candidates(recording, tap) {
+    for pair in possible_pairs(recording, tap) {
       offset = phase(recording, pair)
       if offset.abs() < whole_interval / 4 { total += offset }
     }
@@ -47,12 +47,12 @@ pub fn Scorer.new(recording: Recording) -> Scorer {
 
   Scorer {
     recording,
-    lead: if recording.taps.is_empty() { 0 } else { total / recording.taps.size },
+    usual_phase: if recording.taps.is_empty() { 0 } else { total / recording.taps.size },
   }
 }
 
 // Pairs a tap with the beat on each side of it, the later one first, if that's within an interval.
-pub fn candidates(recording: Recording, tap: Size) -> List<Pair> {
+pub fn possible_pairs(recording: Recording, tap: Size) -> List<Pair> {
   next = recording.beat_after(tap)
   var pairs = List<Pair>()
   if next < recording.beats.size { pairs.push(Pair { tap, beat: next }) }
@@ -61,12 +61,12 @@ pub fn candidates(recording: Recording, tap: Size) -> List<Pair> {
 }
 
 fn phase(recording: Recording, pair: Pair) -> Int {
-  recording.error(pair).units * whole_interval / felt_interval(recording, pair.tap)
+  recording.error(pair).units * whole_interval / capped_interval(recording, pair.tap)
 }
 
 // A tap's interval counts for at most one and a half times each interval next to it. Otherwise a
 // tap that's well into a long pause would seem close to the beat.
-fn felt_interval(recording: Recording, tap: Size) -> Int {
+fn capped_interval(recording: Recording, tap: Size) -> Int {
   own = recording.interval_start(tap)
   var interval = recording.interval(own)
   for neighbor in [own - 1, own + 1] {
@@ -92,12 +92,12 @@ pub fn may_be_bounce(recording: Recording, tap: Size) -> Bool {
   gap < bounce_micros and 2 * gap < recording.interval_at(tap)
 }
 
-fn Scorer.distance(self, pair: Pair) -> Int { (phase(@recording, pair) - @lead).abs() }
+fn Scorer.distance(self, pair: Pair) -> Int { (phase(@recording, pair) - @usual_phase).abs() }
 
 // This doesn't go by the phase, which is rounded.
 pub fn Scorer.is_offbeat(self, pair: Pair) -> Bool {
-  interval = i128(felt_interval(@recording, pair.tap))
-  offset = i128(@recording.error(pair).units) * whole_interval - interval * @lead
+  interval = i128(capped_interval(@recording, pair.tap))
+  offset = i128(@recording.error(pair).units) * whole_interval - interval * @usual_phase
   max(offset, -offset) > interval * offbeat_phase
 }
 

@@ -7,7 +7,7 @@ import ./trial { Trial }
 test "a tap may pair with the beat on either side, up to a whole interval away" {
   tap = each(-2..7) * 250_000 + each(-1, 0, 1)
   beats = [0, 500_000, 1_000_000]
-  expect candidates(in_micros(beats, [tap]), 0).map(pair => beats[pair.beat]).sorted()
+  expect possible_pairs(in_micros(beats, [tap]), 0).map(pair => beats[pair.beat]).sorted()
     == beats.filter(beat => (tap - beat).abs() < 500_000)
 }
 
@@ -17,7 +17,7 @@ test "beside a pause, an interval counts as one and a half times its neighbor" {
   beats = [0, 500_000, 10_000_000, 10_500_000]
   paused = in_micros(beats, [beats[beat] + direction * distance])
   pair = Pair { tap: 0, beat }
-  expect candidates(paused, 0).has(pair) == (distance < 750_000)
+  expect possible_pairs(paused, 0).has(pair) == (distance < 750_000)
   expect Scorer.new(paused).is_offbeat(pair) == (distance * 100 > 750_000 * 31)
 }
 
@@ -39,7 +39,7 @@ fn with_pauses(seed: u64) -> Recording {
 }
 
 // The interval that a tap falls in, or the nearest one, cut to 1.5 times each that's next to it.
-fn capped_interval(recording: Recording, tap: Size) -> Int {
+fn slow_capped_interval(recording: Recording, tap: Size) -> Int {
   beats = recording.timing().beats
   intervals = List.filled_by(beats.size - 1, at => beats[at + 1] - beats[at])
   own = beats[1..intervals.size].count(beat => beat <= recording.taps[tap].micros)
@@ -55,13 +55,13 @@ test "wherever the pauses lie, the program settles no tap that's over 31% from i
   seed: u64,
 ) {
   recording = with_pauses(seed)
-  lead = Scorer.new(recording).lead
+  usual_phase = Scorer.new(recording).usual_phase
   var current = Trial.new(recording, [])
   loop {
     asked = current.doubts.map(doubt => doubt.stretch) + current.decisions.map(made => made.stretch)
     for pair in current.pairs.filter(pair => not asked.any(stretch => stretch.has(pair))) {
-      interval = capped_interval(recording, pair.tap)
-      expect (recording.error(pair).units * 1000 - interval * lead).abs() <= interval * 310
+      interval = slow_capped_interval(recording, pair.tap)
+      expect (recording.error(pair).units * 1000 - interval * usual_phase).abs() <= interval * 310
     }
 
     doubt = current.doubts.first() else break
@@ -74,6 +74,6 @@ test "wherever the pauses lie, the program settles no tap that's over 31% from i
 test "an interval is cut just as far as those next to it call for" (seed: u64) {
   recording = with_pauses(seed)
   for tap in 0..recording.taps.size {
-    expect felt_interval(recording, tap) == capped_interval(recording, tap)
+    expect capped_interval(recording, tap) == slow_capped_interval(recording, tap)
   }
 }

@@ -1,4 +1,4 @@
-// Finds the pairing with the highest score, by dynamic programming over the candidate pairs.
+// Finds the pairing with the highest score, by dynamic programming over the possible pairs.
 import ./pairing { Pair, Stretch, in_order }
 import ./score { Scorer }
 
@@ -47,7 +47,7 @@ fn all_steps(scorer: Scorer, gap: Gap, fit: fn(Pair) -> Int?) -> List<Step> {
 
   var steps = List<Step>(), leaders = Leaders { first_beat: gap.stretch.beats.start }
   for tap in gap.stretch.taps.start..gap.stretch.taps.end {
-    for pair in score.candidates(scorer.recording, tap) {
+    for pair in score.possible_pairs(scorer.recording, tap) {
       if not gap.allows(pair) { continue }
       own_score = fit(pair) else continue
       step = best_step(scorer, gap, steps, leaders.before(pair.beat), pair)
