@@ -118,10 +118,8 @@ pub fn App.correct(edit self, tool: Tool) {
 
   at = @cursor else return
   shown = @review.trials[at.trial]
-  wanted = at.correction(shown.value, tool) else {
-    if shown.lead_in.beats.has(at.beat) { return @refuse(:lead_in_beat(at.beat)) }
-    return @report_problem("Can't pair this beat: no tap is near enough to be a candidate.")
-  }
+  wanted = at.correction(shown.value, tool)
+    else return @refuse(correction.refusal_with_no_pick(shown.value, at.beat))
 
   decision = correction.decision_for(shown.value, wanted) catch refusal { return @refuse(refusal) }
   change = Change { trial: at.trial, decision }
@@ -147,7 +145,8 @@ fn confirmation(made: Correction) -> Text {
 }
 
 fn App.refuse(edit self, refusal: Refusal) {
-  @report_problem("Can't do that: {reason_for(refusal)}.")
+  action = if refusal is :no_candidate { "pair this beat" } else { "do that" }
+  @report_problem("Can't {action}: {reason_for(refusal)}.")
 }
 
 fn reason_for(refusal: Refusal) -> Text {
@@ -156,6 +155,7 @@ fn reason_for(refusal: Refusal) -> Text {
     :tap_taken(tap) => "tap {tap + 1} is already taken by another decision"
     :out_of_order(beats) => "it's out of order with the decision on {name_beats(beats)}"
     :no_taps => "this trial has no taps"
+    :no_candidate => "no tap is near enough to be a candidate"
     :lead_in_beat(beat) => "beat {beat + 1} is in the lead-in"
     :lead_in_tap(tap) => "tap {tap + 1} is in the lead-in"
   }

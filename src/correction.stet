@@ -14,6 +14,7 @@ pub type Refusal =
   | tap_taken(Size)
   | out_of_order(Span)
   | no_taps
+  | no_candidate
   | lead_in_beat(Size)
   | lead_in_tap(Size)
 
@@ -22,14 +23,18 @@ pub fn decision_for(trial: Trial, correction: Correction) -> Decision fails Refu
   claim succeeds == is_allowed(trial, correction)
 
   wanted = as_decision(trial.recording, correction)
-  Stretch { taps, beats } = wanted.stretch
-  if beats.first_shared(trial.lead_in.beats) is some(beat) { fail Refusal.lead_in_beat(beat) }
-  if taps.first_shared(trial.lead_in.taps) is some(tap) { fail Refusal.lead_in_tap(tap) }
+  if lead_in_clash(trial.lead_in, wanted.stretch) is some(refusal) { fail refusal }
 
   // Trials with no taps may be copies, so a saved decision couldn't say which it was made on.
   if trial.recording.taps.is_empty() { fail Refusal.no_taps }
   if clash(trial.decisions, wanted.stretch) is some(refusal) { fail refusal }
   wanted
+}
+
+// Why a beat with no tap to pick can't be paired. As in any refusal, the lead-in comes first.
+pub fn refusal_with_no_pick(trial: Trial, beat: Size) -> Refusal {
+  beat_alone = Stretch { taps: Span { start: 0, end: 0 }, beats: Span.only(beat) }
+  lead_in_clash(trial.lead_in, beat_alone) else :no_candidate
 }
 
 pub spec fn is_allowed(trial: Trial, correction: Correction) -> Bool {
@@ -85,6 +90,12 @@ fn as_decision(recording: Recording, correction: Correction) -> Decision {
       verdict: :excluded,
     }
   }
+}
+
+fn lead_in_clash(lead_in: Stretch, wanted: Stretch) -> Refusal? {
+  if wanted.beats.first_shared(lead_in.beats) is some(beat) { return :lead_in_beat(beat) }
+  if wanted.taps.first_shared(lead_in.taps) is some(tap) { return :lead_in_tap(tap) }
+  none
 }
 
 fn clash(decisions: [Decision], wanted: Stretch) -> Refusal? {
