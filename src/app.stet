@@ -36,7 +36,8 @@ pub fn App.question(self) -> Question? { @review.value.question(@position) }
 // The queue is a circle, so that a question that was passed over comes back.
 pub fn App.go_to(edit self, position: Int) {
   count = @review.value.open_count()
-  self = App { review: @review, position: if count == 0 { 0 } else { position.floor_mod(count) } }
+  @position = if count == 0 { 0 } else { position.floor_mod(count) }
+  (@scroll, @is_zoomed, @notice) = (0, false, Notice {})
 }
 
 // A close-up at the very start would show mostly context, so it moves one beat in.
@@ -86,10 +87,7 @@ pub fn App.answer(edit self, choice: Choice) {
   }
 
   answer = Change { trial: question.trial, decision: Decision { stretch: doubt.stretch, verdict } }
-  var next = @review.value
-  next.apply(answer) catch _ { panic("a doubt lies between the decisions") }
-  @move_on(next, answer)
-  @notice.text = "{choice.done} {place(question)}."
+  @apply(answer, "{choice.done} {place(question)}.")
 }
 
 spec fn is_answer_to(asked: Question, choice: Choice, given: Change) -> Bool {
@@ -122,11 +120,7 @@ pub fn App.correct(edit self, tool: Tool) {
     else return @refuse(correction.refusal_with_no_pick(shown.value, at.beat))
 
   decision = correction.decision_for(shown.value, wanted) catch refusal { return @refuse(refusal) }
-  change = Change { trial: at.trial, decision }
-  var next = @review.value
-  next.apply(change) catch _ { panic("it clashes with no decision") }
-  @move_on(next, change)
-  @notice.text = confirmation(wanted)
+  @apply(Change { trial: at.trial, decision }, confirmation(wanted))
 }
 
 spec fn is_correction_at(at: Cursor, shown: Trial, tool: Tool, made: Change) -> Bool {
@@ -180,10 +174,7 @@ pub fn App.reopen(edit self) {
     else return @report_problem("There's no decision on this beat to reopen.")
 
   change = Change { trial: at.trial, decision, is_reopening: true }
-  var next = @review.value
-  next.apply(change) catch _ { panic("the decision stands") }
-  @move_on(next, change)
-  @notice.text = "Reopened {name_beats(change.decision.stretch.beats)}."
+  @apply(change, "Reopened {name_beats(change.decision.stretch.beats)}.")
 }
 
 pub fn App.undo(edit self) {
@@ -191,23 +182,38 @@ pub fn App.undo(edit self) {
 
   var next = @review.value
   undone = next.undo() else return @report_problem("There's nothing to undo.")
-  @move_on(next, undone)
+  what = if undone.is_reopening { "reopening" } else { "decision" }
+  @move_on(next, undone, "Took back the last {what}.")
   if edit @cursor is some(at) { at.go_to(undone.trial, undone.decision.stretch.beats.start) }
-  @notice.text = "Took back the last {if undone.is_reopening { "reopening" } else { "decision" }}."
 }
 
-fn App.move_on(edit self, take next: Review, changed: Change) {
-  asked = @question()
-  @review = Frozen.of(next)
-  at = @cursor else return @go_to(
-    @review.value.position_of(changed.trial, changed.decision.stretch.beats.start)
-  )
+fn App.apply(edit self, change: Change, notice: Str) {
+  var next = @review.value
+  next.apply(change) catch _ {
+    panic("a new decision clashes with no other, and a reopened one stands")
+  }
 
-  // The question that was left may have moved in the queue.
-  position =
-    asked.map(left => @review.value.position_of(left.trial, left.doubt.stretch.beats.start))
-  @go_to(position else 0)
-  @cursor = Cursor { ..at, picked: none, mark: none }
+  @move_on(next, change, notice)
+}
+
+// Shows the review as it is after a change or an undo.
+fn App.move_on(edit self, take next: Review, changed: Change, notice: Str) {
+  position = @position_in(next, changed)
+  @review = Frozen.of(next)
+  @go_to(position)
+  if edit @cursor is some(at) { (at.picked, at.mark) = (none, none) }
+  @notice = Notice { text: notice }
+}
+
+// The questions go on from the change. But the trial view keeps the question that it left, which
+// may have moved in the queue.
+fn App.position_in(self, next: Review, changed: Change) -> Size {
+  if @cursor is none {
+    return next.position_of(changed.trial, changed.decision.stretch.beats.start)
+  }
+
+  left = @question() else return 0
+  next.position_of(left.trial, left.doubt.stretch.beats.start)
 }
 
 pub fn App.report_problem(edit self, text: Str) { @notice = Notice { text, is_problem: true } }
