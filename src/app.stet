@@ -16,6 +16,9 @@ pub table Choice | done: Str {
 // What a key asks for that needs the disk.
 pub type Request = answer(Choice) | correct(Tool) | reopen | undo | export
 
+// Whether an answer, a correction, a reopening or an undo changed the review.
+pub type Outcome = changed | refused
+
 pub data Notice { text: Text = "", is_problem: Bool = false }
 
 // The review is frozen because the state is copied for every key. There's a cursor only in the
@@ -68,7 +71,7 @@ pub fn App.find_next(edit self) {
   @look_at(at)
 }
 
-pub fn App.answer(edit self, choice: Choice) {
+pub fn App.answer(edit self, choice: Choice) -> Outcome {
   // It adds one answer, which is this choice about the question on the screen.
   claim if (old self).question() is some(asked) {
     @review.changes.last() is some(given)
@@ -78,7 +81,9 @@ pub fn App.answer(edit self, choice: Choice) {
     identical(self, old self)
   }
 
-  question = @question() else return
+  claim is_outcome(result, old self, self)
+
+  question = @question() else return :refused
   doubt = question.doubt
   verdict: Verdict = match choice {
     :best => :chosen(doubt.best)
@@ -88,6 +93,7 @@ pub fn App.answer(edit self, choice: Choice) {
 
   answer = Change { trial: question.trial, decision: Decision { stretch: doubt.stretch, verdict } }
   @apply(answer, "{choice.done} {place(question)}.")
+  :changed
 }
 
 spec fn is_answer_to(asked: Question, choice: Choice, given: Change) -> Bool {
@@ -101,7 +107,7 @@ spec fn is_answer_to(asked: Question, choice: Choice, given: Change) -> Bool {
     }
 }
 
-pub fn App.correct(edit self, tool: Tool) {
+pub fn App.correct(edit self, tool: Tool) -> Outcome {
   // It changes nothing, or else adds one decision, which is this correction at the cursor.
   claim identical(@review, (old self).review)
     or ((old self).cursor is some(was)
@@ -114,13 +120,19 @@ pub fn App.correct(edit self, tool: Tool) {
       == (was.correction(before, tool) is some(asked) and correction.is_allowed(before, asked))
   }
 
-  at = @cursor else return
+  claim is_outcome(result, old self, self)
+
+  at = @cursor else return :refused
   shown = @review.trials[at.trial]
   wanted = at.correction(shown.value, tool)
-    else return @refuse(correction.refusal_with_no_pick(shown.value, at.beat))
+    else return @refuse(refusal_notice(correction.refusal_with_no_pick(shown.value, at.beat)))
 
-  decision = correction.decision_for(shown.value, wanted) catch refusal { return @refuse(refusal) }
+  decision = correction.decision_for(shown.value, wanted) catch refusal {
+    return @refuse(refusal_notice(refusal))
+  }
+
   @apply(Change { trial: at.trial, decision }, confirmation(wanted))
+  :changed
 }
 
 spec fn is_correction_at(at: Cursor, shown: Trial, tool: Tool, made: Change) -> Bool {
@@ -138,9 +150,9 @@ fn confirmation(made: Correction) -> Text {
   }
 }
 
-fn App.refuse(edit self, refusal: Refusal) {
+fn refusal_notice(refusal: Refusal) -> Text {
   action = if refusal is :no_candidate { "pair this beat" } else { "do that" }
-  @report_problem("Can't {action}: {reason_for(refusal)}.")
+  "Can't {action}: {reason_for(refusal)}."
 }
 
 fn reason_for(refusal: Refusal) -> Text {
@@ -155,7 +167,7 @@ fn reason_for(refusal: Refusal) -> Text {
   }
 }
 
-pub fn App.reopen(edit self) {
+pub fn App.reopen(edit self) -> Outcome {
   // It changes nothing, or else reopens one decision, which holds the cursor's beat.
   claim identical(@review, (old self).review)
     or ((old self).cursor is some(was)
@@ -169,22 +181,39 @@ pub fn App.reopen(edit self) {
       == (old self).review.trials[was.trial].decisions.any(one => one.stretch.beats.has(was.beat))
   }
 
-  at = @cursor else return
+  claim is_outcome(result, old self, self)
+
+  at = @cursor else return :refused
   decision = @review.trials[at.trial].value.decision_at(at.beat)
-    else return @report_problem("There's no decision on this beat to reopen.")
+    else return @refuse("There's no decision on this beat to reopen.")
 
   change = Change { trial: at.trial, decision, is_reopening: true }
   @apply(change, "Reopened {name_beats(change.decision.stretch.beats)}.")
+  :changed
 }
 
-pub fn App.undo(edit self) {
+pub fn App.undo(edit self) -> Outcome {
   claim @review.changes == (old self).review.changes[..max((old self).review.changes.size - 1, 0)]
+  claim is_outcome(result, old self, self)
 
   var next = @review.value
-  undone = next.undo() else return @report_problem("There's nothing to undo.")
+  undone = next.undo() else return @refuse("There's nothing to undo.")
   what = if undone.is_reopening { "reopening" } else { "decision" }
   @move_on(next, undone, "Took back the last {what}.")
   if edit @cursor is some(at) { at.go_to(undone.trial, undone.decision.stretch.beats.start) }
+  :changed
+}
+
+spec fn is_outcome(outcome: Outcome, before: App, after: App) -> Bool {
+  match outcome {
+    :changed => after.review.changes.size != before.review.changes.size
+    :refused => identical(after, App { ..before, notice: after.notice })
+  }
+}
+
+fn App.refuse(edit self, notice: Str) -> Outcome {
+  @report_problem(notice)
+  :refused
 }
 
 fn App.apply(edit self, change: Change, notice: Str) {

@@ -17,10 +17,10 @@ pub fn press(edit state: App, keys: Str, size: (Int, Int) = (80, 22)) -> Text {
   session.send_keys(keys)
   frame = session.render((edit provider) => with ui.View = edit provider {
     request = view.show(edit state)
-    if request is some(:answer(choice)) { state.answer(choice) }
-    if request is some(:correct(tool)) { state.correct(tool) }
-    if request is some(:reopen) { state.reopen() }
-    if request is some(:undo) { state.undo() }
+    if request is some(:answer(choice)) { _ = state.answer(choice) }
+    if request is some(:correct(tool)) { _ = state.correct(tool) }
+    if request is some(:reopen) { _ = state.reopen() }
+    if request is some(:undo) { _ = state.undo() }
   })
 
   frame.text()

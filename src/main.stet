@@ -8,7 +8,7 @@ import screen_io { ScreenIo }
 import system
 import terminal
 import extra/term_ui as ui
-import ./app { App, Notice, Request }
+import ./app { App, Notice, Outcome, Request }
 import ./export
 import ./recording { Recording }
 import ./review { Review }
@@ -128,13 +128,15 @@ fn save_decisions(folder: Path, edit seen: Seen, found: Snapshot, contents: [u8]
 }
 
 // The screen moves on only once the change is on the disk.
-fn change_and_save(edit state: App, edit seen: Seen, folder: Path, change: fn(edit App)) {
+fn change_and_save(
+  edit state: App,
+  edit seen: Seen,
+  folder: Path,
+  change: fn(edit App) -> Outcome,
+) {
   found = check_decisions(folder, seen)
   var next = state
-  change(edit next)
-
-  // A change that was refused leaves the file alone.
-  if next.review.changes.size == state.review.changes.size {
+  if change(edit next) is :refused {
     state.notice = next.notice
     return
   }

@@ -144,7 +144,7 @@ fn correct_at_random(edit rng: Rng, edit state: App) {
     at.move_pick(shown.value, rng.below(3) - 1)
     if rng.chance(0.3) { at.mark = rng.below(shown.recording.beats.size) }
     state.look_at(at)
-    if rng.chance(0.2) { state.reopen() } else { state.correct(Tool.all[rng.below(3)]) }
+    if rng.chance(0.2) { _ = state.reopen() } else { _ = state.correct(Tool.all[rng.below(3)]) }
   }
 }
 
@@ -171,7 +171,7 @@ test "the tables have the times as they were written, with the right errors and 
   }
 
   while state.question() is not none {
-    if rng.chance(0.2) { state.undo() } else { state.answer(Choice.all[rng.below(3)]) }
+    if rng.chance(0.2) { _ = state.undo() } else { _ = state.answer(Choice.all[rng.below(3)]) }
   }
 
   var errors = List<List<Text>>(), counts = List<List<Text>>(), lead_in_pairs = 0

@@ -110,9 +110,9 @@ test "after any answers and undos, the file resumes as the same review" (
     match action {
       :answer(position, choice) => {
         state.go_to(position)
-        state.answer(choice)
+        _ = state.answer(choice)
       }
-      :undo => state.undo()
+      :undo => _ = state.undo()
     }
 
     expect resume(recordings, encode(state.review.value)) == state.review.value
@@ -161,7 +161,7 @@ test "answers resume under any other lead-in, which leaves no trace in the file"
   second: u8,
 ) {
   var state = App.new(Review.new([erratic(seed)], [], lead_in_beats: first % 32))
-  for choice in Choice.all { state.answer(choice) }
+  for choice in Choice.all { _ = state.answer(choice) }
   file = encode(state.review.value)
   var resumed = resume([erratic(seed)], file, lead_in_beats: second % 32)
   expect encode(resumed) == file
@@ -176,7 +176,7 @@ fn after_second_thoughts(edit rng: random.Rng, recordings: [Recording]) -> Revie
   var state = App.new(Review.new(recordings, []))
   for _ in 0..30 {
     state.look_at(Cursor { trial: rng.below(recordings.size), beat: rng.below(2) })
-    if rng.chance(0.7) { state.reopen() } else { state.correct(Tool.all[rng.below(3)]) }
+    if rng.chance(0.7) { _ = state.reopen() } else { _ = state.correct(Tool.all[rng.below(3)]) }
   }
 
   state.review.value
