@@ -9,11 +9,11 @@
 // and could be either trial's, fits neither.
 import codec
 import sha256
-import ./recording
+import ./recording { Milliseconds, Recording, Time, Timing }
 
 // Recordings that have the same hash are numbered in order. In a study those have no taps, and so
 // no decisions.
-pub fn fingerprints_of(recordings: [recording.Recording]) -> List<Text> {
+pub fn fingerprints_of(recordings: [Recording]) -> List<Text> {
   claim result.size == recordings.size
   claim every j in 0..result.size {
     every i in 0..j { result[i] != result[j] }
@@ -33,15 +33,15 @@ pub fn fingerprints_of(recordings: [recording.Recording]) -> List<Text> {
   numbered.map(((hash, number)) => "{hash}-{number}")
 }
 
-fn hashes_of(recordings: [recording.Recording]) -> List<Text> {
+fn hashes_of(recordings: [Recording]) -> List<Text> {
   claim result.size == recordings.size and every hash in result { hash.size == 64 }
 
-  var hashes = List<Text>(), alike = Map<recording.Timing, List<Size>>()
+  var hashes = List<Text>(), alike = Map<Timing, List<Size>>()
   for at, recording in recordings {
     rough = rough_timing(recording)
     hashes.push(hash_of(rough))
     if rough.taps.is_empty() { continue }
-    alike.get_or_insert(recording.Timing { ..rough, taps: rough.taps.sorted() }, []).push(at)
+    alike.get_or_insert(Timing { ..rough, taps: rough.taps.sorted() }, []).push(at)
   }
 
   for _, group in alike {
@@ -54,7 +54,7 @@ fn hashes_of(recordings: [recording.Recording]) -> List<Text> {
   hashes
 }
 
-fn hash_of(timing: recording.Timing, prefix: Str = "") -> Text {
+fn hash_of(timing: Timing, prefix: Str = "") -> Text {
   claim result.size == 64
 
   times = "{prefix}{timing.beats.map(beat => "{beat}").join(",")};"
@@ -62,15 +62,12 @@ fn hash_of(timing: recording.Timing, prefix: Str = "") -> Text {
   codec.hex(sha256.sha256(times))
 }
 
-fn rough_timing(recording: recording.Recording) -> recording.Timing {
-  recording.Timing {
-    beats: recording.beats.map(rough_micros),
-    taps: recording.taps.map(rough_micros),
-  }
+fn rough_timing(recording: Recording) -> Timing {
+  Timing { beats: recording.beats.map(rough_micros), taps: recording.taps.map(rough_micros) }
 }
 
-fn rough_micros(time: recording.Time) -> Int {
+fn rough_micros(time: Time) -> Int {
   if time.written.size <= 15 { return time.micros }
   float = time.written.to_float() else panic("a time is a number")
-  recording.Milliseconds.from_float(float, :half_even)?.units else panic("a time is in range")
+  Milliseconds.from_float(float, :half_even)?.units else panic("a time is in range")
 }
