@@ -5,5 +5,6 @@ limits src/main.stet
   may read $1
   may edit $2
   may run nothing
-  only src/main, test/run may use files
+  only src/folder, test/run may use files except files.read
+  only src/folder, src/main, test/run may use files.read
   only src/export may use src/study.Study.unblind

@@ -1,6 +1,6 @@
 // whichbeat RECORDINGS FOLDER [--lead-in N]
 //
-// This is the only module that uses files.
+// Reads the command line and the recordings, and runs a session on the terminal.
 import cli
 import file_changes { Snapshot }
 import io
@@ -10,8 +10,8 @@ import terminal
 import extra/term_ui as ui
 import ./app { App, Notice, Outcome, Request }
 import ./export
+import ./folder { Folder }
 import ./recording { Recording }
-import ./review { Review }
 import ./saved { Seen }
 import ./study { BadLine, Study }
 import ./view
@@ -39,12 +39,12 @@ const time_to_stop = 5s
 claim never uses Study.unblind except [export.tables]
 
 // The text of the recordings and of the tables stays in two functions that word no message.
-claim never uses export.tables except [save_tables]
+claim never uses export.tables except [Folder.save_tables]
 
 claim never uses files except [
   load_study,
-  save_tables,
-  read_decisions,
+  Folder.save_tables,
+  folder.read_decisions,
   Snapshot.replace_if_unchanged,
   io.is_within,
   io.make_folders,
@@ -52,7 +52,7 @@ claim never uses files except [
 ]
 
 type Failure { message: LogLine }
-type Session { state: App, seen: Seen }
+type Session { state: App, folder: Folder }
 
 fn load_study(path: Path) -> Study fails io.Error | BadLine uses files.read {
   Study.read(io.read_text(path))
@@ -69,142 +69,82 @@ fn read_study(path: Path) -> Study {
   }
 }
 
-// Two sessions in one folder would overwrite each other's decisions.
-fn take_folder(folder: Path, recordings: Path) -> io.Lock {
-  {
-    if io.is_within(recordings, folder) {
-      fail Failure {
-        message: "choose a folder that doesn't hold the recordings, so that they can't be overwritten",
-      }
+fn lock_folder(path: Path, recordings: Path) -> io.Lock {
+  folder.lock(path, recordings) catch problem {
+    match problem {
+      io.Error(e) => fail Failure { message: "{e}" }
+      folder.Problem(e) => fail Failure { message: e.message }
     }
+  }
+}
 
-    io.make_folders(folder)
-    io.lock("{folder}/", 0s)
-  } catch io.Error(e) {
-    if e.reason is :busy {
-      fail Failure { message: "another review is open in that folder" }
+fn open_session(path: Path, experiment: Study, lead_in: LeadIn) -> Session {
+  Session.open(path, experiment.recordings, lead_in) catch problem {
+    match problem {
+      io.Error(e) => fail Failure { message: "{e}" }
+      saved.Problem(e) => fail Failure { message: e.message }
     }
-
-    fail Failure { message: "{e}" }
   }
 }
 
-fn decisions_file(folder: Path) -> Path { "{folder}/decisions.json" }
-
-fn read_decisions(folder: Path) -> Snapshot { file_changes.snapshot(decisions_file(folder)) }
-
-fn load_session(folder: Path, recordings: [Recording], lead_in: LeadIn) -> Session {
-  found = read_decisions(folder) catch e { fail Failure { message: "{e}" } }
-  contents = found.bytes else saved.no_changes()
-  resumed = saved.resume(recordings, contents, lead_in) catch problem {
-    fail Failure { message: problem.message }
-  }
-
-  Session { state: App.new(resumed), seen: Seen.new(contents) }
-}
-
-// The lock doesn't stop anyone from renaming the folder, or from restoring a backup into it.
-fn check_decisions(folder: Path, seen: Seen) -> Snapshot {
-  found = read_decisions(folder) catch io.Error { reason: :is_folder, .. } {
-    Snapshot { bytes: none }
-  }
-
-  if found.bytes is some(contents) and not seen.has(contents) {
-    fail io.error(decisions_file(folder), :changed)
-  }
-
-  found
-}
-
-fn save_decisions(folder: Path, edit seen: Seen, found: Snapshot, contents: [u8]) {
-  found.replace_if_unchanged(decisions_file(folder), contents) catch e {
-    // A save that fails at its last step has replaced the file all the same.
-    may_be_there = (read_decisions(folder).bytes == contents) catch _ { true }
-    if may_be_there and e.reason is not :changed { seen.add(contents) }
-    fail e
-  }
-
-  seen = Seen.new(contents)
+fn Session.open(path: Path, recordings: [Recording], lead_in_beats: Size) -> Session {
+  (folder, decisions) = Folder.open(path)
+  Session { state: App.new(saved.resume(recordings, decisions, lead_in_beats)), folder }
 }
 
 // The screen moves on only once the change is on the disk.
-fn change_and_save(
-  edit state: App,
-  edit seen: Seen,
-  folder: Path,
-  change: fn(edit App) -> Outcome,
-) {
-  found = check_decisions(folder, seen)
-  var next = state
-  if change(edit next) is :refused {
-    state.notice = next.notice
-    return
+fn Session.change_and_save(edit self, change: fn(edit App) -> Outcome) {
+  found = @folder.check_decisions()
+  var next = @state
+  match change(edit next) {
+    :refused => @state.notice = next.notice
+    :changed => {
+      @folder.save_decisions(found, saved.encode(next.review.value))
+      @state = next
+    }
   }
-
-  save_decisions(folder, edit seen, found, saved.encode(next.review.value))
-  state = next
 }
 
-fn save_tables(folder: Path, experiment: Study, finished: Review) fails export.Unfinished | io.Error
-    uses files {
-  tables = export.tables(experiment, finished)
-
-  // The counts go first and come back last, so that old ones never sit beside new errors. They wait
-  // under another name, which keeps their permissions even if this export fails.
-  counts: Path = "{folder}/left-out.csv"
-  waiting: Path = "{folder}/.left-out.waiting"
-  if io.exists(counts) {
-    _ = io.open_to_write(counts)  // What can't be saved over, such as a folder, mustn't be moved.
-    io.rename(counts, waiting)
+fn Session.write_export(edit self, experiment: Study) {
+  _ = @folder.check_decisions()
+  @folder.save_tables(experiment, @state.review.value) catch export.Unfinished(_) {
+    return @state.report_problem("The export names the conditions, so decide every stretch first.")
   }
 
-  io.save(waiting, tables.left_out)
-  io.save("{folder}/errors.csv", tables.errors)
-  io.rename(waiting, counts)
+  @state.notice = Notice { text: export.summary(@state.review.value) }
 }
 
-fn write_export(edit state: App, seen: Seen, folder: Path, experiment: Study) {
-  _ = check_decisions(folder, seen)
-  save_tables(folder, experiment, state.review.value) catch export.Unfinished(_) {
-    return state.report_problem("The export names the conditions, so decide every stretch first.")
-  }
-
-  state.notice = Notice { text: export.summary(state.review.value) }
-}
-
-fn carry_out(edit state: App, edit seen: Seen, request: Request, folder: Path, experiment: Study) {
+fn Session.carry_out(edit self, request: Request, experiment: Study) {
   // No request changes the review unless its whole new history is safely on the disk.
-  claim identical(state.review, old state.review)
+  claim identical(@state.review, old @state.review)
     or (last Snapshot.replace_if_unchanged(_, _, contents, _) returned _
-      and saved.holds(contents, state.review.value))
+      and saved.holds(contents, @state.review.value))
 
   // A change that's refused saves nothing.
   claim if Snapshot.replace_if_unchanged returned _ {
-    state.review.changes.size != (old state).review.changes.size
+    @state.review.changes.size != (old @state).review.changes.size
   }
 
   // Nothing is saved or exported if the folder holds decisions that this review hasn't seen.
-  claim before Snapshot.replace_if_unchanged(found, _, _, _) { is_known(found, old seen) }
-  claim before save_tables(_, _, _) {
-    (last read_decisions returned found and is_known(found, old seen))
-      or read_decisions failed io.Error { reason: :is_folder, .. }
+  claim before Snapshot.replace_if_unchanged(found, _, _, _) { is_known(found, old @folder.seen) }
+  claim before Folder.save_tables(_, _, _) {
+    (last folder.read_decisions returned found and is_known(found, old @folder.seen))
+      or folder.read_decisions failed io.Error { reason: :is_folder, .. }
   }
 
   // No request removes the lead-in.
-  claim state.review.lead_in_beats == (old state).review.lead_in_beats
+  claim @state.review.lead_in_beats == (old @state).review.lead_in_beats
 
   {
     match request {
-      :answer(choice) =>
-        change_and_save(edit state, edit seen, folder, (edit next) => next.answer(choice))
-      :correct(tool) =>
-        change_and_save(edit state, edit seen, folder, (edit next) => next.correct(tool))
-      :reopen => change_and_save(edit state, edit seen, folder, (edit next) => next.reopen())
-      :undo => change_and_save(edit state, edit seen, folder, (edit next) => next.undo())
-      :export => write_export(edit state, seen, folder, experiment)
+      :answer(choice) => @change_and_save((edit next) => next.answer(choice))
+      :correct(tool) => @change_and_save((edit next) => next.correct(tool))
+      :reopen => @change_and_save((edit next) => next.reopen())
+      :undo => @change_and_save((edit next) => next.undo())
+      :export => @write_export(experiment)
     }
   } catch e {
-    state.report_problem(failure_notice(request, e))
+    @state.report_problem(failure_notice(request, e))
   }
 }
 
@@ -223,15 +163,12 @@ fn failure_notice(request: Request, e: io.Error) -> Text {
 }
 
 fn run(options: Options) -> ui.Ending {
-  folder = options.folder.path()
   experiment = read_study(options.recordings.path())
-  _lock = take_folder(folder, options.recordings.path())
-  var session = load_session(folder, experiment.recordings, options.lead_in)
+  _lock = lock_folder(options.folder.path(), options.recordings.path())
+  var session = open_session(options.folder.path(), experiment, options.lead_in)
   (ending, received) = terminal.full_screen(time_to_stop, screen => with ScreenIo = screen.io() {
     ui.run(edit session, (edit draft, edit provider) => with ui.View = edit provider {
-      if view.show(edit draft.state) is some(request) {
-        carry_out(edit draft.state, edit draft.seen, request, folder, experiment)
-      }
+      if view.show(edit draft.state) is some(request) { draft.carry_out(request, experiment) }
     })
   }) catch e {
     fail Failure { message: "can't use the terminal: {e}" }
