@@ -8,11 +8,10 @@ import screen_io { ScreenIo }
 import system
 import terminal
 import extra/term_ui as ui
-import ./app { App, Notice, Outcome, Request }
 import ./export
 import ./folder { Folder }
-import ./recording { Recording }
-import ./saved { Seen }
+import ./saved
+import ./session { Session }
 import ./study { BadLine, Study }
 import ./view
 
@@ -52,7 +51,6 @@ claim never uses files except [
 ]
 
 type Failure { message: LogLine }
-type Session { state: App, folder: Folder }
 
 fn load_study(path: Path) -> Study fails io.Error | BadLine uses files.read {
   Study.read(io.read_text(path))
@@ -84,81 +82,6 @@ fn open_session(path: Path, experiment: Study, lead_in: LeadIn) -> Session {
       io.Error(e) => fail Failure { message: "{e}" }
       saved.Problem(e) => fail Failure { message: e.message }
     }
-  }
-}
-
-fn Session.open(path: Path, recordings: [Recording], lead_in_beats: Size) -> Session {
-  (folder, decisions) = Folder.open(path)
-  Session { state: App.new(saved.resume(recordings, decisions, lead_in_beats)), folder }
-}
-
-// The screen moves on only once the change is on the disk.
-fn Session.change_and_save(edit self, change: fn(edit App) -> Outcome) {
-  found = @folder.check_decisions()
-  var next = @state
-  match change(edit next) {
-    :refused => @state.notice = next.notice
-    :changed => {
-      @folder.save_decisions(found, saved.encode(next.review.value))
-      @state = next
-    }
-  }
-}
-
-fn Session.write_export(edit self, experiment: Study) {
-  _ = @folder.check_decisions()
-  @folder.save_tables(experiment, @state.review.value) catch export.Unfinished(_) {
-    return @state.report_problem("The export names the conditions, so decide every stretch first.")
-  }
-
-  @state.notice = Notice { text: export.summary(@state.review.value) }
-}
-
-fn Session.carry_out(edit self, request: Request, experiment: Study) {
-  // No request changes the review unless its whole new history is safely on the disk.
-  claim identical(@state.review, old @state.review)
-    or (last Snapshot.replace_if_unchanged(_, _, contents, _) returned _
-      and saved.holds(contents, @state.review.value))
-
-  // A change that's refused saves nothing.
-  claim if Snapshot.replace_if_unchanged returned _ {
-    @state.review.changes.size != (old @state).review.changes.size
-  }
-
-  // Nothing is saved or exported if the folder holds decisions that this review hasn't seen.
-  claim before Snapshot.replace_if_unchanged(found, _, _, _) { is_known(found, old @folder.seen) }
-  claim before Folder.save_tables(_, _, _) {
-    (last folder.read_decisions returned found and is_known(found, old @folder.seen))
-      or folder.read_decisions failed io.Error { reason: :is_folder, .. }
-  }
-
-  // No request removes the lead-in.
-  claim @state.review.lead_in_beats == (old @state).review.lead_in_beats
-
-  {
-    match request {
-      :answer(choice) => @change_and_save((edit next) => next.answer(choice))
-      :correct(tool) => @change_and_save((edit next) => next.correct(tool))
-      :reopen => @change_and_save((edit next) => next.reopen())
-      :undo => @change_and_save((edit next) => next.undo())
-      :export => @write_export(experiment)
-    }
-  } catch e {
-    @state.report_problem(failure_notice(request, e))
-  }
-}
-
-spec fn is_known(found: Snapshot, seen: Seen) -> Bool {
-  if found.bytes is some(contents) { seen.has(contents) } else { true }
-}
-
-fn failure_notice(request: Request, e: io.Error) -> Text {
-  if e.reason is :changed {
-    "The folder's decisions were changed elsewhere, so quit and start again."
-  } else if request is :export {
-    "The export is incomplete, so try it again: {e}"
-  } else {
-    "That couldn't be saved, so try it again: {e}"
   }
 }
 
