@@ -1,4 +1,5 @@
-// What became of each tap and each beat.
+// What became of each tap and each beat. The export's counts, the timelines, the trial view's words
+// and the search for loose ends all go by this.
 import ./decision { Decision }
 import ./pairing { Pair, Span, Stretch }
 import ./trial { Trial }
@@ -30,7 +31,19 @@ fn without_pair(holder: read Decision?, is_in_lead_in: Bool) -> Fate {
   }
 }
 
-// The fates of all of a trial's taps, or of all its beats.
+// The fate of one tap or beat. The caller says whether it's paired, since a timeline may show other
+// pairs than the trial's own.
+pub fn of_one(trial: Trial, kind: EventKind, at: Size, is_paired: Bool) -> Fate {
+  claim if is_paired == trial.pairs.any(pair => kind.in_pair(pair) == at) {
+    result == expected_fate(trial, kind, at)
+  }
+
+  if is_paired { return :paired }
+  holder = trial.decisions.first_where(made => kind.in_stretch(made.stretch).has(at))
+  without_pair(holder, kind.in_stretch(trial.lead_in).has(at))
+}
+
+// The fates of all of a trial's taps, or of all its beats, with no search for each one.
 pub fn of_all(trial: Trial, kind: EventKind) -> List<Fate> {
   claim result.size
     == if kind is :tap { trial.recording.taps.size } else { trial.recording.beats.size }

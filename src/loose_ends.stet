@@ -1,5 +1,6 @@
 // Finds the beats that are worth a look: those past the lead-in that are undecided, and either
 // skipped or the nearest to a stray tap.
+import ./fates
 import ./nearby
 import ./review { Review }
 import ./score
@@ -23,29 +24,26 @@ pub fn next(current: Review, trial: Size, beat: Size) -> (Size, Size)? {
 // Whether each beat is a loose end. A trial with no taps has none, since it can't be corrected.
 fn by_beat(trial: Trial) -> List<Bool> {
   recording = trial.recording
-  var is_loose = List.filled(recording.beats.size, not recording.taps.is_empty())
-  for pair in trial.pairs { is_loose[pair.beat] = false }
-  for tap, is_stray in strays(trial) {
-    if is_stray { is_loose[nearby.nearest_beat(recording, tap)] = true }
+  beats = fates.of_all(trial, :beat)
+  var is_loose = beats.map(fate => fate is :unpaired and not recording.taps.is_empty())
+  for tap in strays(trial) {
+    beat = nearby.nearest_beat(recording, tap)
+    if beats[beat] is not :lead_in { is_loose[beat] = true }
   }
 
   for made in trial.decisions {
     for beat in made.stretch.beats.start..made.stretch.beats.end { is_loose[beat] = false }
   }
 
-  for beat in 0..trial.lead_in.beats.end { is_loose[beat] = false }
   is_loose
 }
 
-// Whether the export would count each tap as a stray, if the lead-in didn't leave it out.
-fn strays(trial: Trial) -> List<Bool> {
-  recording = trial.recording
-  var is_stray = List.filled_by(recording.taps.size, tap => not score.may_be_bounce(recording, tap))
-  for pair in trial.pairs { is_stray[pair.tap] = false }
-  for made in trial.decisions {
-    if made.verdict is not :excluded { continue }
-    for tap in made.stretch.taps.start..made.stretch.taps.end { is_stray[tap] = false }
+// The taps that the export counts as strays.
+fn strays(trial: Trial) -> List<Size> {
+  var found = List<Size>()
+  for tap, fate in fates.of_all(trial, :tap) {
+    if fate is :unpaired and not score.may_be_bounce(trial.recording, tap) { found.push(tap) }
   }
 
-  is_stray
+  found
 }

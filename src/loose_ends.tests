@@ -18,11 +18,12 @@ test "a decided beat is passed over" {
 }
 
 test "the strays are as many as the export counts" (seed: u64) {
-  var rng = random.new(seed), trial = Trial.new(samples.erratic(seed), [])
+  var rng = random.new(seed)
+  var trial = Trial.new(samples.erratic(seed), [], lead_in_beats: each(0, 5))
   for _ in 0..8 {
     wanted = samples.any_correction(edit rng, trial.recording)
     trial = trial.with_decision(correction.decision_for(trial, wanted) catch _ { continue })
-    expect strays(trial).count(is_stray => is_stray) == tally.left_out(trial).stray_taps
+    expect strays(trial).size == tally.left_out(trial).stray_taps
   }
 }
 
@@ -53,5 +54,5 @@ test "a lead-in beat is passed over even if it's the nearest to a decision's str
   stretch = Stretch { taps: Span.only(3), beats: Span.only(3) }
   blank = Decision { stretch, verdict: :chosen([]) }
   trial = Trial.new(with_extra_taps([1180]), [blank], lead_in_beats: 3)
-  expect strays(trial)[3] and not by_beat(trial).has(true)
+  expect strays(trial) == [3, 4] and not by_beat(trial).has(true)
 }

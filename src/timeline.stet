@@ -2,6 +2,7 @@
 // below, and a line for each pair.
 import extra/tui { Frame, Style }
 import ./cursor { Cursor }
+import ./fates { EventKind, Fate }
 import ./pairing { Pair, Span, Stretch }
 import ./recording { Recording, Time }
 import ./trial { Trial }
@@ -113,13 +114,11 @@ pub fn draw(
   }
 
   draw_events(edit frame, axis, beat_row, recording.beats, beat => {
-    is_paired = pairs.any(pair => pair.beat == beat)
-    mark(trial, explanation, is_paired, stretch => stretch.beats.has(beat))
+    mark(trial, explanation, pairs, :beat, beat)
   })
 
   draw_events(edit frame, axis, tap_row, recording.taps, tap => {
-    is_paired = pairs.any(pair => pair.tap == tap)
-    mark(trial, explanation, is_paired, stretch => stretch.taps.has(tap))
+    mark(trial, explanation, pairs, :tap, tap)
   })
 
   draw_numbers(edit frame, [number_row], beat_numbers(axis, recording, explanation, visible))
@@ -202,18 +201,28 @@ fn link(shift: Int, is_heavy: Bool) -> Text {
 pub const legend = "● paired  ○ left out  × excluded  ? also in doubt  2 two at once"
 pub const alignment_legend = "● paired  ○ left out  × excluded  ? doubtful  2 two at once"
 
+table dot(fate: Fate) -> Str {
+  :paired               => "●"
+  :unpaired             => "○"
+  :excluded or :lead_in => "×"
+}
+
+// `pairs` are those that are drawn.
 fn mark(
   trial: Trial,
   explanation: Explanation,
-  is_paired: Bool,
-  is_in: fn(Stretch) -> Bool,
+  pairs: [Pair],
+  kind: EventKind,
+  at: Size,
 ) -> tui.Run {
-  is_excluded = trial.decisions.any(made => made.verdict is :excluded and is_in(made.stretch))
-  is_lead_in = is_in(trial.lead_in) and not trial.decisions.any(made => is_in(made.stretch))
-  dot = if is_paired { "●" } else if is_excluded or is_lead_in { "×" } else { "○" }
-  if is_in(explanation.stretch) { return tui.Run { text: dot, style: explanation.style } }
-  if trial.doubts.any(doubt => is_in(doubt.stretch)) { return tui.Run { text: "?" } }
-  tui.Run { text: dot }
+  is_paired = pairs.any(pair => kind.in_pair(pair) == at)
+  text = dot(fates.of_one(trial, kind, at, is_paired))
+  if kind.in_stretch(explanation.stretch).has(at) {
+    return tui.Run { text, style: explanation.style }
+  }
+
+  is_in_doubt = trial.doubts.any(doubt => kind.in_stretch(doubt.stretch).has(at))
+  tui.Run { text: if is_in_doubt { "?" } else { text } }
 }
 
 // Events that share a column are drawn as their count, so that none hides another.

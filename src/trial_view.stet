@@ -3,6 +3,7 @@ import extra/term_ui as ui
 import extra/tui { Style }
 import ./app { App, Request, name_beats }
 import ./cursor { Cursor }
+import ./fates
 import ./pairing { Pair }
 import ./review { Review }
 import ./timeline { Scroller }
@@ -104,18 +105,15 @@ fn name_tap(shown: Trial, pair: Pair) -> Text {
 
 // Such as "tap 3, -20 ms, settled by the program".
 fn describe(shown: Trial, beat: Size) -> Text {
-  made = shown.decision_at(beat)
-  if made is none and shown.lead_in.beats.has(beat) { return "lead-in" }
-
-  fate = if shown.pair_at(beat) is some(pair) {
-    name_tap(shown, pair)
-  } else if made?.verdict is some(:excluded) {
-    "excluded"
-  } else {
-    "skipped"
+  pair = shown.pair_at(beat)
+  fate = match fates.of_one(shown, :beat, beat, is_paired: pair is not none) {
+    :paired => name_tap(shown, pair else panic("it's paired"))
+    :unpaired => "skipped"
+    :excluded => "excluded"
+    :lead_in => return "lead-in"
   }
 
-  if made is not none { return "{fate}, decided" }
+  if shown.decision_at(beat) is not none { return "{fate}, decided" }
   if shown.doubts.any(doubt => doubt.stretch.beats.has(beat)) { return "{fate}, in doubt" }
   "{fate}, settled by the program"
 }
