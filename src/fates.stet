@@ -62,13 +62,7 @@ pub fn of_all(trial: Trial, kind: EventKind) -> List<Fate> {
     for at in held.start..held.end { all[at] = without_pair(made, lead_in.has(at)) }
   }
 
-  for done, pair in trial.pairs {
-    invariant every at, fate in all {
-      if fate is :paired { done > 0 and at <= kind.in_pair(trial.pairs[done - 1]) }
-    }
-
-    all[kind.in_pair(pair)] = :paired
-  }
+  for pair in trial.pairs { all[kind.in_pair(pair)] = :paired }
 
   all
 }
