@@ -8,6 +8,7 @@ import tasks
 import extra/tui
 
 const sample: [u8] = embed "../sample.csv"
+const readme: [u8] = embed "../README.md"
 
 // Reviews taps.csv in a new folder. Each step types some keys, and waits for a text to be shown.
 fn review(steps: [(Str, Str)]) {
@@ -62,10 +63,24 @@ fn check_exported(count: Int) {
   if rows != count { panic("it exported {rows} errors, and not {count}") }
 }
 
+// Each row that README.md shows is in the sample or in its export.
+fn check_rows_in_readme() {
+  files = io.read_text("taps.csv")
+    + io.read_text("results/errors.csv")
+    + io.read_text("results/left-out.csv")
+  page = readme.utf8_lossy()
+  shown = page.lines().filter(line => line.starts_with("    p"))
+  if shown.is_empty() { panic("README.md shows no rows") }
+  for row in shown {
+    if not files.lines().has(row.trim()) { panic("no file has README.md's row {row}") }
+  }
+}
+
 fn main() {
   io.save("taps.csv", sample)
   review([("", "3 open"), ("abx", "3 decided"), ("e", "Kept 122 timing errors")])
   check_exported(122)
+  check_rows_in_readme()
 
   io.save("taps.csv", large_study())
   review([("", "1 open"), ("xe", "excluded taps")])
