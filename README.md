@@ -161,6 +161,7 @@ A proof covers every recording and every series of decisions, while a test cover
 - The weights were set on simulated volunteers, and haven't been tried on real ones.
 - The alignment has the best score. Each question has a close rival or an offbeat tap, or shares one across a stretch that was chosen to have no pairs. Each stretch with a close rival is asked about, or waits for the question beside it. The tests check these by trying every pairing of small trials, with and without decisions and a lead-in, using the program's own scores.
 - Only you can pair a tap that's more than 31% of its capped interval from where it's expected, wherever the pauses lie.
+- After a lead-in, the pairs and the questions are the same as beside an exclusion.
 
 ### Your decisions are honored
 
